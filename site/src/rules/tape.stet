@@ -1,0 +1,76 @@
+// What a tape between two prints can tell, going only by what's in the rock.
+import ./animal { Animal, Gait }
+import ./plane { Pose }
+import ./print { Print }
+
+// Three prints in a row, by their positions in the slab. `length` is from `first` to `last`.
+pub data Stride { first: Size, middle: Size, last: Size, length: F64, maker: Animal }
+
+pub fn Stride.gait(self) -> Gait { @maker.gait_at(@length) }
+pub fn Stride.foot_lengths(self) -> F64 { @length / @maker.foot_length }
+pub fn Stride.kilometers_an_hour(self) -> F64 { 3.6 * @maker.speed_at(@length) }
+pub fn Stride.prints(self) -> List<Size> { [@first, @middle, @last] }
+
+// Only a stride gives a speed. The other cases say why the tape doesn't span one.
+pub type Reading = stride(Stride) | worn | mismatched | opposite_feet | several_strides | gap
+
+pub fn read_tape(prints: [Print], from: Size, to: Size) -> Reading {
+  // No speed is ever read between two different feet, or between prints that don't match.
+  claim if result is :stride(_) {
+    prints[from].foot == prints[to].foot and prints[from].matches(prints[to])
+  }
+
+  is_backward = prints[from].pose.sees(prints[to].place()).x < 0.0
+  (first, last) = if is_backward { (to, from) } else { (from, to) }
+  (some(foot), some(last_foot)) = (prints[first].foot, prints[last].foot) else return :worn
+  if not prints[from].matches(prints[to]) { return :mismatched }
+  if foot.side != last_foot.side { return :opposite_feet }
+
+  // Two strides of a walk are as long as one of a run. To be sure that it's one stride, there has
+  // to be just one print between the ends, of the other foot and about halfway along.
+  between = prints_between(prints, first, last)
+  if between.size > 1 or between.any(((index, _)) => prints[index].foot == foot) {
+    return :several_strides
+  }
+
+  (middle, along) = between.first() else return :gap
+  if not 0.3 < along < 0.7 { return :gap }
+
+  foot_length = (prints[first].length + prints[last].length) / 2.0
+  length = prints[first].place().distance_to(prints[last].place())
+  :stride(Stride {
+    first,
+    middle,
+    last,
+    length,
+    maker: Animal { species: foot.species, foot_length },
+  })
+}
+
+// The stride that starts at a print, if the whole of it survives.
+pub fn stride_from(prints: [Print], first: Size) -> Stride? {
+  start = prints[first]
+  var next: Size? = none, least = F64.infinity()
+  for index, print in prints {
+    if index == first or print.foot != start.foot or not print.matches(start) { continue }
+    seen = start.pose.sees(print.place())
+    if seen.x > seen.y.abs() and seen.length() < least { (next, least) = (index, seen.length()) }
+  }
+
+  :stride(stride) = read_tape(prints, first, try next) else return none
+  stride
+}
+
+// The matching prints that lie along the tape, each with how far along it is, from 0 to 1.
+fn prints_between(prints: [Print], first: Size, last: Size) -> List<(Size, F64)> {
+  (start, end) = (prints[first].place(), prints[last].place())
+  tape = Pose { place: start, heading: start.heading_to(end) }
+  var found = List<(Size, F64)>()
+  for index, print in prints {
+    if index == first or index == last or not print.matches(prints[first]) { continue }
+    seen = tape.sees(print.place()) / start.distance_to(end)
+    if 0.0 < seen.x < 1.0 and seen.y.abs() < 0.7 { found.push((index, seen.x)) }
+  }
+
+  found
+}
