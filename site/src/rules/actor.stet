@@ -12,7 +12,16 @@ const wheeling_step = 1.5
 const closing_step = 0.15
 const first_running_step = 4.4
 
-pub type Doing = wandering | stalking | drinking | meeting | turning | fleeing | chasing | gone
+pub type Doing =
+  | wandering
+  | stalking
+  | drinking
+  | meeting
+  | turning
+  | retreating
+  | fleeing
+  | chasing
+  | gone
 
 pub fn Doing.is_run(self) -> Bool { self is :fleeing | :chasing }
 
@@ -102,11 +111,22 @@ fn Actor.run_to(edit self, goal: Point) -> Move? {
 }
 
 fn Actor.walk(edit self, goal: Point, length: F64) -> Move {
-  has_run_ahead = @errands.any(errand => errand is :run_to(_))
-  @doing = if @temper == :fierce and has_run_ahead { :stalking } else { :wandering }
+  @doing = @manner_of_walking()
   turn = @turn_toward(goal)
-  if turn.abs() > wheeling_turn { return @wheel(turn) }
-  @step(length, turn.clamp(-walking_turn, walking_turn))
+  if turn.abs() <= wheeling_turn {
+    return @step(length, turn.clamp(-walking_turn, walking_turn))
+  }
+
+  if @doing == :retreating { @doing = :turning }
+  @wheel(turn)
+}
+
+fn Actor.manner_of_walking(self) -> Doing {
+  match (@temper, @errands.find_where(errand => errand is :run_to(_))) {
+    (:fierce, some(_)) => :stalking
+    (:shy, some(1)) => :retreating
+    else => :wandering
+  }
 }
 
 // A sharp turn takes short steps.
@@ -129,4 +149,8 @@ pub fn Actor.bolt(edit self) {
   if @errands.find_where(errand => errand is :run_to(_)) is some(run) {
     @errands.remove_range(0, run)
   }
+}
+
+pub fn Actor.stop_standing(edit self) {
+  if @errands.first() is some(:stand(_, _)) { _ = @errands.remove(0) }
 }

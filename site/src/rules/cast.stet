@@ -58,8 +58,8 @@ fn Plot.new(seed: Int) -> Plot {
   is_mirrored = rng.chance(0.5)
   lane = 4.5 + 0.5 * rng.float()
   flank = if rng.chance(0.5) { -1.0 } else { 1.0 }
-  drink_x = 9.0 + 6.0 * rng.float()
-  meeting_x = 24.0 + 6.0 * rng.float()
+  drink_x = 8.5 + 5.0 * rng.float()
+  meeting_x = 22.0 + 5.0 * rng.float()
   Plot { rng, is_mirrored, lane, flank, drink_x, meeting_x }
 }
 
@@ -90,10 +90,10 @@ fn Plot.friend(edit self, species: Species) -> Actor {
 fn Plot.hunter(edit self) -> Actor {
   var errands: List<Errand> = [
     :walk_to(Point(7.0, @lane + 1.0)),
-    :walk_to(Point(@meeting_x, @lane)),
+    :walk_to(Point(@meeting_x - 4.0, @lane)),
   ]
   if @rng.chance(0.5) {
-    errands.push(:run_to(Point(@between(42.0, 48.0), @lane)))
+    errands.push(:run_to(Point(@between(44.0, 50.0), @lane)))
     errands.push(:walk_to(Point(far_end, @between(2.5, 7.5))))
   } else {
     errands.push(:run_to(Point(far_end + wings, @lane)))
@@ -139,7 +139,7 @@ fn Plot.drink(edit self, x: F64, way: F64) -> List<Errand> {
 // The meeting would go on for a long time, if nothing broke it up.
 fn Plot.meet_and_flee(edit self, place: Point, lane: F64) -> List<Errand> {
   exit = Point(far_end + wings, lane + @between(-0.5, 0.5))
-  [:stop_at(place), :stand(:meeting, 60.0), :run_to(exit)]
+  [:stop_at(place), :stand(:meeting, 60.0), :walk_to(exit), :run_to(exit)]
 }
 
 fn Plot.actor(

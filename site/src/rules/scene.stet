@@ -6,9 +6,9 @@ import ./cast { Cue }
 import ./mud { Mud }
 import ./plane { Pose }
 
-// A shy animal sees a hunter this far ahead, in meters, and hears one this far behind.
-const sight = 20.0
-const hearing = 8.5
+// A shy animal sees a hunter this far ahead, in meters, and hears a run this far off.
+const sight = 23.0
+const hearing = 9.5
 
 // From `time` on, an animal is doing something new. It had taken `steps` steps by then.
 pub data Beat { animal: Size, doing: Doing, time: F64, steps: Size }
@@ -42,6 +42,11 @@ pub fn Scene.doing_on_step(self, animal: Size, step: Int) -> Doing {
   @beats.last_where(beat => beat.animal == animal and beat.steps <= step)?.doing else :gone
 }
 
+// How many steps an animal had taken when it first did one of these things.
+pub fn Scene.steps_before(self, animal: Size, doings: [Doing]) -> Size? {
+  @beats.first_where(beat => beat.animal == animal and doings.has(beat.doing))?.steps
+}
+
 fn Stage.next_due(self) -> (F64, Size)? {
   var next: (F64, Size)? = none
   for animal, turn in @turns {
@@ -55,9 +60,7 @@ fn Stage.next_due(self) -> (F64, Size)? {
 
 fn Stage.take_turn(edit self, animal: Size) {
   if @turns[animal].is_landing { @land_foot(animal) }
-  if @turns.any(other => is_startled(@turns[animal].actor, other.actor)) {
-    @turns[animal].actor.bolt()
-  }
+  @react(animal)
 
   edit turn = @turns[animal]
   was_doing = turn.actor.doing
@@ -72,6 +75,14 @@ fn Stage.take_turn(edit self, animal: Size) {
   if doing != was_doing {
     @beats.push(Beat { animal, doing, time: @mud.now, steps: @mud.track_of(animal).size })
     @give_cue((animal, doing))
+  }
+}
+
+fn Stage.react(edit self, animal: Size) {
+  if @turns.any(other => is_startled(@turns[animal].actor, other.actor)) {
+    @turns[animal].actor.bolt()
+  } else if @turns.any(other => is_uneasy(@turns[animal].actor, other.actor)) {
+    @turns[animal].actor.stop_standing()
   }
 }
 
@@ -94,11 +105,13 @@ fn Stage.give_cue(edit self, event: (Size, Doing)?) {
 }
 
 fn is_startled(actor: Actor, other: Actor) -> Bool {
-  if other.doing == :gone { return false }
+  is_alarming = other.doing is :stalking | :chasing | :fleeing
+  actor.temper == :shy and is_alarming and actor.pose.place.distance_to(other.pose.place) < hearing
+}
+
+// A meeting breaks up when one animal sees the hunter, and the others follow it away.
+fn is_uneasy(actor: Actor, other: Actor) -> Bool {
   seen = actor.pose.sees(other.pose.place)
-  match (actor.temper, other.temper) {
-    (:shy, :fierce) => seen.length() < (if seen.x > 0.0 { sight } else { hearing })
-    (:fierce, :shy) => other.doing == :fleeing
-    else => false
-  }
+  is_in_sight = seen.x > 0.0 and seen.length() < sight
+  actor.doing == :meeting and is_in_sight and other.doing is :stalking | :retreating
 }

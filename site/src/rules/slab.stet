@@ -47,6 +47,14 @@ pub fn Slab.new(take scene: Scene, wear: Wear) -> Slab {
 // The truth about a print.
 pub fn Slab.footfall_of(self, print: Size) -> Footfall { @scene.mud.footfalls[@sources[print]] }
 
+// The print that one of an animal's steps left, if it survives.
+pub fn Slab.print_of(self, animal: Size, step: Int) -> Size? {
+  @sources.find_where(source => {
+    footfall = @scene.mud.footfalls[source]
+    footfall.animal == animal and footfall.step == step
+  })
+}
+
 // Two clear prints of one animal show the same foot just when they're an even number of steps
 // apart, however many of the prints between them are missing.
 pub proof fn feet_alternate_across_gaps(slab: Slab, a: Size, b: Size) {

@@ -1,7 +1,11 @@
 // What a tape between two prints can tell, going only by what's in the rock.
 import ./animal { Animal, Gait }
-import ./plane { Pose }
+import ./plane { Pose, turn_between }
 import ./print { Print }
+
+// No animal's stride is more foot lengths than this, and no step turns by more radians.
+const longest_stride = 17.0
+const sharpest_turn = 1.1
 
 // Three prints in a row, by their positions in the slab. `length` is from `first` to `last`.
 pub data Stride { first: Size, middle: Size, last: Size, length: F64, maker: Animal }
@@ -26,6 +30,9 @@ pub fn read_tape(prints: [Print], from: Size, to: Size) -> Reading {
   if not prints[from].matches(prints[to]) { return :mismatched }
   if foot.side != last_foot.side { return :opposite_feet }
 
+  length = prints[first].place().distance_to(prints[last].place())
+  if length > longest_stride * prints[first].length { return :several_strides }
+
   // Two strides of a walk are as long as one of a run. To be sure that it's one stride, there has
   // to be just one print between the ends, of the other foot and about halfway along.
   between = prints_between(prints, first, last)
@@ -34,10 +41,10 @@ pub fn read_tape(prints: [Print], from: Size, to: Size) -> Reading {
   }
 
   (middle, along) = between.first() else return :gap
-  if not 0.3 < along < 0.7 { return :gap }
+  is_in_line = follows(prints[first], prints[middle]) and follows(prints[middle], prints[last])
+  if not is_in_line or not 0.3 < along < 0.7 { return :gap }
 
   foot_length = (prints[first].length + prints[last].length) / 2.0
-  length = prints[first].place().distance_to(prints[last].place())
   :stride(Stride {
     first,
     middle,
@@ -59,6 +66,11 @@ pub fn stride_from(prints: [Print], first: Size) -> Stride? {
 
   :stride(stride) = read_tape(prints, first, try next) else return none
   stride
+}
+
+fn follows(behind: Print, ahead: Print) -> Bool {
+  behind.pose.sees(ahead.place()).x > 0.0
+    and turn_between(behind.pose.heading, ahead.pose.heading).abs() < sharpest_turn
 }
 
 // The matching prints that lie along the tape, each with how far along it is, from 0 to 1.

@@ -26,3 +26,13 @@ test "a stride is found past another animal's prints, but not across a gap" {
   expect stride_from(prints, 0)?.prints() == [0, 1, 2]
   expect stride_from(prints, 1) is none and stride_from(prints, 2) is none
 }
+
+test "prints from the way out and the way back don't make a stride" {
+  var prints = track([0.0, 1.0, 2.0])
+  prints[each(0..3)].pose.heading = 3.1
+  expect read_tape(prints, 0, 2) == :gap
+}
+
+test "a span that no legs could make is several strides" {
+  expect read_tape(track([0.0, 4.5, 9.0]), 0, 2) == :several_strides
+}

@@ -28,7 +28,9 @@ pub fn Wear.new(scene: Scene, edit rng: Rng) -> Wear {
   // This works from the top layer down, since a print's fate depends on what's left above it.
   var fates = List<Fate>(), above = List<Print>()
   for footfall in reverse scene.mud.footfalls {
-    var fate = weather(footfall.pose.place, pools, edit rng)
+    // A running foot presses deeper, so its print is likelier to last.
+    frailty = if scene.doing_on_step(footfall.animal, footfall.step).is_run() { 0.4 } else { 1.0 }
+    var fate = weather(footfall.pose.place, frailty, pools, edit rng)
     if fate is :clear(stretch) and print_left_by(scene, footfall, fate) is some(print) {
       if above.sum(later => print.share_within(later)) > most_cover { fate = :hollow(stretch) }
     }
@@ -72,13 +74,17 @@ fn scour_pools(edit rng: Rng) -> List<Pool> {
   pools
 }
 
-fn weather(place: Point, pools: [Pool], edit rng: Rng) -> Fate {
+fn weather(place: Point, frailty: F64, pools: [Pool], edit rng: Rng) -> Fate {
   is_near_pool = pools.any(pool => pool.clearance(place) < 0.6)
   is_in_pool = pools.any(pool => pool.clearance(place) < 0.3)
-  if not shelf.holds(place, margin: 0.3) or is_in_pool or rng.chance(chance_of_loss) {
+  if not shelf.holds(place, margin: 0.3) or is_in_pool or rng.chance(frailty * chance_of_loss) {
     return :lost
   }
 
   stretch = 0.98 + 0.04 * rng.float()
-  if is_near_pool or rng.chance(chance_of_hollow) { :hollow(stretch) } else { :clear(stretch) }
+  if is_near_pool or rng.chance(frailty * chance_of_hollow) {
+    :hollow(stretch)
+  } else {
+    :clear(stretch)
+  }
 }

@@ -1,0 +1,53 @@
+import ./tape
+import ./wear { Fate }
+
+test "every shelf has at least seven questions, and one is about the start of a run" {
+  set_time_limit(120s)
+  dig = Dig(each(1..=last_number))
+  expect dig.puzzles.size >= 7
+  expect dig.puzzles.any(puzzle => puzzle.question is :bolt(_))
+}
+
+test "every answer can be given, rests on clear prints, and isn't given away by its flag" {
+  set_time_limit(120s)
+  dig = Dig(each(1..=last_number))
+  for puzzle in dig.puzzles {
+    (question, finding) = (puzzle.question, puzzle.finding)
+    expect (question.flags() + finding.evidence).all(
+      print => dig.slab.prints[print].foot is not none
+    )
+    expect question.flags().all(flag => not finding.accepts(:print(flag)))
+    right_choices = question.choices().count(choice => finding.accepts(choice))
+    expect right_choices == (if finding.answer is :print(_) { 0 } else { 1 })
+  }
+}
+
+test "two clear prints match just when one animal made both" {
+  set_time_limit(120s)
+  slab = Dig(each(1..=last_number)).slab
+  for a, first in slab.prints {
+    for b, second in slab.prints {
+      if first.foot is none or second.foot is none { continue }
+      expect first.matches(second) == (slab.footfall_of(a).animal == slab.footfall_of(b).animal)
+    }
+  }
+}
+
+test "whatever the tape calls a stride really was one" {
+  set_time_limit(120s)
+  slab = Dig(each(1..=last_number)).slab
+  for to in 0..slab.prints.size {
+    for from in 0..to {
+      :stride(stride) = tape.read_tape(slab.prints, from, to) else continue
+      first = slab.footfall_of(stride.first).step
+      expect stride.prints().map(print => slab.footfall_of(print).step - first) == [0, 1, 2]
+    }
+  }
+}
+
+test "nothing is asked about a shelf whose prints can't be read" {
+  scene = Scene(1)
+  fates = List.filled(scene.mud.footfalls.size, each(Fate.lost, Fate.hollow(1.0)))
+  var rng = random.new(1)
+  expect quiz.choose(Slab(scene, Wear { pools: [], fates }), edit rng).is_empty()
+}
