@@ -47,6 +47,15 @@ pub fn Slab.new(take scene: Scene, wear: Wear) -> Slab {
 // The truth about a print.
 pub fn Slab.footfall_of(self, print: Size) -> Footfall { @scene.mud.footfalls[@sources[print]] }
 
+pub fn Slab.prints_of(self, animal: Size) -> List<Size> {
+  var found = List<Size>()
+  for print in 0..@prints.size {
+    if @footfall_of(print).animal == animal { found.push(print) }
+  }
+
+  found
+}
+
 // The print that one of an animal's steps left, if it survives.
 pub fn Slab.print_of(self, animal: Size, step: Int) -> Size? {
   @sources.find_where(source => {

@@ -35,7 +35,7 @@ pub fn read_tape(prints: [Print], from: Size, to: Size) -> Reading {
 
   // Two strides of a walk are as long as one of a run. To be sure that it's one stride, there has
   // to be just one print between the ends, of the other foot and about halfway along.
-  between = prints_between(prints, first, last)
+  between = prints_between(prints, prints[first], prints[last])
   if between.size > 1 or between.any(((index, _)) => prints[index].foot == foot) {
     return :several_strides
   }
@@ -73,15 +73,19 @@ fn follows(behind: Print, ahead: Print) -> Bool {
     and turn_between(behind.pose.heading, ahead.pose.heading).abs() < sharpest_turn
 }
 
-// The matching prints that lie along the tape, each with how far along it is, from 0 to 1.
-fn prints_between(prints: [Print], first: Size, last: Size) -> List<(Size, F64)> {
-  (start, end) = (prints[first].place(), prints[last].place())
+// The matching prints that lead along the tape, each with how far along it is, from 0 to 1.
+pub fn prints_between(prints: [Print], first: Print, last: Print) -> List<(Size, F64)> {
+  (start, end) = (first.place(), last.place())
   tape = Pose { place: start, heading: start.heading_to(end) }
   var found = List<(Size, F64)>()
   for index, print in prints {
-    if index == first or index == last or not print.matches(prints[first]) { continue }
+    if print == first or print == last or not (print.matches(first) or print.matches(last)) {
+      continue
+    }
+
     seen = tape.sees(print.place()) / start.distance_to(end)
-    if 0.0 < seen.x < 1.0 and seen.y.abs() < 0.7 { found.push((index, seen.x)) }
+    is_same_way = turn_between(tape.heading, print.pose.heading).abs() < 1.8
+    if is_same_way and 0.0 < seen.x < 1.0 and seen.y.abs() < 0.7 { found.push((index, seen.x)) }
   }
 
   found

@@ -36,3 +36,9 @@ test "prints from the way out and the way back don't make a stride" {
 test "a span that no legs could make is several strides" {
   expect read_tape(track([0.0, 4.5, 9.0]), 0, 2) == :several_strides
 }
+
+test "a stride can be read beside the track that the animal came in by" {
+  var inbound = clear(2.0, :left, lane: 5.0)
+  inbound.pose.heading = 3.1
+  expect read_tape(track([0.0, 2.5, 5.0]) + [inbound], 0, 2) is :stride(_)
+}

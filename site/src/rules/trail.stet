@@ -1,0 +1,138 @@
+// Joins the prints that the visitor has tagged as one animal's into a trail, and fills in the steps
+// that must have come between them. This goes only by what's in the rock.
+import ./animal { Animal, Side, Species }
+import ./chain
+import ./plane { Pose }
+import ./print { Print }
+import ./tape
+
+// In foot lengths. A walking step is taken for granted where no tagged step shows otherwise.
+const usual_step = 2.5
+const shortest_step = 2.1
+const longest_step = 8.5
+
+// `print` is none for a step that has been filled in.
+pub data Step { pose: Pose, side: Side, print: Size? }
+
+pub type Trail { pub readonly animal: Animal, pub readonly steps: List<Step> }
+  // Left and right alternate, whichever prints were tagged.
+  claim every i in 1..@steps.size { @steps[i].side != @steps[i - 1].side }
+
+// Returns none until there's a clear print to say what kind of animal it was.
+pub fn follow(prints: [Print], tagged: [Size]) -> Trail? {
+  claim if result is some(trail) {
+    every step in trail.steps { is_true_to(prints, step) }
+  }
+
+  animal = try likely_maker(prints, tagged)
+  order = chain.in_order(prints, tagged)
+  line = order.map(index => prints[index])
+  single_steps = List.filled_by(line.size, position => single_step(prints, line, position))
+  first = Step { pose: line[0].pose, side: first_side(line), print: order[0] }
+  var trail = Trail { animal, steps: [first] }
+  for position in 1..order.size {
+    trail.walk_to(prints, order[position], step_near(single_steps, position))
+  }
+
+  trail
+}
+
+// A step on a print is where that print is, and is never the wrong foot for it.
+spec fn is_true_to(prints: [Print], step: Step) -> Bool {
+  index = step.print else return true
+  print = prints.get(index) else return false
+  identical(step.pose, print.pose) and print.foot?.side != some(step.side.other())
+}
+
+fn Trail.walk_to(edit self, prints: [Print], index: Size, step_length: F64?) {
+  proved require every step in @steps { is_true_to(prints, step) }
+  claim every step in @steps { is_true_to(prints, step) }
+
+  print = prints[index]
+  last = @steps[@steps.size - 1]
+  distance = last.pose.place.distance_to(print.place())
+  estimate = distance / (step_length else usual_step * @animal.foot_length)
+  count = step_count(estimate, last.side, print.foot?.side)
+  end = Step { pose: print.pose, side: side_after(last.side, count), print: index }
+  for taken in 1..count {
+    side = side_after(last.side, taken)
+    pose = pose_between(@animal, last, end, F64(taken) / F64(count), side)
+    @steps.push(Step { pose, side, print: none })
+  }
+
+  @steps.push(end)
+}
+
+// A trail that begins with hollows counts back from its first clear print.
+fn first_side(line: [Print]) -> Side {
+  for position, print in line {
+    if print.foot is some(foot) { return side_after(foot.side, position) }
+  }
+
+  :left
+}
+
+fn side_after(side: Side, steps: Int) -> Side {
+  if steps % 2 == 0 { side } else { side.other() }
+}
+
+// The number of steps nearest to the estimate that leads from one foot to the other.
+fn step_count(estimate: F64, from: Side, to: Side?) -> Int {
+  claim result >= 1
+  claim if to is some(side) { side_after(from, result) == side }
+
+  nearest = estimate.round().to_int_clamped(1, 1000)
+  if to is none or to == side_after(from, nearest) { return nearest }
+  if nearest == 1 or estimate > F64(nearest) { nearest + 1 } else { nearest - 1 }
+}
+
+// Where a foot would fall, some share of the way from one step to another.
+fn pose_between(animal: Animal, from: Step, to: Step, share: F64, side: Side) -> Pose {
+  straddle = animal.species.straddle * animal.foot_length
+  start = from.pose.offset(0.0, -from.side.sign() * straddle)
+  end = to.pose.offset(0.0, -to.side.sign() * straddle)
+  middle = Pose { place: start.toward(end, share), heading: start.heading_to(end) }
+  Pose { ..middle, place: middle.offset(0.0, side.sign() * straddle) }
+}
+
+// The length of a step on the way to a position, going by the nearest single step there is.
+fn step_near(single_steps: [F64?], position: Int) -> F64? {
+  for distance in 0..single_steps.size {
+    for other in [position + distance, position - distance] {
+      if single_steps.get(other) is some(some(length)) { return length }
+    }
+  }
+
+  none
+}
+
+// The distance to `line[position]` from the print before it, if that looks like one step. A shuffle
+// is left out, since it's no guide to the steps round it.
+fn single_step(prints: [Print], line: [Print], position: Int) -> F64? {
+  gap = try gap_before(line, position)
+  (from, to) = (line[position - 1], line[position])
+  is_same_foot = to.foot is not none and from.foot == to.foot
+  if is_same_foot or not shortest_step < gap < longest_step { return none }
+  if not tape.prints_between(prints, from, to).is_empty() { return none }
+
+  // A long gap in the middle of a walk is several steps, and not a leap.
+  is_amid_walk =
+    [-1, 1].all(way => [1, 2].any(away => is_short(gap_before(line, position + way * away))))
+  if is_amid_walk and not is_short(gap) { none } else { gap * to.length }
+}
+
+// In foot lengths.
+fn gap_before(line: [Print], position: Int) -> F64? {
+  (from, to) = (try line.get(position - 1), try line.get(position))
+  from.place().distance_to(to.place()) / to.length
+}
+
+fn is_short(gap: F64?) -> Bool { gap is some(length) and length < 1.6 * usual_step }
+
+// The commonest species among the clear prints, at their middle size, so a stray doesn't count.
+fn likely_maker(prints: [Print], tagged: [Size]) -> Animal? {
+  makers = tagged.filter_map(index => prints[index].maker())
+  species = try Species.all.max_by(kind => makers.count(maker => maker.species == kind))
+  alike = makers.filter(maker => maker.species == species).sorted_by(maker => maker.foot_length)
+  alike.get(alike.size / 2)
+}

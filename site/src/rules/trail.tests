@@ -1,0 +1,70 @@
+import ./dig { Dig }
+import ./samples { clear, hollow, track }
+
+// Each step as its side and how far along it is. One that was filled in is in lower case.
+fn steps_of(prints: [Print], tagged: [Size]) -> Text {
+  trail = follow(prints, tagged) else return "none"
+  words = trail.steps.map(step => {
+    letter = step.side.name.first_bytes(1)
+    "{if step.print is none { letter } else { letter.upper_ascii() }}{step.pose.place.x.to_fixed(1)}"
+  })
+
+  words.join(" ")
+}
+
+test "prints are joined in walking order, however they were tagged" {
+  expect steps_of(track([0.0, 1.0, 2.0]), [2, 0, 1]) == "L0.0 R1.0 L2.0"
+}
+
+test "missing steps are filled in, with the feet alternating" {
+  prints = track([0.0, 1.0, 2.0, 3.0, 4.0, 5.0, 6.0])
+  expect steps_of(prints, [0, 2]) == "L0.0 r1.0 L2.0"
+  expect steps_of(prints, [0, 1, 4, 5]) == "L0.0 R1.0 l2.0 r3.0 L4.0 R5.0"
+}
+
+test "a gap in a run is filled with running steps" {
+  prints = track([0.0, 2.5, 5.0, 7.5, 10.0])
+  expect steps_of(prints, [0, 1, 2, 4]) == "L0.0 R2.5 L5.0 r7.5 L10.0"
+}
+
+test "a hollow takes whichever foot is next" {
+  expect steps_of([clear(0.0, :left), hollow(1.0, :right)], [0, 1]) == "L0.0 R1.0"
+  expect steps_of([hollow(0.0, :right), clear(1.0, :left)], [0, 1]) == "R0.0 L1.0"
+}
+
+test "hollows alone make no trail" {
+  expect steps_of([hollow(0.0, :left)], [0]) == "none"
+  expect steps_of([], []) == "none"
+}
+
+test "a trail has each tagged print once, however they lie" (scatter: List<(u8, u8, u8, Side)>) {
+  var prints = track([0.0])
+  for (x, y, heading, side) in scatter {
+    var print = clear(F64(x) / 5.0, side, lane: F64(y) / 32.0)
+    print.pose.heading = F64(heading)
+    prints.push(print)
+  }
+
+  tagged = List<Size>.filled_by(prints.size, i => i)
+  trail = follow(prints, tagged) else panic("it has clear prints")
+  expect trail.steps.filter_map(step => step.print).sorted() == tagged
+}
+
+test "all of an animal's prints give its true order, and nearly its true number of steps" {
+  set_time_limit(120s)
+  slab = Dig(each(1..=60)).slab
+  for animal in 0..slab.scene.cast.size {
+    own = slab.prints_of(animal)
+    trail = follow(slab.prints, own.reversed()) else panic("it has clear prints")
+    expect trail.steps.filter_map(step => step.print) == own
+    true_count = slab.footfall_of(own[own.size - 1]).step - slab.footfall_of(own[0]).step + 1
+
+    // Steps that turned on the spot cover no ground, so nothing shows how many of them are lost.
+    lost_turning = slab.scene.mud.track_of(animal).count(footfall => {
+      is_turning = slab.scene.doing_on_step(animal, footfall.step) == :turning
+      is_turning and slab.print_of(animal, footfall.step) is none
+    })
+
+    expect true_count - lost_turning - 4 <= trail.steps.size <= true_count + 4
+  }
+}
