@@ -16,10 +16,10 @@ const right_feet: List<List<Point>> = Species.all.map(species => match species {
     bluntness: 0.05,
   )
   :spadebill => foot(
-    [(-116.0, 0.38, 0.06), (-44.0, 0.56, 0.14), (0.0, 0.68, 0.16), (44.0, 0.57, 0.14)],
-    web: 0.33,
+    [(-116.0, 0.38, 0.06), (-50.0, 0.58, 0.12), (0.0, 0.68, 0.135), (50.0, 0.59, 0.12)],
+    web: 0.24,
     heel: 0.28,
-    bluntness: 0.8,
+    bluntness: 0.65,
   )
   :reedrunner => foot(
     [(-105.0, 0.3, 0.05), (-17.0, 0.72, 0.1), (27.0, 0.64, 0.1)],

@@ -1,0 +1,28 @@
+// The whole shelf squeezed into a strip, with a dot for each print.
+import browser
+import ../rules/camera { Camera, extent, top_left }
+import ../rules/plane { Point }
+import ../rules/print { Print }
+import ./pen { Pen, circle, fill }
+
+pub fn paint_overview(pen: Pen, size: Point, camera: Camera, prints: [Print]) {
+  pen.fill_style = "#c2a981"
+  pen.fill_rect(0, 0, size.x, size.y)
+  for print in prints {
+    fill(pen, circle(pixel_of(print.place(), size), 1.3), "#5c452f")
+  }
+
+  // What the large picture doesn't show is dimmed.
+  left = pixel_of(camera.place_at(Point(0.0, 0.0)), size).x
+  right = pixel_of(camera.place_at(camera.size), size).x
+  pen.fill_style = "#1b171380"
+  pen.fill_rect(0, 0, left, size.y)
+  pen.fill_rect(right, 0, size.x - right, size.y)
+  pen.stroke_style = "#fff6e4"
+  pen.line_width = 2
+  pen.stroke_rect(left + 1.0, 1, right - left - 2.0, size.y - 2.0)
+}
+
+fn pixel_of(place: Point, size: Point) -> Point {
+  Point((place.x - top_left.x) / extent.x * size.x, (place.y - top_left.y) / extent.y * size.y)
+}

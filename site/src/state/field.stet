@@ -1,0 +1,11 @@
+// The shelf that's open. Its number is in the address, so that it can be shared.
+import router
+import ../paint/riverbed { Riverbed }
+import ../rules/dig { Dig, DigNumber }
+
+pub live number: DigNumber = DigNumber.of(router.query("shelf")?.to_int() else 1) else 1
+live open_dig = Dig(@number)
+pub live slab = @open_dig.slab
+pub live prints = @slab.prints
+
+pub var ground = Riverbed(7)
