@@ -46,3 +46,43 @@ body { background: var(--ink) }
 }
 
 #overview { flex: none; width: 100%; height: 2.5rem; cursor: ew-resize; touch-action: none }
+
+.rock canvas.over-print { cursor: pointer }
+
+/* The desk keeps one height, so that the rock doesn't jump as its words change. */
+.desk {
+  display: grid;
+  flex: none;
+  grid-template-columns: minmax(0, 1.1fr) minmax(0, 0.85fr) minmax(0, 1.45fr);
+  height: 13.5rem;
+  background: var(--slate);
+  font-size: 0.92rem;
+}
+
+.desk > section {
+  display: flex;
+  flex-direction: column;
+  gap: 0.65rem;
+  padding: 0.85rem 1.25rem;
+  overflow-y: auto;
+}
+
+.desk > section + section { border-left: 1px solid var(--rule) }
+.desk header { display: flex; flex-wrap: wrap; align-items: center; gap: 0.5rem }
+.dig h2 { margin: 0; font-size: 1.15rem; font-weight: 500 }
+.dig p { margin: 0 }
+
+.chalks { display: flex; flex-wrap: wrap; align-items: center; gap: 0.55rem }
+
+.chalk {
+  display: grid;
+  place-content: center;
+  width: 2.1rem;
+  height: 2.1rem;
+  border-radius: 50%;
+  color: var(--ink);
+  font-size: 0.8rem;
+  font-weight: 700;
+}
+
+.chalk[aria-pressed="true"] { box-shadow: 0 0 0 2px var(--slate), 0 0 0 4px var(--bone) }

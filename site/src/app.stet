@@ -1,3 +1,4 @@
+import ./views/kit { Kit }
 import ./views/overview { Overview }
 import ./views/rock { Rock }
 
@@ -6,6 +7,10 @@ view Page() {
     <header class="masthead">
       <h1>"Tracks in the Riverbed"</h1>
     </header>
-    <div class="study"><Rock/><Overview/></div>
+    <div class="study">
+      <Rock/>
+      <Overview/>
+      <div class="desk"><Kit/></div>
+    </div>
   </main>
 }

@@ -2,14 +2,21 @@
 import test_tabs { BrowserTab, TestColor, css, open_blank_tab, role, wait }
 import ./rules/camera { Camera }
 import ./rules/plane { Point }
+import ./rules/actor { Doing }
+import ./rules/print { Print }
+import ./rules/slab { Slab }
+
+// Its position in every cast.
+pub const hunter = 2
 
 pub const rock = css("#rock")
 pub const overview = role(:img, "The whole shelf")
 
-pub fn open_shelf(address: Str = "/") -> BrowserTab {
+pub fn open_shelf(address: Str = "/", has_touch: Bool = false) -> BrowserTab {
   tab = open_blank_tab()
   tab.resize(1140, 800)
   tab.set_reduced_motion(true)
+  if has_touch { tab.add_touch_screen() }
   tab.visit(address)
   wait(100ms)
   tab
@@ -39,3 +46,31 @@ pub fn color_of(tab: BrowserTab, camera: Camera, place: Point) -> TestColor {
   pixel = camera.pixel_of(place)
   tab.color_at(rock, pixel.x, pixel.y)
 }
+
+// The ball of the foot, which is inside a print of any shape.
+pub fn ball_of(print: Print) -> Point { print.pose.offset(-0.14 * print.length, 0.0) }
+
+pub fn click_print(tab: BrowserTab, print: Print) {
+  point_to(tab, go_to(tab, print.place()), ball_of(print))
+  tab.pointer_down()
+  tab.pointer_up()
+}
+
+// The first `count` steps in a row that an animal took while doing something, and that left clear
+// prints with room round them.
+pub fn steps_in_a_row(slab: Slab, animal: Size, doing: Doing, count: Size) -> List<Print> {
+  for first in 0..slab.scene.mud.track_of(animal).size {
+    found = List.filled_by(count, i => first + i).filter_map(step => {
+      print = slab.prints[try slab.print_of(animal, step)]
+      is_alone = slab.prints.count(other => other.place().distance_to(print.place()) < 0.6) == 1
+      is_wanted = slab.scene.doing_on_step(animal, step) == doing
+      if is_alone and is_wanted and print.foot is not none { some(print) } else { none }
+    })
+
+    if found.size == count { return found }
+  }
+
+  panic("this shelf has no such steps")
+}
+
+pub fn text_of(tab: BrowserTab, selector: Str) -> Text { tab.texts(css(selector)).join(" | ") }

@@ -1,15 +1,21 @@
 // The whole shelf squeezed into a strip, with a dot for each print.
 import browser
 import ../rules/camera { Camera, extent, top_left }
+import ../rules/notebook { Marks }
 import ../rules/plane { Point }
 import ../rules/print { Print }
 import ./pen { Pen, circle, fill }
 
-pub fn paint_overview(pen: Pen, size: Point, camera: Camera, prints: [Print]) {
+pub fn paint_overview(pen: Pen, size: Point, camera: Camera, prints: [Print], marks: Marks) {
   pen.fill_style = "#c2a981"
   pen.fill_rect(0, 0, size.x, size.y)
-  for print in prints {
-    fill(pen, circle(pixel_of(print.place(), size), 1.3), "#5c452f")
+  for index, print in prints {
+    dot = pixel_of(print.place(), size)
+    if marks.tags.get(index) is some(tag) {
+      fill(pen, circle(dot, 2.4), tag.color)
+    } else {
+      fill(pen, circle(dot, 1.3), "#5c452f")
+    }
   }
 
   // What the large picture doesn't show is dimmed.

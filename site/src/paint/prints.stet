@@ -2,24 +2,20 @@
 import browser
 import ../rules/camera { Camera }
 import ../rules/print { Print }
-import ../rules/slab { Slab }
-import ./pen { Pen, fill, on_shelf, polygon, stroke }
-import ./riverbed { Riverbed }
+import ../rules/notebook { Marks, Tag }
+import ./pen { Pen, fill, polygon, stroke }
 
-// The rock with all its prints. They're painted in their order, and each has a solid floor, so a
-// later one hides whatever it landed on.
-pub fn paint_slab(pen: Pen, camera: Camera, riverbed: Riverbed, slab: Slab) {
-  on_shelf(pen, camera, () => {
-    riverbed.paint(pen, slab.pools)
-    for print in slab.prints {
-      if camera.shows(print.place(), margin: print.length) { paint_print(pen, print) }
+// Prints are painted in their order, and each has a solid floor, so a later one hides whatever it
+// landed on. That goes for the chalk in the earlier one too.
+pub fn paint_prints(pen: Pen, camera: Camera, prints: [Print], marks: Marks) {
+  for index, print in prints {
+    if camera.shows(print.place(), margin: print.length) {
+      paint_print(pen, print, marks.tags.get(index))
     }
-
-    riverbed.paint_grain(pen, min(0.014, 2.0 / camera.scale()))
-  })
+  }
 }
 
-fn paint_print(pen: Pen, print: Print) {
+fn paint_print(pen: Pen, print: Print, tag: Tag?) {
   edge = polygon(print.edge())
   depth = print.length * (if print.foot is none { 0.06 } else { 0.045 })
   (wall, floor) = if print.foot is none { ("#806646", "#a58a65") } else { ("#38271a", "#7d6144") }
@@ -37,5 +33,6 @@ fn paint_print(pen: Pen, print: Print) {
   pen.clip(edge)
   fill(pen, edge, "{floor}70", drop: 0.7 * depth)
   fill(pen, edge, floor, drop: 1.3 * depth)
+  if tag is some(chalk) { fill(pen, edge, "{chalk.color}c8", drop: 0.7 * depth) }
   pen.restore()
 }

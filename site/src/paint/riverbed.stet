@@ -59,7 +59,8 @@ pub fn Riverbed.paint(self, pen: Pen, pools: [Pool]) {
 }
 
 // This goes over the prints too, so that they look like part of the rock.
-pub fn Riverbed.paint_grain(self, pen: Pen, speck: F64) {
+pub fn Riverbed.paint_grain(self, pen: Pen, pixel: F64) {
+  speck = min(0.014, 1.5 * pixel)
   pattern = pen.create_pattern(@grain, "repeat") else return
   pattern.set_transform(a: speck, d: speck)
   pen.fill_style = pattern

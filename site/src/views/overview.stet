@@ -4,13 +4,14 @@ import ../paint/overview { paint_overview }
 import ../paint/pen { fresh, size_of }
 import ../rules/camera { extent, top_left }
 import ../state/field
+import ../state/notes
 import ../state/viewport
 
 pub view Overview() {
   var is_held = false
 
   task repaint {
-    restart on viewport.frame, field.number
+    restart on viewport.frame, field.number, notes.marks
 
     await next_draw()
     paint()
@@ -37,5 +38,5 @@ fn slide_to(event: PointerEvent) {
 fn paint() {
   canvas = document.element("canvas#overview")
   pen = fresh(canvas, size_of(canvas)) else return
-  paint_overview(pen, size_of(canvas), viewport.frame, field.prints)
+  paint_overview(pen, size_of(canvas), viewport.frame, field.prints, notes.marks)
 }

@@ -2,17 +2,19 @@
 import browser
 import extra/gestures
 import extra/zoomable/buttons { Buttons }
-import ../paint/pen { fresh, size_of }
-import ../paint/prints { paint_slab }
+import ../paint/pen { fresh, on_shelf, size_of }
+import ../paint/prints { paint_prints }
+import ../paint/chalk { paint_trail }
 import ../rules/camera { most_zoom }
 import ../state/field
+import ../state/hand
+import ../state/notes
+import ../state/pointer
 import ../state/viewport
 
 pub view Rock() {
-  var pointers = gestures.Pointers.new()
-
   task repaint {
-    restart on viewport.frame, field.number
+    restart on viewport.frame, field.number, notes.marks, hand.swept
 
     await next_draw()
     paint()
@@ -25,10 +27,11 @@ pub view Rock() {
       tabindex="0"
       aria-label="The shelf of footprints"
       on.mount={ResizeObserver(_ => viewport.resize(size_of(element))).observe(element)}
-      on.pointerdown={if event.button == 0 { @pointers.press(event) }}
-      on.pointermove={if @pointers.move(event) is some(motion) { viewport.follow(motion) }}
-      on.pointerup={@pointers.lift(event)}
-      on.pointercancel={@pointers.cancel(event)}
+      class.over-print={pointer.is_over_print}
+      on.pointerdown={pointer.press(event)}
+      on.pointermove={pointer.move(event)}
+      on.pointerup={pointer.lift(event)}
+      on.pointercancel={pointer.cancel(event)}
       on.wheel.prevent={turn_wheel(event)}
       on.keydown={press_key(event)}
     ></canvas>
@@ -43,7 +46,15 @@ pub view Rock() {
 fn paint() {
   canvas = document.element("canvas#rock")
   pen = fresh(canvas, viewport.frame.size) else return
-  paint_slab(pen, viewport.frame, field.ground, field.slab)
+  var marks = copy notes.marks
+  marks.sweep(hand.swept, hand.chalk)
+  pixel = 1.0 / viewport.frame.scale()
+  on_shelf(pen, viewport.frame, () => {
+    field.ground.paint(pen, field.slab.pools)
+    for (tag, trail) in notes.trails { paint_trail(pen, trail, tag, pixel) }
+    paint_prints(pen, viewport.frame, field.prints, marks)
+    field.ground.paint_grain(pen, pixel)
+  })
 }
 
 // Until it's zoomed in, the shelf only moves sideways, so any wheel moves it that way.

@@ -1,0 +1,50 @@
+// What the visitor has written down about one shelf. Prints go by their positions in the slab.
+import json { Json }
+
+pub table Tag | title: Str | color: Literal {
+  red         | "Red"      | "#ff6a55"
+  blue        | "Blue"     | "#52b6ff"
+  yellow      | "Yellow"   | "#ffe14d"
+  green       | "Green"    | "#5fe08b"
+  violet      | "Violet"   | "#cf8bff"
+  white       | "White"    | "#ffffff"
+}
+
+pub Tag is Json
+
+pub data Marks { tags: Map<Size, Tag> = Map() }
+pub Marks is Json
+
+pub data Notebook { marks: Marks = Marks {} }
+pub Notebook is Json
+
+// Gives a print the tag, or takes the tag off if the print has it already.
+pub fn Marks.toggle(edit self, print: Size, tag: Tag) {
+  claim @tags.get(print) == (if (old @tags).get(print) == tag { none } else { some(tag) })
+  claim every other: Size { other == print or @tags.get(other) == (old @tags).get(other) }
+
+  if @tags.get(print) == tag { _ = @tags.swap_remove(print) } else { @tags[print] = tag }
+}
+
+// A sweep is a rough gesture, so it never changes a tag that's already there.
+pub fn Marks.sweep(edit self, prints: [Size], tag: Tag) {
+  claim every print, earlier in old @tags { @tags.get(print) == earlier }
+  claim every print in prints { (old @tags).has(print) or @tags.get(print) == tag }
+
+  for print in prints {
+    if not @tags.has(print) { @tags[print] = tag }
+  }
+}
+
+pub fn Marks.tagged(self, tag: Tag) -> List<Size> {
+  @tags.keys().filter(print => @tags.get(print) == tag).sorted()
+}
+
+// Saved marks may have been edited by hand, so this drops any that aren't on a print.
+pub fn Marks.within(self, print_count: Size) -> Marks {
+  claim every print, _ in result.tags { print < print_count }
+
+  var marks = copy self
+  marks.tags.retain((print, _) => print < print_count)
+  marks
+}

@@ -1,0 +1,48 @@
+// The notebook for the open shelf. Every shelf's is kept in the browser.
+import json { Json }
+import storage
+import extra/undo
+import ../rules/notebook { Marks, Notebook, Tag }
+import ../rules/trail { Trail }
+import ./field
+
+data Notebooks { by_shelf: Map<Int, Notebook> = Map() }
+Notebooks is Json
+
+var history = undo.History<Marks>.new()
+
+live saved = storage.slot("notebooks", Notebooks {}, on.outside_change: @history.clear())
+live open_notebook = @saved.value.by_shelf.get(field.number) else Notebook {}
+
+pub live marks = @open_notebook.marks.within(field.prints.size)
+pub live can_undo = @history.can_undo()
+
+pub live trails: List<(Tag, Trail)> = Tag.all.filter_map(tag => {
+  some((tag, try trail.follow(field.prints, @marks.tagged(tag))))
+})
+
+// Undo mustn't carry one shelf's marks to another.
+task forget_history {
+  restart on field.number
+
+  @history.clear()
+}
+
+// Makes a change that Undo takes back as one.
+pub fn mark(change: fn(edit Marks)) {
+  var changed = copy @marks
+  @history.change(edit changed, change)
+  save_marks(changed)
+}
+
+pub fn take_back() {
+  var earlier = copy @marks
+  if @history.undo(edit earlier) { save_marks(earlier) }
+}
+
+fn save_marks(new_marks: Marks) { write(book => book.marks = new_marks) }
+
+fn write(change: pure fn(edit Notebook)) {
+  shelf = field.number
+  @saved.change(all => change(edit all.by_shelf.get_or_insert(shelf, Notebook {})))
+}

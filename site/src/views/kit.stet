@@ -1,0 +1,57 @@
+// The tools that the visitor works with.
+import icons { Icon }
+import ../rules/notebook { Tag }
+import ../state/hand
+import ../state/notes
+
+pub view Kit() {
+  <section class="kit" aria-label="Tools">
+    <header>
+      <h2>"Tag"</h2>
+      <button class="ghost small end" disabled={not notes.can_undo} on.click={notes.take_back()}>
+        <Icon name={icons.undo_2}/>"Undo"
+      </button>
+    </header>
+    <Chalks/>
+  </section>
+}
+
+view Chalks() {
+  <div class="chalks" role="group" aria-label="Chalk">
+    for tag in Tag.all {
+      count = notes.marks.tagged(tag).size
+      <button
+        class="plain chalk"
+        style.background-color={tag.color}
+        aria-label="{tag.title} chalk"
+        aria-pressed={tag == hand.chalk}
+        on.click={hand.choose_chalk(tag)}
+      >
+        if count > 0 { "{count}" }
+      </button>
+    }
+    <button
+      class="ghost small end"
+      disabled={notes.marks.tagged(hand.chalk).is_empty()}
+      on.click={hand.rub_out()}
+    >
+      "Rub out {hand.chalk.name}"
+    </button>
+  </div>
+  <p id="chalk-note" role="status">{chalk_note()}</p>
+}
+
+fn chalk_note() -> Text {
+  count = notes.marks.tagged(hand.chalk).size
+  if count == 0 {
+    return "Give each animal a color. Click its prints, or drag from one along its track. "
+      + "Drag bare rock to move along the shelf."
+  }
+
+  (_, trail) = notes.trails.first_where(((tag, _)) => tag == hand.chalk)
+    else return "Hollows don’t say who made them. Tag a clear print of this animal too."
+  summary = "{count.with_noun("print", "prints")} tagged as one {trail.animal.species.title}’s."
+  if trail.steps.size == count { return summary }
+  filled_in = (trail.steps.size - count).with_noun("more step", "more steps")
+  "{summary} Left and right alternate, so the gaps call for {filled_in}, shown dotted."
+}

@@ -1,0 +1,75 @@
+import test_tabs
+import ../rules/dig { Dig }
+import ../visitor {
+  ball_of, click_print, color_of, go_to, hunter, open_shelf, point_to, rock, steps_in_a_row,
+  text_of,
+}
+
+with test_tabs
+
+test "a click tags a print, another color replaces it, and the same color takes it off" {
+  tab = open_shelf()
+  print = steps_in_a_row(Dig(1).slab, hunter, :stalking, 1)[0]
+  camera = go_to(tab, print.place())
+  bare = color_of(tab, camera, ball_of(print))
+
+  click_print(tab, print)
+  expect text_of(tab, "#chalk-note") == "1 print tagged as one Sicklejaw’s."
+  expect color_of(tab, camera, ball_of(print)).r > 200
+  tab.click("Blue chalk")
+  click_print(tab, print)
+  expect color_of(tab, camera, ball_of(print)).b > 180
+  expect tab.texts("Red chalk") == [""] and tab.texts("Blue chalk") == ["1"]
+  click_print(tab, print)
+  expect color_of(tab, camera, ball_of(print)) == bare
+}
+
+test "two prints of one foot call for a step between them" {
+  tab = open_shelf()
+  prints = steps_in_a_row(Dig(1).slab, hunter, :stalking, 3)
+  for print in [prints[0], prints[2]] { click_print(tab, print) }
+  expect text_of(tab, "#chalk-note").ends_with("the gaps call for 1 more step, shown dotted.")
+}
+
+test "a drag along a track tags it, and Undo takes back the drag or a rubbing out as one" {
+  tab = open_shelf()
+  prints = steps_in_a_row(Dig(1).slab, hunter, :stalking, 3)
+  camera = go_to(tab, prints[1].place())
+  point_to(tab, camera, ball_of(prints[0]))
+  tab.pointer_down()
+  for print in prints { point_to(tab, camera, ball_of(print)) }
+  tab.pointer_up()
+  expect tab.texts("Red chalk") == ["3"]
+
+  tab.click("Rub out red")
+  expect tab.texts("Red chalk") == [""]
+  tab.click("Undo")
+  expect tab.texts("Red chalk") == ["3"]
+  tab.click("Undo")
+  expect tab.texts("Red chalk") == [""] and tab.is_disabled("Undo")
+}
+
+test "a finger's drag tags nothing if it's canceled, or turns into a pinch" {
+  tab = open_shelf(has_touch: true)
+  prints = steps_in_a_row(Dig(1).slab, hunter, :stalking, 2)
+  camera = go_to(tab, prints[0].place())
+  (from, to) = (camera.pixel_of(ball_of(prints[0])), camera.pixel_of(ball_of(prints[1])))
+  for (ending, tagged) in [("cancel", ""), ("pinch", ""), ("lift", "2")] {
+    tab.finger_down(rock, from.x, from.y)
+    tab.finger_move(rock, to.x, to.y)
+    if ending == "pinch" {
+      tab.finger_down(rock, 50.0, 50.0, finger: 2)
+      tab.finger_up(finger: 2)
+    }
+
+    if ending == "cancel" { tab.cancel_touch() } else { tab.finger_up() }
+    expect tab.texts("Red chalk") == [tagged]
+  }
+}
+
+test "tags outlast a reload" {
+  tab = open_shelf()
+  click_print(tab, steps_in_a_row(Dig(1).slab, hunter, :stalking, 1)[0])
+  tab.reload()
+  expect tab.texts("Red chalk") == ["1"]
+}
