@@ -86,3 +86,14 @@ body { background: var(--ink) }
 }
 
 .chalk[aria-pressed="true"] { box-shadow: 0 0 0 2px var(--slate), 0 0 0 4px var(--bone) }
+
+.desk > .lens { align-items: center; justify-content: center; gap: 0.5rem; text-align: center }
+
+#lens {
+  flex: none;
+  width: 8rem;
+  height: 8rem;
+  border-radius: 50%;
+  background: radial-gradient(circle at 35% 30%, #5b5041, #2f281f 70%);
+  box-shadow: 0 0 0 3px #a9834a, 0 4px 14px 3px #0008;
+}

@@ -1,3 +1,4 @@
+import ./views/lens { Lens }
 import ./views/kit { Kit }
 import ./views/overview { Overview }
 import ./views/rock { Rock }
@@ -10,7 +11,7 @@ view Page() {
     <div class="study">
       <Rock/>
       <Overview/>
-      <div class="desk"><Kit/></div>
+      <div class="desk"><Kit/><Lens/></div>
     </div>
   </main>
 }

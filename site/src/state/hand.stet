@@ -7,9 +7,15 @@ pub var chalk = Tag.red
 // The prints that a drag has passed over. They're tagged when it ends.
 pub var swept: List<Size> = []
 
+// The print that's under the lens.
+pub var inspected: Size? = none
+
+pub fn inspect(print: Size) { @inspected = print }
+
 pub fn choose_chalk(tag: Tag) { @chalk = tag }
 
 pub fn touch(print: Size) {
+  inspect(print)
   tag = @chalk
   notes.mark(marks => marks.toggle(print, tag))
 }

@@ -42,7 +42,11 @@ pub fn cancel(event: PointerEvent) {
   hand.drop_sweep()
 }
 
-fn hover(pixel: Point) { @is_over_print = print_at(pixel, click_slack) is not none }
+fn hover(pixel: Point) {
+  found = print_at(pixel, click_slack)
+  @is_over_print = found is not none
+  if found is some(print) { hand.inspect(print) }
+}
 
 // A quick drag reports few positions, so this also tries those in between.
 fn sweep_along(motion: gestures.Motion) {

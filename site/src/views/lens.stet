@@ -1,0 +1,57 @@
+// A close look at the print that was last pointed at.
+import browser
+import ../paint/pen { fresh, on_shelf, size_of }
+import ../paint/prints { paint_prints }
+import ../rules/camera { Camera }
+import ../rules/print { Print }
+import ../state/field
+import ../state/hand
+import ../state/notes
+
+// Every print gets the same zoom, so that sizes can be compared by eye.
+const lens_zoom = 9.5
+
+pub view Lens() {
+  task repaint {
+    restart on hand.inspected, notes.marks
+
+    await next_draw()
+    paint()
+  }
+
+  <section class="lens" aria-label="Hand lens">
+    <canvas id="lens" role="img" aria-label="The print, enlarged"></canvas>
+    <div id="lens-note" aria-live="polite">
+      if hand.inspected is some(index) {
+        <Description print={field.prints[index]}/>
+      } else {
+        <h2>"Hand lens"</h2>
+        <p class="muted">"Point at a print to look closely."</p>
+      }
+    </div>
+  </section>
+}
+
+view Description(print: Print) {
+  centimeters = (100.0 * print.length).to_fixed(0)
+
+  if print.foot is some(foot) {
+    <h2>{foot.species.title}</h2>
+    <p class="muted">"A {foot.side.name} foot, {centimeters} cm long"</p>
+  } else {
+    <h2>"A worn hollow"</h2>
+    <p class="muted">"Its toes are gone. About {centimeters} cm"</p>
+  }
+}
+
+fn paint() {
+  canvas = document.element("canvas#lens")
+  pen = fresh(canvas, size_of(canvas)) else return
+  index = hand.inspected else return
+  close_up = Camera { center: field.prints[index].place(), zoom: lens_zoom, size: size_of(canvas) }
+  on_shelf(pen, close_up, () => {
+    field.ground.paint(pen, field.slab.pools)
+    paint_prints(pen, close_up, field.prints, notes.marks)
+    field.ground.paint_grain(pen, 1.0 / close_up.scale())
+  })
+}
