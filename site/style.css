@@ -97,3 +97,30 @@ body { background: var(--ink) }
   background: radial-gradient(circle at 35% 30%, #5b5041, #2f281f 70%);
   box-shadow: 0 0 0 3px #a9834a, 0 4px 14px 3px #0008;
 }
+
+.figures { display: flex; justify-content: space-between; gap: 1rem; margin: 0 0 0.6rem }
+.figures dt { color: var(--muted-foreground); font-size: 0.8rem }
+.figures dd { margin: 0; font: 1.6rem / 1.15 var(--font-heading) }
+.lift { align-self: start }
+
+.gauge {
+  position: relative;
+  display: flex;
+  justify-content: space-between;
+  padding: 0 0.6rem;
+  border-radius: 1rem;
+  background: linear-gradient(90deg, #a8ece0 50%, #ff9d3c 50%);
+  color: var(--ink);
+  font-size: 0.72rem;
+  font-weight: 600;
+}
+
+.gauge i {
+  position: absolute;
+  inset-block: -4px;
+  width: 8px;
+  margin-left: -4px;
+  border: 2px solid var(--slate);
+  border-radius: 4px;
+  background: #fff;
+}

@@ -12,7 +12,10 @@ pub table Tag | title: Str | color: Literal {
 
 pub Tag is Json
 
-pub data Marks { tags: Map<Size, Tag> = Map() }
+pub data Tape { from: Size, to: Size }
+pub Tape is Json
+
+pub data Marks { tags: Map<Size, Tag> = Map(), tapes: List<Tape> = [] }
 pub Marks is Json
 
 pub data Notebook { marks: Marks = Marks {} }
@@ -36,6 +39,11 @@ pub fn Marks.sweep(edit self, prints: [Size], tag: Tag) {
   }
 }
 
+pub fn Marks.lay(edit self, tape: Tape) {
+  is_there = @tapes.has(tape) or @tapes.has(Tape { from: tape.to, to: tape.from })
+  if not is_there { @tapes.push(tape) }
+}
+
 pub fn Marks.tagged(self, tag: Tag) -> List<Size> {
   @tags.keys().filter(print => @tags.get(print) == tag).sorted()
 }
@@ -46,5 +54,6 @@ pub fn Marks.within(self, print_count: Size) -> Marks {
 
   var marks = copy self
   marks.tags.retain((print, _) => print < print_count)
+  marks.tapes.retain(tape => max(tape.from, tape.to) < print_count)
   marks
 }

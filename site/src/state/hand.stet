@@ -1,8 +1,17 @@
 // What the visitor has in her hand, and what it does to the prints that she touches.
-import ../rules/notebook { Tag }
+import ../rules/notebook { Tag, Tape }
+import ../rules/tape { read_tape }
+import ./field
 import ./notes
 
+pub type Tool = tag | measure
+
+pub var tool = Tool.tag
 pub var chalk = Tag.red
+
+// Where a tape that's half laid begins, and the one that was laid last.
+pub var tape_start: Size? = none
+pub var last_tape: Tape? = none
 
 // The prints that a drag has passed over. They're tagged when it ends.
 pub var swept: List<Size> = []
@@ -12,12 +21,49 @@ pub var inspected: Size? = none
 
 pub fn inspect(print: Size) { @inspected = print }
 
-pub fn choose_chalk(tag: Tag) { @chalk = tag }
+pub fn choose_tool(chosen: Tool) {
+  let_go()
+  @tool = chosen
+}
+
+pub fn choose_chalk(tag: Tag) {
+  choose_tool(:tag)
+  @chalk = tag
+}
+
+// Drops whatever is half done.
+pub fn let_go() { (@tape_start, @last_tape, @swept) = (none, none, []) }
+
+pub fn undo() {
+  let_go()
+  notes.take_back()
+}
 
 pub fn touch(print: Size) {
   inspect(print)
   tag = @chalk
-  notes.mark(marks => marks.toggle(print, tag))
+  match @tool {
+    :tag => notes.mark(marks => marks.toggle(print, tag))
+    :measure => pin_tape(print)
+  }
+}
+
+// Only a tape that spans a stride is left on the rock.
+fn pin_tape(print: Size) {
+  from = @tape_start.take() else {
+    (@tape_start, @last_tape) = (print, none)
+    return
+  }
+
+  if from == print { return }
+  tape = Tape { from, to: print }
+  @last_tape = tape
+  if read_tape(field.prints, from, print) is :stride(_) { notes.mark(marks => marks.lay(tape)) }
+}
+
+pub fn lift_tapes() {
+  let_go()
+  notes.mark(marks => marks.tapes.clear())
 }
 
 pub fn sweep_over(print: Size) {

@@ -3,16 +3,27 @@ import icons { Icon }
 import ../rules/notebook { Tag }
 import ../state/hand
 import ../state/notes
+import ./measure { Measure }
 
 pub view Kit() {
   <section class="kit" aria-label="Tools">
     <header>
-      <h2>"Tag"</h2>
-      <button class="ghost small end" disabled={not notes.can_undo} on.click={notes.take_back()}>
+      <div class="segmented" role="group" aria-label="Tool">
+        <button aria-pressed={hand.tool == :tag} on.click={hand.choose_tool(:tag)}>
+          <Icon name={icons.footprints}/>"Tag"
+        </button>
+        <button aria-pressed={hand.tool == :measure} on.click={hand.choose_tool(:measure)}>
+          <Icon name={icons.ruler}/>"Measure"
+        </button>
+      </div>
+      <button class="ghost small end" disabled={not notes.can_undo} on.click={hand.undo()}>
         <Icon name={icons.undo_2}/>"Undo"
       </button>
     </header>
-    <Chalks/>
+    match hand.tool {
+      :tag => <Chalks/>
+      :measure => <Measure/>
+    }
   </section>
 }
 

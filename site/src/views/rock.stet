@@ -2,10 +2,12 @@
 import browser
 import extra/gestures
 import extra/zoomable/buttons { Buttons }
-import ../paint/pen { fresh, on_shelf, size_of }
+import ../paint/pen { Pen, fresh, on_shelf, size_of }
 import ../paint/prints { paint_prints }
 import ../paint/chalk { paint_trail }
-import ../rules/camera { most_zoom }
+import ../rules/camera { Camera, most_zoom }
+import ../rules/notebook { Tape }
+import ../paint/labels { paint_distances, paint_ring, paint_tape }
 import ../state/field
 import ../state/hand
 import ../state/notes
@@ -14,7 +16,13 @@ import ../state/viewport
 
 pub view Rock() {
   task repaint {
-    restart on viewport.frame, field.number, notes.marks, hand.swept
+    restart on viewport.frame,
+      field.number,
+      notes.marks,
+      hand.swept,
+      hand.inspected,
+      hand.tape_start,
+      hand.last_tape
 
     await next_draw()
     paint()
@@ -55,6 +63,21 @@ fn paint() {
     paint_prints(pen, viewport.frame, field.prints, marks)
     field.ground.paint_grain(pen, pixel)
   })
+
+  paint_tools(pen, viewport.frame)
+}
+
+fn paint_tools(pen: Pen, frame: Camera) {
+  paint_distances(pen, frame)
+  for tape in notes.marks.tapes { paint_tape(pen, frame, field.prints, tape) }
+  if hand.last_tape is some(tape) { paint_tape(pen, frame, field.prints, tape) }
+  if hand.inspected is some(print) { paint_ring(pen, frame, field.prints[print]) }
+  if hand.tape_start is some(from) {
+    paint_ring(pen, frame, field.prints[from])
+    if hand.inspected is some(to) and to != from {
+      paint_tape(pen, frame, field.prints, Tape { from, to })
+    }
+  }
 }
 
 // Until it's zoomed in, the shelf only moves sideways, so any wheel moves it that way.
