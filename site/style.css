@@ -124,3 +124,22 @@ body { background: var(--ink) }
   border-radius: 4px;
   background: #fff;
 }
+
+.rock canvas.answering { cursor: crosshair }
+.questions { outline: none }
+.questions header { gap: 0.3rem; min-height: 1.9rem }
+.choices { display: flex; flex-wrap: wrap; align-items: center; gap: 0.5rem; margin-top: auto }
+
+.pip {
+  display: grid;
+  place-content: center;
+  width: 1.7rem;
+  height: 1.7rem;
+  border: 1px solid #5a4d3e;
+  border-radius: 50%;
+  font-size: 0.8rem;
+}
+
+.pip.right { background: #2f6a45 }
+.pip.wrong { background: #7d332b }
+.pip[aria-current] { border: 2px solid var(--ochre); font-weight: 700 }

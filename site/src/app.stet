@@ -1,7 +1,11 @@
+import ./state/asking
+import ./views/questions { Questions }
 import ./views/lens { Lens }
 import ./views/kit { Kit }
 import ./views/overview { Overview }
 import ./views/rock { Rock }
+
+task begin { asking.open(0) }
 
 view Page() {
   <main class="dig dark">
@@ -11,7 +15,7 @@ view Page() {
     <div class="study">
       <Rock/>
       <Overview/>
-      <div class="desk"><Kit/><Lens/></div>
+      <div class="desk"><Kit/><Lens/><Questions/></div>
     </div>
   </main>
 }

@@ -1,4 +1,4 @@
-// Tapes and rings, which are drawn in pixels so that they keep their size at any zoom.
+// Tapes, flags and rings, which are drawn in pixels so that they keep their size at any zoom.
 import browser
 import ../rules/animal { Gait }
 import ../rules/camera { Camera }
@@ -7,7 +7,7 @@ import ../rules/plane { Point, Pose }
 import ../rules/print { Print }
 import ../rules/shelf
 import ../rules/tape { read_tape }
-import ./pen { Pen, circle, fill, line, stroke }
+import ./pen { Pen, circle, fill, line, polygon, stroke }
 
 const ink = "#1b1713"
 const bone = "#fff6e4"
@@ -39,6 +39,23 @@ pub fn paint_ring(pen: Pen, camera: Camera, print: Print, color: Str = bone) {
   ring = circle(camera.pixel_of(print.place()), 0.6 * print.length * camera.scale() + 4.0)
   stroke(pen, ring, "{ink}90", 4.5)
   stroke(pen, ring, color, 2.2)
+}
+
+pub fn paint_flag(pen: Pen, foot: Point, letter: Str, height: F64 = 44.0) {
+  top = foot - Point(0.0, height)
+  cloth = polygon([
+    top,
+    top + Point(27.0, 0.0),
+    top + Point(21.0, 9.0),
+    top + Point(27.0, 18.0),
+    top + Point(0.0, 18.0),
+  ])
+  stroke(pen, line([foot, foot + Point(0.5, 0.3) * height]), "{ink}40", 2.5)
+  fill(pen, cloth, "#c8185a")
+  stroke(pen, cloth, bone, 1.2)
+  stroke(pen, line([foot, top]), ink, 3.5)
+  stroke(pen, line([foot, top]), bone, 1.5)
+  write(pen, top + Point(11.0, 9.0), letter, "#fff")
 }
 
 // Surveyors have marked off the shelf along the river's edge.

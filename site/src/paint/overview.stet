@@ -4,6 +4,7 @@ import ../rules/camera { Camera, extent, top_left }
 import ../rules/notebook { Marks }
 import ../rules/plane { Point }
 import ../rules/print { Print }
+import ./labels { paint_flag }
 import ./pen { Pen, circle, fill }
 
 pub fn paint_overview(pen: Pen, size: Point, camera: Camera, prints: [Print], marks: Marks) {
@@ -27,6 +28,10 @@ pub fn paint_overview(pen: Pen, size: Point, camera: Camera, prints: [Print], ma
   pen.stroke_style = "#fff6e4"
   pen.line_width = 2
   pen.stroke_rect(left + 1.0, 1, right - left - 2.0, size.y - 2.0)
+}
+
+pub fn paint_overview_flag(pen: Pen, size: Point, letter: Str, place: Point) {
+  paint_flag(pen, Point(pixel_of(place, size).x, size.y - 5.0), letter, height: size.y - 10.0)
 }
 
 fn pixel_of(place: Point, size: Point) -> Point {

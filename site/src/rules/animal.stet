@@ -1,4 +1,5 @@
 // The invented animals, and how their strides go with their speeds. They all walk on two legs.
+import json { Json }
 
 // `foot_length` is a full-grown animal's, in meters. `straddle` is how far each foot lands from the
 // middle of the track, in foot lengths.
@@ -12,6 +13,7 @@ pub table Species | title: Str   | foot_length: F64 | straddle: F64 {
 pub data Animal { species: Species, foot_length: F64 }
 
 pub type Side = left | right
+pub Side is Json
 
 pub fn Side.other(self) -> Side {
   claim result != self
@@ -25,6 +27,7 @@ pub fn Side.sign(self) -> F64 {
 }
 
 pub type Gait = walking | running
+pub Gait is Json
 
 // A stride runs from one print to the next of the same foot, and is a run if it's more than this
 // many foot lengths. That's twice the height of the hip.

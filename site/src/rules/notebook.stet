@@ -1,5 +1,6 @@
 // What the visitor has written down about one shelf. Prints go by their positions in the slab.
 import json { Json }
+import ./question { Answer }
 
 pub table Tag | title: Str | color: Literal {
   red         | "Red"      | "#ff6a55"
@@ -18,7 +19,8 @@ pub Tape is Json
 pub data Marks { tags: Map<Size, Tag> = Map(), tapes: List<Tape> = [] }
 pub Marks is Json
 
-pub data Notebook { marks: Marks = Marks {} }
+// `guesses` go by the positions of their questions.
+pub data Notebook { marks: Marks = Marks {}, guesses: Map<Size, Answer> = Map() }
 pub Notebook is Json
 
 // Gives a print the tag, or takes the tag off if the print has it already.

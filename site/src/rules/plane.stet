@@ -17,6 +17,12 @@ pub fn Point.turned(self, angle: F64) -> Point {
   Point(@x * cos - @y * sin, @x * sin + @y * cos)
 }
 
+pub fn middle_of(points: [Point]) -> Point {
+  require not points.is_empty()
+
+  Point(points.sum(point => point.x), points.sum(point => point.y)) / F64(points.size)
+}
+
 // The shortest turn from one heading to another, which is positive to the right.
 pub fn turn_between(from: F64, to: F64) -> F64 { (to - from + pi).floor_mod(tau) - pi }
 

@@ -1,7 +1,9 @@
 // What the page can ask. A question names an animal by flagging one of its prints, and every number
 // here but a count is a print's position in the slab.
+import json { Json }
 import ./animal { Gait, Side }
 import ./plane { Point }
+import ./print { Print }
 
 pub type Question =
   | gait(Size)                     // Was it walking or running as it left this print?
@@ -17,7 +19,10 @@ pub table Flag | letter: Str {
   b            | "B"
 }
 
+pub Flag is Json
+
 pub type Answer = gait(Gait) | side(Side) | flag(Flag) | print(Size) | count(Size)
+pub Answer is Json
 
 // An answer, with the prints that show it.
 pub data Finding { answer: Answer, evidence: List<Size> }
@@ -36,6 +41,17 @@ pub fn Question.flags(self) -> List<Size> {
     :order(a, b) | :faster(a, b) => [a, b]
     :headcount => []
   }
+}
+
+// Where the flags stand, and what's written on each.
+pub fn Question.markers(self, prints: [Print]) -> List<(Text, Point)> {
+  var markers = List<(Text, Point)>()
+  for index, print in @flags() {
+    markers.push((Flag.all[index].letter, prints[print].place()))
+  }
+
+  if self is :lost_foot(_, place) { markers.push(("?", place)) }
+  markers
 }
 
 // A question that has no choices is answered by pointing at a print.

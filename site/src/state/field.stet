@@ -6,6 +6,7 @@ import ../rules/dig { Dig, DigNumber }
 pub live number: DigNumber = DigNumber.of(router.query("shelf")?.to_int() else 1) else 1
 live open_dig = Dig(@number)
 pub live slab = @open_dig.slab
+pub live puzzles = @open_dig.puzzles
 pub live prints = @slab.prints
 
 pub var ground = Riverbed(7)

@@ -1,6 +1,7 @@
 // What the visitor has in her hand, and what it does to the prints that she touches.
 import ../rules/notebook { Tag, Tape }
 import ../rules/tape { read_tape }
+import ./asking
 import ./field
 import ./notes
 
@@ -8,6 +9,9 @@ pub type Tool = tag | measure
 
 pub var tool = Tool.tag
 pub var chalk = Tag.red
+
+// Whether the next print that she touches is her answer to a question.
+pub var is_answering = false
 
 // Where a tape that's half laid begins, and the one that was laid last.
 pub var tape_start: Size? = none
@@ -32,7 +36,11 @@ pub fn choose_chalk(tag: Tag) {
 }
 
 // Drops whatever is half done.
-pub fn let_go() { (@tape_start, @last_tape, @swept) = (none, none, []) }
+pub fn let_go() {
+  (@tape_start, @last_tape, @swept, @is_answering) = (none, none, [], false)
+}
+
+pub fn toggle_answering() { (@is_answering, @tape_start) = (not @is_answering, none) }
 
 pub fn undo() {
   let_go()
@@ -41,6 +49,12 @@ pub fn undo() {
 
 pub fn touch(print: Size) {
   inspect(print)
+  if @is_answering {
+    @is_answering = false
+    asking.answer(:print(print))
+    return
+  }
+
   tag = @chalk
   match @tool {
     :tag => notes.mark(marks => marks.toggle(print, tag))

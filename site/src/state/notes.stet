@@ -4,6 +4,7 @@ import storage
 import extra/undo
 import ../rules/notebook { Marks, Notebook, Tag }
 import ../rules/trail { Trail }
+import ../rules/question { Answer }
 import ./field
 
 data Notebooks { by_shelf: Map<Int, Notebook> = Map() }
@@ -15,6 +16,7 @@ live saved = storage.slot("notebooks", Notebooks {}, on.outside_change: @history
 live open_notebook = @saved.value.by_shelf.get(field.number) else Notebook {}
 
 pub live marks = @open_notebook.marks.within(field.prints.size)
+pub live guesses = @open_notebook.guesses
 pub live can_undo = @history.can_undo()
 
 pub live trails: List<(Tag, Trail)> = Tag.all.filter_map(tag => {
@@ -38,6 +40,11 @@ pub fn mark(change: fn(edit Marks)) {
 pub fn take_back() {
   var earlier = copy @marks
   if @history.undo(edit earlier) { save_marks(earlier) }
+}
+
+// Only the first guess at a question counts.
+pub fn record_guess(question: Size, guess: Answer) {
+  write(book => if not book.guesses.has(question) { book.guesses[question] = guess })
 }
 
 fn save_marks(new_marks: Marks) { write(book => book.marks = new_marks) }

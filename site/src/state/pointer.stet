@@ -19,7 +19,9 @@ pub fn press(event: PointerEvent) {
 
   // A second finger turns a sweep into a pinch.
   hand.drop_sweep()
-  if @pointers.count() == 1 and hand.tool == :tag { sweep_at(Point(event.x, event.y)) }
+  if @pointers.count() == 1 and hand.tool == :tag and not hand.is_answering {
+    sweep_at(Point(event.x, event.y))
+  }
 }
 
 pub fn move(event: PointerEvent) {

@@ -1,13 +1,16 @@
 // Where the visitor is looking.
 import extra/gestures { Motion }
 import ../rules/camera { Camera }
-import ../rules/plane { Point }
+import ../rules/plane { Point, middle_of }
+
+const glide_ms = 600.0
 
 pub var frame = Camera {}
 
 pub fn resize(size: Point) { @frame.resize(size) }
 
 pub fn follow(motion: Motion) {
+  glide_to.stop()
   to = Point(motion.x, motion.y)
   @frame.drag(to - Point(motion.dx, motion.dy), to, motion.scale)
 }
@@ -17,6 +20,31 @@ pub fn zoom_by(growth: F64) {
 }
 
 pub fn slide_to(x: F64) {
+  glide_to.stop()
   place = Point(x, @frame.center.y)
+  @frame.look_at(place)
+}
+
+// Brings the places into view, or just the first if they don't all fit.
+pub fn show(places: [Point]) {
+  first = places.first() else return
+  var aim = copy @frame
+  aim.look_at(middle_of(places))
+  glide_to(if places.all(place => aim.shows(place, margin: -0.5)) { aim.center } else { first })
+}
+
+action glide_to(place: Point) {
+  restart if running
+
+  if not Window.matches_media("(prefers-reduced-motion: reduce)") {
+    from = copy @frame.center
+    start = await Window.next_frame()
+    var progress = 0.0
+    while progress < 1.0 {
+      @frame.look_at(from.toward(place, 1.0 - (1.0 - progress).powi(3)))
+      progress = (await Window.next_frame() - start) / glide_ms
+    }
+  }
+
   @frame.look_at(place)
 }

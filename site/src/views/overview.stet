@@ -1,8 +1,9 @@
 // A strip that shows the whole shelf, and moves the large picture along it.
 import browser
-import ../paint/overview { paint_overview }
+import ../paint/overview { paint_overview, paint_overview_flag }
 import ../paint/pen { fresh, size_of }
 import ../rules/camera { extent, top_left }
+import ../state/asking
 import ../state/field
 import ../state/notes
 import ../state/viewport
@@ -11,7 +12,7 @@ pub view Overview() {
   var is_held = false
 
   task repaint {
-    restart on viewport.frame, field.number, notes.marks
+    restart on viewport.frame, field.number, notes.marks, asking.flags
 
     await next_draw()
     paint()
@@ -39,4 +40,5 @@ fn paint() {
   canvas = document.element("canvas#overview")
   pen = fresh(canvas, size_of(canvas)) else return
   paint_overview(pen, size_of(canvas), viewport.frame, field.prints, notes.marks)
+  for (letter, place) in asking.flags { paint_overview_flag(pen, size_of(canvas), letter, place) }
 }

@@ -7,7 +7,8 @@ import ../paint/prints { paint_prints }
 import ../paint/chalk { paint_trail }
 import ../rules/camera { Camera, most_zoom }
 import ../rules/notebook { Tape }
-import ../paint/labels { paint_distances, paint_ring, paint_tape }
+import ../paint/labels { paint_distances, paint_flag, paint_ring, paint_tape }
+import ../state/asking
 import ../state/field
 import ../state/hand
 import ../state/notes
@@ -22,7 +23,9 @@ pub view Rock() {
       hand.swept,
       hand.inspected,
       hand.tape_start,
-      hand.last_tape
+      hand.last_tape,
+      asking.flags,
+      asking.evidence
 
     await next_draw()
     paint()
@@ -35,6 +38,7 @@ pub view Rock() {
       tabindex="0"
       aria-label="The shelf of footprints"
       on.mount={ResizeObserver(_ => viewport.resize(size_of(element))).observe(element)}
+      class.answering={hand.is_answering}
       class.over-print={pointer.is_over_print}
       on.pointerdown={pointer.press(event)}
       on.pointermove={pointer.move(event)}
@@ -65,6 +69,15 @@ fn paint() {
   })
 
   paint_tools(pen, viewport.frame)
+  paint_question(pen, viewport.frame)
+}
+
+fn paint_question(pen: Pen, frame: Camera) {
+  for print in asking.evidence {
+    paint_ring(pen, frame, field.prints[print], color: "#ff4f93")
+  }
+
+  for (letter, place) in asking.flags { paint_flag(pen, frame.pixel_of(place), letter) }
 }
 
 fn paint_tools(pen: Pen, frame: Camera) {

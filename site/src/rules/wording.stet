@@ -1,0 +1,92 @@
+// The questions and their answers, in words.
+import ./print { Print }
+import ./question { Answer, Finding, Flag, Question }
+import ./tape { Stride, stride_from }
+
+pub fn prompt(prints: [Print], question: Question) -> Text {
+  first = question.flags().first().map(flag => species_of(prints[flag])) else ""
+  match question {
+    :gait(_) => "Was the {first} walking or running as it left flag A?"
+    :lost_foot(_, _) => "The {first} at flag A has a print missing, at the “?”. Which foot made it?"
+    :drink(_) => "Where did the {first} at flag A stop to drink?"
+    :order(_, b) => "Which came by first, the {first} at A or the {species_of(prints[b])} at B?"
+    :bolt(_) => "Where did the {first} at flag A break into a run?"
+    :faster(_, b) =>
+      "Which left its flag faster, the {first} at A or the {species_of(prints[b])} at B?"
+    :headcount => "How many animals crossed this shelf?"
+  }
+}
+
+pub table hint(question: Question) -> Str {
+  :gait(_)         => "Choose Measure. Click the flagged print, then the same foot’s next one."
+  :lost_foot(_, _) => "Follow its track to the gap, and look at the feet on either side."
+  :drink(_)        => "The ripples are the old lake bed. Look for two feet side by side."
+  :order(_, _)     => "Follow them to where one trod on the other’s print."
+  :bolt(_)         => "Tag its track, and measure strides until you find the first that’s a run."
+  :faster(_, _)    => "Measure the stride that starts at each flag."
+  :headcount       => "No two animals have feet of the same shape and size. Tag one of each."
+}
+
+pub fn label(answer: Answer) -> Text {
+  match answer {
+    :gait(:walking) => "Walking"
+    :gait(:running) => "Running"
+    :side(:left) => "Left"
+    :side(:right) => "Right"
+    :flag(flag) => "The one at {flag.letter}"
+    :count(count) => "{count}"
+    :print(_) => "This print"
+  }
+}
+
+// How the prints show the answer.
+pub fn reason(prints: [Print], question: Question, finding: Finding) -> Text {
+  evidence = finding.evidence.map(index => prints[index])
+  match question {
+    :gait(flag) => {
+      stride = stride_at(prints, flag)
+      "It was {stride.gait().name}. That stride is {size_of(stride)}, and a run is over 8."
+    }
+    :lost_foot(_, _) => {
+      side = evidence[0].foot?.side else panic("evidence is clear")
+      "The prints before and after are both {side.name} feet, so a {side.other().name} fell between."
+    }
+    :drink(_) => "Its feet are side by side on the old shoreline, {how_far(evidence[0])}."
+    :order(_, _) => {
+      (first, second) = if finding.answer == :flag(:a) {
+        (Flag.a, Flag.b)
+      } else {
+        (Flag.b, Flag.a)
+      }
+
+      "{first.letter} came first. A print of {second.letter}’s lies on top of one of {first.letter}’s, {how_far(evidence[0])}."
+    }
+    :bolt(_) => {
+      stride = stride_at(prints, finding.evidence[0])
+      "It pushed off {how_far(evidence[0])}, where its stride jumps to {size_of(stride)}."
+    }
+    :faster(a, b) => "The strides give {speed_at(prints, a)} at A, and {speed_at(prints, b)} at B."
+    :headcount => {
+      feet = evidence.map(print => "{species_of(print)} {(100.0 * print.length).to_fixed(0)} cm")
+      "There are {feet.size} kinds of print: {feet.sorted().join(", ")}."
+    }
+  }
+}
+
+fn species_of(print: Print) -> Text {
+  print.foot?.species.title else panic("only clear prints are named")
+}
+
+fn stride_at(prints: [Print], print: Size) -> Stride {
+  stride_from(prints, print) else panic("the tracker found this stride")
+}
+
+fn size_of(stride: Stride) -> Text {
+  "{stride.length.to_fixed(1)} m, or {stride.foot_lengths().to_fixed(1)} foot lengths"
+}
+
+fn speed_at(prints: [Print], print: Size) -> Text {
+  "{stride_at(prints, print).kilometers_an_hour().to_fixed(0)} km/h"
+}
+
+fn how_far(print: Print) -> Text { "{print.place().x.to_fixed(0)} m along the shelf" }

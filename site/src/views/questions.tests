@@ -1,0 +1,55 @@
+import test_tabs { BrowserTab, css }
+import ../rules/dig { Dig }
+import ../rules/question { Answer }
+import ../rules/truth
+import ../visitor { click_print, open_shelf, text_of }
+
+with test_tabs
+
+fn give(tab: BrowserTab, dig: Dig, answer: Answer) {
+  if answer is :print(print) {
+    tab.click("Point to the place")
+    click_print(tab, dig.slab.prints[print])
+  } else {
+    tab.click(css(".choices button", text: wording.label(answer)))
+  }
+}
+
+test "what really happened is the right answer to every question" {
+  set_time_limit(120s)
+  (tab, dig) = (open_shelf(), Dig(1))
+  for index, puzzle in dig.puzzles {
+    if index > 0 { tab.click("Next question") }
+    expect text_of(tab, "#prompt") == wording.prompt(dig.slab.prints, puzzle.question)
+    give(tab, dig, truth.answer(dig.slab, puzzle.question) else panic("it happened"))
+    expect text_of(tab, "#verdict").starts_with("Right.")
+  }
+
+  expect text_of(tab, "#score") == "You read {dig.puzzles.size} of {dig.puzzles.size} right."
+  expect tab.is_disabled("Undo")
+}
+
+test "a wrong answer stands, even after a reload" {
+  set_time_limit(120s)
+  (tab, dig) = (open_shelf(), Dig(1))
+  tab.click("Question {dig.puzzles.size}")
+  give(tab, dig, :count(2))
+  expect text_of(tab, "#verdict").starts_with("Not quite. There are 6 kinds of print")
+  tab.reload()
+  expect text_of(tab, ".pip").ends_with("| ✗")
+  tab.click("Question {dig.puzzles.size}")
+  expect text_of(tab, ".choices button") == "Next question"
+  tab.click("Next question")
+  expect tab.attribute("Question 1", "aria-current") == "step"
+}
+
+test "leaving a question while pointing answers nothing" {
+  set_time_limit(120s)
+  (tab, dig) = (open_shelf(), Dig(1))
+  run = dig.puzzles.find_where(puzzle => puzzle.question is :bolt(_)) else panic("there's a run")
+  tab.click("Question {run + 1}")
+  tab.click("Point to the place")
+  tab.click("Question 1")
+  click_print(tab, dig.slab.prints[20])
+  expect tab.count(css(".pip.right, .pip.wrong")) == 0 and tab.texts("Red chalk") == ["1"]
+}
