@@ -47,6 +47,19 @@ pub fn Scene.steps_before(self, animal: Size, doings: [Doing]) -> Size? {
   @beats.first_where(beat => beat.animal == animal and doings.has(beat.doing))?.steps
 }
 
+// How long an animal stood still between two of its steps.
+pub fn Scene.time_standing(self, animal: Size, from_step: Int, to_step: Int) -> F64 {
+  own = @beats.filter(beat => beat.animal == animal)
+  var total = 0.0
+  for index, beat in own {
+    if beat.doing is :drinking | :meeting and from_step < beat.steps <= to_step {
+      total += own[index + 1].time - beat.time
+    }
+  }
+
+  total
+}
+
 fn Stage.next_due(self) -> (F64, Size)? {
   var next: (F64, Size)? = none
   for animal, turn in @turns {

@@ -2,7 +2,7 @@
 // that must have come between them. This goes only by what's in the rock.
 import ./animal { Animal, Side, Species }
 import ./chain
-import ./plane { Pose }
+import ./plane { Point, Pose }
 import ./print { Print }
 import ./tape
 
@@ -86,11 +86,20 @@ fn step_count(estimate: F64, from: Side, to: Side?) -> Int {
   if nearest == 1 or estimate > F64(nearest) { nearest + 1 } else { nearest - 1 }
 }
 
+// How far the body moves on the way to one of the steps.
+pub fn Trail.step_length(self, step: Size) -> F64 {
+  @steps[step - 1].midline(@animal).distance_to(@steps[step].midline(@animal))
+}
+
+// The point beside a step that's on the middle of the track.
+fn Step.midline(self, animal: Animal) -> Point {
+  @pose.offset(0.0, -@side.sign() * animal.species.straddle * animal.foot_length)
+}
+
 // Where a foot would fall, some share of the way from one step to another.
 fn pose_between(animal: Animal, from: Step, to: Step, share: F64, side: Side) -> Pose {
   straddle = animal.species.straddle * animal.foot_length
-  start = from.pose.offset(0.0, -from.side.sign() * straddle)
-  end = to.pose.offset(0.0, -to.side.sign() * straddle)
+  (start, end) = (from.midline(animal), to.midline(animal))
   middle = Pose { place: start.toward(end, share), heading: start.heading_to(end) }
   Pose { ..middle, place: middle.offset(0.0, side.sign() * straddle) }
 }
@@ -115,10 +124,15 @@ fn single_step(prints: [Print], line: [Print], position: Int) -> F64? {
   if is_same_foot or not shortest_step < gap < longest_step { return none }
   if not tape.prints_between(prints, from, to).is_empty() { return none }
 
-  // A long gap in the middle of a walk is several steps, and not a leap.
-  is_amid_walk =
-    [-1, 1].all(way => [1, 2].any(away => is_short(gap_before(line, position + way * away))))
-  if is_amid_walk and not is_short(gap) { none } else { gap * to.length }
+  if is_amid_walk(line, position) and not is_short(gap) { none } else { gap * to.length }
+}
+
+// A long gap is several steps, and not a leap, if the trail is a walk wherever it goes on from it.
+fn is_amid_walk(line: [Print], position: Int) -> Bool {
+  sides = [-1, 1]
+    .map(way => [1, 2].filter_map(away => gap_before(line, position + way * away)))
+    .filter(gaps => not gaps.is_empty())
+  not sides.is_empty() and sides.all(gaps => gaps.any(is_short))
 }
 
 // In foot lengths.
@@ -127,7 +141,7 @@ fn gap_before(line: [Print], position: Int) -> F64? {
   from.place().distance_to(to.place()) / to.length
 }
 
-fn is_short(gap: F64?) -> Bool { gap is some(length) and length < 1.6 * usual_step }
+fn is_short(gap: F64) -> Bool { gap < 1.6 * usual_step }
 
 // The commonest species among the clear prints, at their middle size, so a stray doesn't count.
 fn likely_maker(prints: [Print], tagged: [Size]) -> Animal? {

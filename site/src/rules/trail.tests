@@ -19,6 +19,8 @@ test "prints are joined in walking order, however they were tagged" {
 test "missing steps are filled in, with the feet alternating" {
   prints = track([0.0, 1.0, 2.0, 3.0, 4.0, 5.0, 6.0])
   expect steps_of(prints, [0, 2]) == "L0.0 r1.0 L2.0"
+  expect steps_of(prints, [0, 3, 4]) == "L0.0 r1.0 l2.0 R3.0 L4.0"
+  expect steps_of([prints[0], prints[3], prints[4]], [0, 1, 2]) == "L0.0 r1.0 l2.0 R3.0 L4.0"
   expect steps_of(prints, [0, 1, 4, 5]) == "L0.0 R1.0 l2.0 r3.0 L4.0 R5.0"
 }
 

@@ -1,0 +1,50 @@
+// The true scene, in captions.
+import ./actor { Doing }
+import ./scene { Beat, Scene }
+
+pub data Caption { time: F64, text: Text }
+
+pub fn captions(scene: Scene) -> List<Caption> {
+  var told = List<Caption>()
+  for index, beat in scene.beats {
+    before = scene.beats[..index].last_where(other => other.animal == beat.animal)
+    text = describe(scene, beat, before?.doing else :gone) else continue
+    if not told.any(caption => caption.text == text) {
+      told.push(Caption { time: beat.time, text })
+    }
+  }
+
+  told
+}
+
+// Such as "Sicklejaw", or "young Spadebill" where there are several of a species.
+pub fn name_of(scene: Scene, index: Size) -> Text {
+  animal = scene.cast[index]
+  if scene.cast.count(other => other.species == animal.species) == 1 { return animal.species.title }
+  growth = animal.foot_length / animal.species.foot_length
+  age = if growth > 0.9 { "grown" } else if growth > 0.7 { "half-grown" } else { "young" }
+  "{age} {animal.species.title}"
+}
+
+fn describe(scene: Scene, beat: Beat, was_doing: Doing) -> Text? {
+  name = name_of(scene, beat.animal)
+  herd = "{scene.cast[beat.animal].species.title}s"
+  match (was_doing, beat.doing) {
+    (:gone, :wandering) => "A {name} wanders along the shore."
+    (:chasing, :wandering) => "The {name} gives up the chase."
+    (_, :drinking) => "The {name} stops to drink."
+    (_, :meeting) if has_company(scene, beat) => "The {herd} meet."
+    (_, :stalking) => "A {name} has found their trail."
+    (_, :turning) => "The {name} sees the hunter, and turns round."
+    (_, :retreating) => "The {herd} move off."
+    (_, :chasing) => "The {name} charges."
+    (_, :fleeing) => "The {herd} flee."
+    else => none
+  }
+}
+
+fn has_company(scene: Scene, beat: Beat) -> Bool {
+  scene.beats.any(
+    other => other.animal != beat.animal and scene.doing_at(other.animal, beat.time) == :meeting
+  )
+}
