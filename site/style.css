@@ -32,7 +32,9 @@ body { background: var(--ink) }
 
 .masthead h1 { margin: 0; font-size: 1.55rem; font-weight: 500 }
 
-.study { display: flex; flex: 1; flex-direction: column; min-height: 0 }
+.masthead [role="tablist"] { margin: 0; border: 0; box-shadow: none }
+
+.room { display: flex; flex: 1; flex-direction: column; gap: 0; min-height: 0; margin: 0; padding: 0 }
 
 .rock { position: relative; flex: 1; min-height: 16rem }
 
@@ -143,3 +145,43 @@ body { background: var(--ink) }
 .pip.right { background: #2f6a45 }
 .pip.wrong { background: #7d332b }
 .pip[aria-current] { border: 2px solid var(--ochre); font-weight: 700 }
+
+.pane { position: relative; flex: 1; min-height: 13rem; margin: 0 0 2px; background: #120f0c }
+.pane canvas { position: absolute; width: 100%; height: 100% }
+
+.pane figcaption {
+  position: absolute;
+  top: 0.6rem;
+  left: 1.25rem;
+  padding: 0.15rem 0.7rem;
+  border-radius: 1rem;
+  background: #1b1713d0;
+  color: var(--bone);
+  font: 1rem var(--font-heading);
+}
+
+.veil {
+  position: absolute;
+  inset: 0;
+  display: grid;
+  place-content: center;
+  justify-items: center;
+  gap: 0.6rem;
+  padding: 1rem;
+  text-align: center;
+}
+
+.transport {
+  display: flex;
+  align-items: center;
+  gap: 0.5rem 1rem;
+  margin: 0;
+  padding: 0.7rem 1.25rem;
+  border: 0;
+  border-radius: 0;
+  background: var(--slate);
+}
+
+.transport input { flex: 1; min-width: 4rem }
+.play { min-width: 5.8rem }
+#clock { font-variant-numeric: tabular-nums }

@@ -80,7 +80,7 @@ fn foot(
 }
 
 // Cuts off every corner, which is Chaikin's way to smooth a polygon.
-fn rounded(corners: [Point]) -> List<Point> {
+pub fn rounded(corners: [Point]) -> List<Point> {
   var cut = List<Point>()
   for index, corner in corners {
     next = corners[(index + 1) % corners.size]

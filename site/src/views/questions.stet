@@ -6,6 +6,7 @@ import ../rules/wording
 import ../state/asking
 import ../state/field
 import ../state/hand
+import ../state/room
 import ../state/viewport
 
 pub view Questions() {
@@ -86,5 +87,6 @@ view Onward() {
   } else {
     right = asking.verdicts.count(verdict => verdict == true)
     <strong id="score">"You read {right} of {asking.verdicts.size} right."</strong>
+    <button class="primary end" on.click={room.enter(:replay)}>"See it happen"</button>
   }
 }

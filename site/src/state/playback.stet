@@ -1,0 +1,53 @@
+// The replay's clock, and where its camera is.
+import ../rules/ghost { Ghost }
+import ../rules/plane { Point }
+import ../rules/show { Show }
+import ./field
+import ./notes
+
+pub live ghosts: List<Ghost> =
+  notes.trails.filter_map(((tag, trail)) => ghost.raise(field.slab, trail, tag))
+
+pub live program = Show { walkers: @ghosts.map(it => it.walker) }
+
+pub var time = 0.0
+pub var is_playing = false
+pub var speed = 2
+pub var focus = Point(0.0, 0.0)
+
+task run {
+  run while @is_playing
+
+  var last_frame = await Window.next_frame()
+  loop {
+    now = await Window.next_frame()
+
+    // A hidden tab gets no frames, so the gap is limited.
+    advance(F64(@speed) * min(now - last_frame, 250.0) / 1000.0)
+    last_frame = now
+  }
+}
+
+fn advance(seconds: F64) {
+  @time = @program.advance(@time, seconds)
+  if @program.focus(@time) is some(aim) { @focus = @focus.toward(aim, min(1.0, 2.0 * seconds)) }
+  if @time >= @program.end() { @is_playing = false }
+}
+
+pub fn seek(to: F64) {
+  @time = to.clamp(@program.start(), @program.end())
+  if @program.focus(@time) is some(aim) { @focus = aim }
+}
+
+pub fn start_over() {
+  seek(0.0)
+  @is_playing = not @program.walkers.is_empty()
+}
+
+pub fn pause() { @is_playing = false }
+
+pub fn play_or_pause() {
+  if @time >= @program.end() { start_over() } else { @is_playing = not @is_playing }
+}
+
+pub fn set_speed(times: Int) { @speed = times }

@@ -1,0 +1,67 @@
+import json
+import test_tabs { BrowserTab, TestColor, role, wait }
+import ../rules/camera { Camera }
+import ../rules/dig { Dig }
+import ../rules/notebook { Notebook }
+import ../rules/plane { Point }
+import ../rules/walker { Walker }
+import ../visitor { hunter, open_shelf, text_of }
+
+with test_tabs
+
+// Opens the replay with these prints tagged in green.
+fn watch(tagged: [Size]) -> BrowserTab {
+  tab = open_shelf()
+  tab.set_frame_rate(5)
+  var book = Notebook {}
+  book.marks.sweep(tagged, :green)
+  tab.store(:local, "notebooks", `{"by_shelf":[[1,` + json.encode(book) + "]]}")
+  tab.click("Watch the afternoon")
+  tab
+}
+
+// The color at a place, in a picture whose camera is on `focus`.
+fn color_in(tab: BrowserTab, picture: Str, focus: Point, place: Point) -> TestColor {
+  wait(400ms)
+  box = tab.bounding_box(role(:img, picture))
+  var frame = Camera { size: Point(box.width, box.height) }
+  frame.look_at(focus)
+  tab.color_at(role(:img, picture), frame.pixel_of(place).x, frame.pixel_of(place).y)
+}
+
+fn hunter_at(time: F64) -> Point {
+  Walker.from_scene(Dig(1).slab.scene, hunter).posture_at(time)?.hips.place else panic("it's about")
+}
+
+test "with nothing tagged, there's nothing to play" {
+  tab = watch([])
+  expect tab.is_visible("No ghosts walk here yet") and tab.is_disabled("Play")
+}
+
+test "a faithful ghost is drawn in its color, where its animal really was" {
+  tab = watch(Dig(1).slab.prints_of(hunter))
+  place = hunter_at(88.0)
+  tab.type("Time", "88")
+  expect text_of(tab, "#clock") == "1:28"
+  lit = color_in(tab, "Your ghosts", place, place)
+  expect lit.g > 120 and lit.g > lit.r + 15
+  tab.type("Time", "82")
+  expect color_in(tab, "Your ghosts", hunter_at(82.0), place).g < 100
+}
+
+test "the clock runs at the chosen speed, stops at the end, and starts over" {
+  tab = watch(Dig(1).slab.prints_of(hunter))
+  tab.type("Time", "82.5")
+  tab.click("1×")
+  tab.click("Play")
+  wait(3200ms)
+  tab.click("Pause")
+  wait(2s)
+  expect text_of(tab, "#clock") == "1:25"
+
+  tab.click("4×")
+  tab.click("Play")
+  wait(7s)
+  tab.click("Play")
+  expect text_of(tab, "#clock") < "1:25"
+}

@@ -1,0 +1,55 @@
+// One of the replay's pictures.
+import browser
+import ../paint/dusk { paint_dusk, paint_ghosts }
+import ../paint/pen { fresh, on_shelf, size_of }
+import ../rules/camera { Camera, extent, top_left }
+import ../rules/plane { Point }
+import ../state/field
+import ../state/notes
+import ../state/playback
+
+pub view Stage(label: Str) {
+  var size: Point? = none
+  var canvas: HTMLCanvasElement? = none
+
+  // What doesn't move is painted once, for the whole length of the shelf.
+  var scenery = document.create_element("canvas")
+
+  task paint_scenery {
+    restart on @size, notes.marks
+
+    whole = Camera {
+      center: top_left + extent / 2.0,
+      size: extent * Camera { size: @size else return }.scale(),
+    }
+
+    pen = fresh(@scenery, whole.size) else return
+    on_shelf(pen, whole, () => paint_dusk(pen, whole, field.ground, field.slab, notes.marks))
+    paint_frame()
+  }
+
+  task follow_clock {
+    restart on playback.time
+
+    paint_frame()
+  }
+
+  fn paint_frame() {
+    var frame = Camera { size: @size else return }
+    frame.look_at(playback.focus)
+    pen = fresh(@canvas else return, frame.size) else return
+    on_shelf(pen, frame, () => {
+      pen.draw_image(@scenery, top_left.x, top_left.y, extent.x, extent.y)
+      paint_ghosts(pen, playback.ghosts, playback.time)
+    })
+  }
+
+  <canvas
+    role="img"
+    aria-label={label}
+    on.mount={
+      @canvas = element
+      ResizeObserver(_ => if element.client_width > 0 { @size = size_of(element) }).observe(element)
+    }
+  ></canvas>
+}
