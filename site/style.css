@@ -185,3 +185,30 @@ body { background: var(--ink) }
 .transport input { flex: 1; min-width: 4rem }
 .play { min-width: 5.8rem }
 #clock { font-variant-numeric: tabular-nums }
+
+#caption {
+  position: absolute;
+  bottom: 0.5rem;
+  left: 50%;
+  width: max-content;
+  max-width: 92%;
+  padding: 0.15rem 0.9rem;
+  translate: -50%;
+  border-radius: 1rem;
+  background: #1b1713e0;
+  font: italic 1.1rem var(--font-heading);
+  text-align: center;
+}
+
+.report {
+  display: flex;
+  flex-wrap: wrap;
+  gap: 0.35rem 1.5rem;
+  margin: 0;
+  padding: 0 1.25rem 0.7rem;
+  background: var(--slate);
+  font-size: 0.88rem;
+  list-style: none;
+}
+
+.report li { margin: 0; padding-left: 0.5rem; border-left: 4px solid var(--rule) }

@@ -1,12 +1,34 @@
 // The animals, seen from above.
 import browser
-import ../rules/animal { Side }
+import ../rules/animal { Side, Species }
 import ../rules/notebook { Tag }
 import ../rules/print { Foot, Print }
 import ./figure { Figure, eyes }
 import ./pen { Pen, circle, fill, line, oval, polygon, stroke }
 
 type Coat { skin: Text, limbs: Text, stripes: Text, edge: Text, eyes: Text }
+
+// The colors of the skin, the limbs and the stripes.
+table colors(species: Species) -> (Str, Str, Str) {
+  :sicklejaw  => ("#b4472b", "#87321f", "#3d1a14")
+  :spadebill  => ("#6c9150", "#4f6f3b", "#e3d48a")
+  :reedrunner => ("#3a7fa6", "#2b5873", "#f3e9cf")
+  :mudthumper => ("#7f768c", "#5f576d", "#544b63")
+}
+
+pub fn paint_animal(pen: Pen, figure: Figure) {
+  (skin, limbs, stripes) = colors(figure.animal.species)
+  paint_figure(pen, figure, Coat { skin, limbs, stripes, edge: "#1e140ca0", eyes: "#17100a" })
+}
+
+pub fn paint_shadow(pen: Pen, figure: Figure) {
+  fill(
+    pen,
+    polygon(figure.body(breadth: 1.15)),
+    "#2a1a0c50",
+    drop: 0.3 * figure.animal.hip_height(),
+  )
+}
 
 pub fn paint_ghost(pen: Pen, figure: Figure, tag: Tag) {
   body = polygon(figure.body())

@@ -14,7 +14,8 @@ import ./riverbed { Riverbed }
 pub fn paint_dusk(pen: Pen, whole: Camera, ground: Riverbed, slab: Slab, marks: Marks) {
   ground.paint(pen, slab.pools)
   paint_prints(pen, whole, slab.prints, marks)
-  pen.fill_style = "#0c1430b4"
+  pen.global_composite_operation = :multiply
+  pen.fill_style = "#3a5298"
   pen.fill_rect(top_left.x, top_left.y, extent.x, extent.y)
 }
 

@@ -27,14 +27,15 @@ fn profile(species: Species) -> List<(F64, F64)> {
   }
 }
 
-// `glance` turns the head to the right.
-pub data Figure { animal: Animal, posture: Posture, glance: F64 = 0.0 }
+// `glance` turns the head to the right. `stoop` lowers it, from 0 to 1, so the neck looks shorter.
+pub data Figure { animal: Animal, posture: Posture, glance: F64 = 0.0, stoop: F64 = 0.0 }
 
 // A point of the body. The spine curves into a turn, and the tail swings with each step.
 pub fn Figure.point(self, ahead: F64, right: F64) -> Point {
   swing = if ahead < 0.0 { 0.045 * @posture.sway } else { @glance - 0.015 * @posture.sway }
   curve = (0.33 * @posture.bend + swing) * ahead * ahead
-  @posture.hips.offset(ahead * @animal.hip_height(), (right + curve) * @animal.hip_height())
+  along = ahead - 0.22 * @stoop * max(ahead, 0.0).powi(2)
+  @posture.hips.offset(along * @animal.hip_height(), (right + curve) * @animal.hip_height())
 }
 
 // The body's outline, or a narrower one down its back.

@@ -42,7 +42,7 @@ pub fn Riverbed.new(seed: u64) -> Riverbed {
 }
 
 pub fn Riverbed.paint(self, pen: Pen, pools: [Pool]) {
-  pen.draw_image(@relief, top_left.x, top_left.y, extent.x, extent.y)
+  @paint_relief(pen)
   stroke(pen, @cracks, "#fff3d840", 0.018, drop: 0.016)
   stroke(pen, @cracks, "#4a341f52", 0.016)
   for pool in pools { paint_pool(pen, pool) }
@@ -56,6 +56,10 @@ pub fn Riverbed.paint(self, pen: Pen, pools: [Pool]) {
 
   paint_bank(pen)
   for index, leaves in @leaves { fill(pen, leaves, greens[index]) }
+}
+
+pub fn Riverbed.paint_relief(self, pen: Pen) {
+  pen.draw_image(@relief, top_left.x, top_left.y, extent.x, extent.y)
 }
 
 // This goes over the prints too, so that they look like part of the rock.

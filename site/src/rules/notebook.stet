@@ -20,7 +20,12 @@ pub data Marks { tags: Map<Size, Tag> = Map(), tapes: List<Tape> = [] }
 pub Marks is Json
 
 // `guesses` go by the positions of their questions.
-pub data Notebook { marks: Marks = Marks {}, guesses: Map<Size, Answer> = Map() }
+pub data Notebook {
+  marks: Marks = Marks {},
+  guesses: Map<Size, Answer> = Map(),
+  has_seen_truth: Bool = false,
+}
+
 pub Notebook is Json
 
 // Gives a print the tag, or takes the tag off if the print has it already.

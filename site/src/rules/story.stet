@@ -34,7 +34,7 @@ fn describe(scene: Scene, beat: Beat, was_doing: Doing) -> Text? {
     (:chasing, :wandering) => "The {name} gives up the chase."
     (_, :drinking) => "The {name} stops to drink."
     (_, :meeting) if has_company(scene, beat) => "The {herd} meet."
-    (_, :stalking) => "A {name} has found their trail."
+    (_, :stalking) => "A {name} creeps up on their trail."
     (_, :turning) => "The {name} sees the hunter, and turns round."
     (_, :retreating) => "The {herd} move off."
     (_, :chasing) => "The {name} charges."

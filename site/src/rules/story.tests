@@ -6,7 +6,7 @@ test "the first shelf's story is told in order, and each part once" {
     "A half-grown Spadebill wanders along the shore.",
     "The grown Spadebill stops to drink.",
     "The young Spadebill stops to drink.",
-    "A Sicklejaw has found their trail.",
+    "A Sicklejaw creeps up on their trail.",
     "The Spadebills meet.",
     "The half-grown Spadebill sees the hunter, and turns round.",
     "The Spadebills move off.",

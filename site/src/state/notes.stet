@@ -17,6 +17,7 @@ live open_notebook = @saved.value.by_shelf.get(field.number) else Notebook {}
 
 pub live marks = @open_notebook.marks.within(field.prints.size)
 pub live guesses = @open_notebook.guesses
+pub live has_seen_truth = @open_notebook.has_seen_truth
 pub live can_undo = @history.can_undo()
 
 pub live trails: List<(Tag, Trail)> = Tag.all.filter_map(tag => {
@@ -46,6 +47,8 @@ pub fn take_back() {
 pub fn record_guess(question: Size, guess: Answer) {
   write(book => if not book.guesses.has(question) { book.guesses[question] = guess })
 }
+
+pub fn see_truth() { write(book => book.has_seen_truth = true) }
 
 fn save_marks(new_marks: Marks) { write(book => book.marks = new_marks) }
 

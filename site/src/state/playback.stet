@@ -2,13 +2,25 @@
 import ../rules/ghost { Ghost }
 import ../rules/plane { Point }
 import ../rules/show { Show }
+import ../rules/story
+import ../rules/walker { Walker }
 import ./field
 import ./notes
 
 pub live ghosts: List<Ghost> =
   notes.trails.filter_map(((tag, trail)) => ghost.raise(field.slab, trail, tag))
 
-pub live program = Show { walkers: @ghosts.map(it => it.walker) }
+// The true animals take no part until the visitor asks to see them.
+pub live animals = List.filled_by(
+  if notes.has_seen_truth { field.slab.scene.cast.size } else { 0 },
+  index => Walker.from_scene(field.slab.scene, index),
+)
+
+pub live program = Show { walkers: @animals + @ghosts.map(it => it.walker) }
+
+live captions = story.captions(field.slab.scene)
+pub live caption = @captions.last_where(it => it.time <= @time)?.text else ""
+pub live next_event = @captions.first_where(it => it.time > @time)?.time
 
 pub var time = 0.0
 pub var is_playing = false
@@ -39,8 +51,9 @@ pub fn seek(to: F64) {
   if @program.focus(@time) is some(aim) { @focus = aim }
 }
 
+// It begins where the first ghost does, since that's what she has come to see.
 pub fn start_over() {
-  seek(0.0)
+  seek(@ghosts.map(it => it.walker.start()).min() else 0.0)
   @is_playing = not @program.walkers.is_empty()
 }
 
@@ -51,3 +64,8 @@ pub fn play_or_pause() {
 }
 
 pub fn set_speed(times: Int) { @speed = times }
+
+pub fn unveil() {
+  notes.see_truth()
+  start_over()
+}

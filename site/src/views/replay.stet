@@ -1,11 +1,45 @@
-// Plays the visitor's reconstruction.
+// Plays the visitor's reconstruction beside the true scene.
 import icons { Icon }
+import ../rules/ghost { Ghost }
+import ../rules/story
+import ../state/field
+import ../state/notes
 import ../state/playback
 import ./stage { Stage }
 
 pub view Replay() {
+  <Reconstruction/>
+  <TrueScene/>
+  <Transport/>
+  <ul class="report" aria-label="How your ghosts did">
+    if notes.has_seen_truth {
+      for each_ghost in playback.ghosts key each_ghost.tag {
+        <li style.border-color={each_ghost.tag.color}>{report(each_ghost)}</li>
+      }
+    } else {
+      <li class="muted">
+        "A ghost takes its path and its pace from your tags. "
+        "Rock has no clock, so its start and its pauses come from the true scene."
+      </li>
+    }
+  </ul>
+}
+
+fn report(judged: Ghost) -> Text {
+  name = story.name_of(field.slab.scene, judged.original)
+  surviving = field.slab.prints_of(judged.original).size
+  strays = if judged.strays == 0 {
+    ""
+  } else {
+    ", and {judged.strays.with_noun("stray", "strays")}"
+  }
+
+  "{judged.tag.title} is the {name}: {judged.found} of its {surviving} prints{strays}"
+}
+
+view Reconstruction() {
   <figure class="pane">
-    <Stage label="Your ghosts"/>
+    <Stage era={:today} label="Your ghosts"/>
     <figcaption>"Your reconstruction"</figcaption>
     if playback.ghosts.is_empty() {
       <div class="veil">
@@ -16,7 +50,24 @@ pub view Replay() {
       </div>
     }
   </figure>
-  <Transport/>
+}
+
+view TrueScene() {
+  <figure class="pane" tabindex="-1">
+    if notes.has_seen_truth {
+      <Stage era={:long_ago} label="The true scene"/>
+      <p id="caption" role="status">{playback.caption}</p>
+    } else {
+      <div class="veil">
+        <h2>"One afternoon, 113 million years ago"</h2>
+        <p class="muted">
+          "Seeing it gives away the answers, so you may like to try the questions first."
+        </p>
+        <button on.click={playback.unveil()}><Icon name={icons.eye}/>"Show the true scene"</button>
+      </div>
+    }
+    <figcaption>"What really happened"</figcaption>
+  </figure>
 }
 
 view Transport() {
@@ -41,6 +92,15 @@ view Transport() {
       }
     />
     <span id="clock">{clock_face(playback.time)}</span>
+    if notes.has_seen_truth {
+      <button
+        class="ghost"
+        disabled={playback.next_event is none}
+        on.click={if playback.next_event is some(time) { playback.seek(time) }}
+      >
+        <Icon name={icons.skip_forward}/>"Next event"
+      </button>
+    }
     <div class="segmented" role="group" aria-label="Speed">
       for speed in [1, 2, 4] {
         <button aria-pressed={speed == playback.speed} on.click={playback.set_speed(speed)}>

@@ -65,3 +65,27 @@ test "the clock runs at the chosen speed, stops at the end, and starts over" {
   tab.click("Play")
   expect text_of(tab, "#clock") < "1:25"
 }
+
+test "the true scene stays hidden until it's asked for, and then shows the animal and its deed" {
+  tab = watch([])
+  expect tab.count(role(:img, "The true scene")) == 0
+  tab.click("Show the true scene")
+  tab.type("Time", "93")
+  tab.click("Next event")
+  expect text_of(tab, "#caption") == "The Sicklejaw charges."
+
+  // By now the hunter is alone, so the camera is on it. Its red is far from the mud's brown.
+  tab.type("Time", "103")
+  skin = color_in(tab, "The true scene", hunter_at(103.0), hunter_at(103.0))
+  expect 2 * skin.r > 3 * skin.g
+}
+
+test "the report counts a ghost's own prints and its strays" {
+  slab = Dig(1).slab
+  own = slab.prints_of(hunter)
+  tab = watch(own[..7].list() + slab.prints_of(0)[..2].list())
+  expect not text_of(tab, ".report li").contains("Sicklejaw")
+  tab.click("Show the true scene")
+  expect text_of(tab, ".report li")
+    == "Green is the Sicklejaw: 7 of its {own.size} prints, and 2 strays"
+}

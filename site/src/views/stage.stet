@@ -1,6 +1,7 @@
 // One of the replay's pictures.
 import browser
 import ../paint/dusk { paint_dusk, paint_ghosts }
+import ../paint/lakeside { paint_afternoon, paint_lakeside }
 import ../paint/pen { fresh, on_shelf, size_of }
 import ../rules/camera { Camera, extent, top_left }
 import ../rules/plane { Point }
@@ -8,7 +9,9 @@ import ../state/field
 import ../state/notes
 import ../state/playback
 
-pub view Stage(label: Str) {
+pub type Era = today | long_ago
+
+pub view Stage(era: Era, label: Str) {
   var size: Point? = none
   var canvas: HTMLCanvasElement? = none
 
@@ -24,7 +27,11 @@ pub view Stage(label: Str) {
     }
 
     pen = fresh(@scenery, whole.size) else return
-    on_shelf(pen, whole, () => paint_dusk(pen, whole, field.ground, field.slab, notes.marks))
+    on_shelf(pen, whole, () => match era {
+      :today => paint_dusk(pen, whole, field.ground, field.slab, notes.marks)
+      :long_ago => paint_lakeside(pen, field.ground)
+    })
+
     paint_frame()
   }
 
@@ -40,7 +47,10 @@ pub view Stage(label: Str) {
     pen = fresh(@canvas else return, frame.size) else return
     on_shelf(pen, frame, () => {
       pen.draw_image(@scenery, top_left.x, top_left.y, extent.x, extent.y)
-      paint_ghosts(pen, playback.ghosts, playback.time)
+      match era {
+        :today => paint_ghosts(pen, playback.ghosts, playback.time)
+        :long_ago => paint_afternoon(pen, frame, field.slab.scene, playback.animals, playback.time)
+      }
     })
   }
 
