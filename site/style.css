@@ -34,6 +34,8 @@ body { background: var(--ink) }
 
 .masthead [role="tablist"] { margin: 0; border: 0; box-shadow: none }
 
+.shelves { display: flex; align-items: center; gap: 0.2rem; margin-left: auto; white-space: nowrap }
+
 .room { display: flex; flex: 1; flex-direction: column; gap: 0; min-height: 0; margin: 0; padding: 0 }
 
 .rock { position: relative; flex: 1; min-height: 16rem }

@@ -1,8 +1,9 @@
 import widgets/tabs
 import ./state/asking
-import ./state/room { Room }
+import ./state/room
 import ./views/kit { Kit }
 import ./views/lens { Lens }
+import ./views/masthead { Masthead }
 import ./views/overview { Overview }
 import ./views/questions { Questions }
 import ./views/replay { Replay }
@@ -12,18 +13,7 @@ task begin { asking.open(0) }
 
 view Page() {
   <main class="dig dark">
-    <header class="masthead">
-      <h1>"Tracks in the Riverbed"</h1>
-      <tabs.Tabs
-        id="rooms"
-        aria-label="Views"
-        items={Room.all}
-        selected={room.current}
-        on.select={room.enter(value)}
-      >
-        view label(item) { {item.title} }
-      </tabs.Tabs>
-    </header>
+    <Masthead/>
     <tabs.Panel id="rooms" class="room">
       match room.current {
         :rock => <Study/>

@@ -24,13 +24,6 @@ pub live trails: List<(Tag, Trail)> = Tag.all.filter_map(tag => {
   some((tag, try trail.follow(field.prints, @marks.tagged(tag))))
 })
 
-// Undo mustn't carry one shelf's marks to another.
-task forget_history {
-  restart on field.number
-
-  @history.clear()
-}
-
 // Makes a change that Undo takes back as one.
 pub fn mark(change: fn(edit Marks)) {
   var changed = copy @marks
