@@ -12,7 +12,7 @@ import ./prints { paint_prints }
 import ./riverbed { Riverbed }
 
 pub fn paint_dusk(pen: Pen, whole: Camera, ground: Riverbed, slab: Slab, marks: Marks) {
-  ground.paint(pen, slab.pools)
+  ground.paint(pen, whole, slab.pools)
   paint_prints(pen, whole, slab.prints, marks)
   pen.global_composite_operation = :multiply
   pen.fill_style = "#3a5298"

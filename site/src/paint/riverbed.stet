@@ -3,7 +3,7 @@ import browser
 import math { tau }
 import random { Rng }
 import extra/perlin { Noise }
-import ../rules/camera { extent, top_left }
+import ../rules/camera { Camera, extent, top_left }
 import ../rules/plane { Point }
 import ../rules/shelf
 import ../rules/wear { Pool }
@@ -13,14 +13,21 @@ import ./stone
 const greens = ["#24391f", "#38552a", "#567636", "#7f9a48"]
 const grays = ["#7d7568", "#a39884", "#c4b9a2"]
 
-// The parts that are slow to work out, and never change. There's a path for each color above.
+// The river and the bank are each kept as a picture, this many meters across and this sharp.
+const verge_width = 1.1
+const verge_pixels_a_meter = 70.0
+const river_top = top_left.y + extent.y - verge_width
+
+// The cracks are kept in sections of this many meters, so that only those in view are drawn.
+const section = 3.0
+
+// The parts that are slow to paint, and never change.
 pub type Riverbed {
   relief: HTMLCanvasElement,
   grain: HTMLCanvasElement,
-  cracks: Path2D,
-  glints: Path2D,
-  leaves: List<Path2D>,
-  pebbles: List<Path2D>,
+  bank: HTMLCanvasElement,
+  river: HTMLCanvasElement,
+  cracks: List<Path2D>,
 }
 
 pub fn Riverbed.new(seed: u64) -> Riverbed {
@@ -28,34 +35,27 @@ pub fn Riverbed.new(seed: u64) -> Riverbed {
   Riverbed {
     relief: picture(stone.relief(seed), stone.columns, stone.rows),
     grain: picture(stone.grain(), stone.grain_size, stone.grain_size),
+    bank: verge(top_left.y, pen => paint_bank(pen, edit rng)),
+    river: verge(river_top, pen => paint_river(pen, edit rng)),
     cracks: mud_cracks(seed),
-    glints: scatter(edit rng, 130, shelf.width + 0.25, 0.5, Point(0.3, 0.008), 0.05),
-    leaves: List.filled_by(
-      greens.size,
-      _ => scatter(edit rng, 330, -0.8, 0.5, Point(0.2, 0.08), tau),
-    ),
-    pebbles: List.filled_by(
-      grays.size,
-      _ => scatter(edit rng, 90, shelf.width - 0.2, 0.45, Point(0.1, 0.07), tau),
-    ),
   }
 }
 
-pub fn Riverbed.paint(self, pen: Pen, pools: [Pool]) {
+pub fn Riverbed.paint(self, pen: Pen, camera: Camera, pools: [Pool]) {
   @paint_relief(pen)
-  stroke(pen, @cracks, "#fff3d840", 0.018, drop: 0.016)
-  stroke(pen, @cracks, "#4a341f52", 0.016)
-  for pool in pools { paint_pool(pen, pool) }
-
-  paint_river(pen)
-  fill(pen, @glints, "#e3f6f070")
-  for index, pebbles in @pebbles {
-    fill(pen, pebbles, "#1d171066", drop: 0.035)
-    fill(pen, pebbles, grays[index])
+  for index, cracks in @cracks {
+    middle = Point(section * (F64(index) + 0.5), camera.center.y)
+    if not camera.shows(middle, margin: section) { continue }
+    stroke(pen, cracks, "#fff3d840", 0.018, drop: 0.016)
+    stroke(pen, cracks, "#4a341f52", 0.016)
   }
 
-  paint_bank(pen)
-  for index, leaves in @leaves { fill(pen, leaves, greens[index]) }
+  for pool in pools {
+    if camera.shows(pool.center, margin: 3.0 * pool.radius) { paint_pool(pen, pool) }
+  }
+
+  pen.draw_image(@bank, top_left.x, top_left.y, extent.x, verge_width)
+  pen.draw_image(@river, top_left.x, river_top, extent.x, verge_width)
 }
 
 pub fn Riverbed.paint_relief(self, pen: Pen) {
@@ -82,19 +82,41 @@ fn wobble(x: F64) -> F64 {
   0.07 * (0.7 * x).sin() + 0.04 * (2.1 * x).sin() + 0.025 * (7.3 * x).sin()
 }
 
-fn paint_river(pen: Pen) {
+fn verge(top: F64, paint: fn(Pen)) -> HTMLCanvasElement {
+  canvas = document.create_element("canvas")
+  canvas.width = (extent.x * verge_pixels_a_meter).round()
+  canvas.height = (verge_width * verge_pixels_a_meter).round()
+  pen = canvas.get_context("2d") else return canvas
+  pen.scale(verge_pixels_a_meter, verge_pixels_a_meter)
+  pen.translate(-top_left.x, -top)
+  paint(pen)
+  canvas
+}
+
+fn paint_river(pen: Pen, edit rng: Rng) {
   for (depth, color) in [(0.05, "#4f8f8c99"), (0.2, "#2f757c99"), (0.42, "#1f5a69b0")] {
     water = strip(shelf.width + 2.0, x => shelf.width + depth + wobble(0.6 * x + 9.0 * depth))
     fill(pen, water, color)
     if depth < 0.1 { stroke(pen, water, "#eafaf270", 0.02) }
   }
+
+  fill(pen, scatter(edit rng, 130, shelf.width + 0.25, 0.5, Point(0.3, 0.008), 0.05), "#e3f6f070")
+  for gray in grays {
+    pebbles = scatter(edit rng, 90, shelf.width - 0.2, 0.45, Point(0.1, 0.07), tau)
+    fill(pen, pebbles, "#1d171066", drop: 0.035)
+    fill(pen, pebbles, gray)
+  }
 }
 
-fn paint_bank(pen: Pen) {
+fn paint_bank(pen: Pen, edit rng: Rng) {
   for (y, color) in [(-0.08, "#9c8262"), (-0.28, "#5f4f3a")] {
     ledge = strip(-2.0, x => y + wobble(1.4 * x + 30.0 * y))
     fill(pen, ledge, "#24170b66", drop: 0.1)
     fill(pen, ledge, color)
+  }
+
+  for green in greens {
+    fill(pen, scatter(edit rng, 330, -0.8, 0.5, Point(0.2, 0.08), tau), green)
   }
 }
 
@@ -121,26 +143,25 @@ fn paint_pool(pen: Pen, pool: Pool) {
 }
 
 // Patches of a honeycomb, bent out of shape, where the mud dried in the sun.
-fn mud_cracks(seed: u64) -> Path2D {
+fn mud_cracks(seed: u64) -> List<Path2D> {
   dryness = Noise { grid_spacing: 5.0, seed: seed + 2, octaves: 3, gain: 0.6 }
   warp = Noise { grid_spacing: 0.7, seed: seed + 3, octaves: 2 }
-  path = Path2D()
+  sections = List.filled_by((extent.x / section).ceil().to_int_clamped(), _ => Path2D())
   for row in 4..16 {
     for column in 0..100 {
       corner = Point(0.57 * (F64(column) + F64(row % 2) / 2.0), 0.495 * F64(row))
       for turns in [0.25, 0.583, 0.917] {
         end = corner + Point(0.33, 0.0).turned(tau * turns)
         if dryness.sample(end.x, end.y) < 0.12 { continue }
-        points = [0.0, 0.5, 1.0].map(share => corner.toward(end, share))
-        add_line(
-          path,
-          points.map(at => at + Point(warp.sample(at.x, at.y), warp.sample(at.y, at.x)) * 0.15),
+        points = [corner, corner.toward(end, 0.5), end].map(
+          at => at + Point(warp.sample(at.x, at.y), warp.sample(at.y, at.x)) * 0.15
         )
+        add_line(sections[(corner.x / section).floor().to_int_clamped()], points)
       }
     }
   }
 
-  path
+  sections
 }
 
 // Ovals of up to `size`, turned by up to `spin`, in a ragged band from `top` down.

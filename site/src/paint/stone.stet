@@ -5,7 +5,7 @@ import ../rules/camera { extent, top_left }
 import ../rules/plane { Point }
 import ../rules/shelf
 
-const pixels_a_meter = 28.0
+const pixels_a_meter = 22.0
 pub const columns = (extent.x * pixels_a_meter).to_int_clamped()
 pub const rows = (extent.y * pixels_a_meter).to_int_clamped()
 pub const grain_size = 192
@@ -20,7 +20,7 @@ pub fn relief(seed: u64) -> List<u8> {
     slope = height - heights[max(at - columns - min(at % columns, 1), 0)]
     rust = stains.sample(0.5 * place.x, place.y)
     damp = (place.y - shelf.width + 0.6 + 0.3 * rust).clamp(0.0, 0.6)
-    light = 1.0 + 5.0 * slope + 0.45 * height - 0.4 * damp
+    light = 1.0 + 4.2 * slope + 0.45 * height - 0.4 * damp
     pixels[4 * at] = channel((197.0 + 6.0 * rust) * light)
     pixels[4 * at + 1] = channel((172.0 - 3.0 * rust) * light)
     pixels[4 * at + 2] = channel((134.0 - 13.0 * rust) * light)

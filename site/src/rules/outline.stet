@@ -93,8 +93,9 @@ pub fn rounded(corners: [Point]) -> List<Point> {
 // A point is inside a polygon if a ray from it crosses an odd number of sides.
 pub fn encloses(corners: [Point], point: Point) -> Bool {
   var is_inside = false
-  for index, from in corners {
-    to = corners[(index + 1) % corners.size]
+  for index in 0..corners.size {
+    from = corners[index]
+    to = corners[if index == 0 { corners.size - 1 } else { index - 1 }]
     if (from.y > point.y) == (to.y > point.y) { continue }
     if point.x < from.toward(to, (point.y - from.y) / (to.y - from.y)).x {
       is_inside = not is_inside

@@ -24,7 +24,9 @@ pub fn Print.matches(self, other: Print) -> Bool {
 pub fn Print.edge(self) -> List<Point> {
   mirror = @foot?.side.sign() else 1.0
   corners = if @foot is some(foot) { outline.right_foot(foot.species) } else { outline.hollow }
-  corners.map(corner => @pose.offset(corner.x * @length, corner.y * mirror * @length))
+  ahead = Point(@length, 0.0).turned(@pose.heading)
+  outward = Point(-ahead.y, ahead.x) * mirror
+  corners.map(corner => @place() + ahead * corner.x + outward * corner.y)
 }
 
 pub fn Print.covers(self, point: Point) -> Bool {

@@ -50,7 +50,7 @@ fn paint() {
   index = hand.inspected else return
   close_up = Camera { center: field.prints[index].place(), zoom: lens_zoom, size: size_of(canvas) }
   on_shelf(pen, close_up, () => {
-    field.ground.paint(pen, field.slab.pools)
+    field.ground.paint(pen, close_up, field.slab.pools)
     paint_prints(pen, close_up, field.prints, notes.marks)
     field.ground.paint_grain(pen, 1.0 / close_up.scale())
   })

@@ -62,7 +62,7 @@ fn paint() {
   marks.sweep(hand.swept, hand.chalk)
   pixel = 1.0 / viewport.frame.scale()
   on_shelf(pen, viewport.frame, () => {
-    field.ground.paint(pen, field.slab.pools)
+    field.ground.paint(pen, viewport.frame, field.slab.pools)
     for (tag, trail) in notes.trails { paint_trail(pen, trail, tag, pixel) }
     paint_prints(pen, viewport.frame, field.prints, marks)
     field.ground.paint_grain(pen, pixel)
