@@ -1,5 +1,6 @@
 import widgets/tabs
 import ./state/asking
+import ./state/keys
 import ./state/room
 import ./views/kit { Kit }
 import ./views/lens { Lens }
@@ -12,7 +13,7 @@ import ./views/rock { Rock }
 task begin { asking.open(0) }
 
 view Page() {
-  <main class="dig dark">
+  <main class="dig dark" on.keydown={keys.press(event)}>
     <Masthead/>
     <tabs.Panel id="rooms" class="room">
       match room.current {

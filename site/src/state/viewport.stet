@@ -25,6 +25,11 @@ pub fn slide_to(x: F64) {
   @frame.look_at(place)
 }
 
+pub fn keep_in_view(place: Point) {
+  glide_to.stop()
+  if not @frame.shows(place, margin: -0.5) { @frame.look_at(place) }
+}
+
 // Brings the places into view, or just the first if they don't all fit.
 pub fn show(places: [Point]) {
   first = places.first() else return

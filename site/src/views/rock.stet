@@ -101,6 +101,10 @@ fn turn_wheel(event: PointerEvent) {
 }
 
 fn press_key(event: KeyEvent) {
+  if event.key == "Enter" and not event.repeat and hand.inspected is some(print) {
+    hand.touch(print)
+  }
+
   motion = gestures.key(event, viewport.frame.size.x, viewport.frame.size.y) else return
   event.prevent_default()
   viewport.follow(motion)
