@@ -26,7 +26,7 @@ body { background: var(--ink) }
   display: flex;
   flex-wrap: wrap;
   align-items: center;
-  gap: 0.25rem 2rem;
+  gap: 0.25rem 1.25rem;
   padding: 0.5rem 1.25rem;
 }
 
@@ -188,9 +188,9 @@ body { background: var(--ink) }
 .play { min-width: 5.8rem }
 #clock { font-variant-numeric: tabular-nums }
 
-#caption {
+#caption,
+.welcome {
   position: absolute;
-  bottom: 0.5rem;
   left: 50%;
   width: max-content;
   max-width: 92%;
@@ -201,6 +201,9 @@ body { background: var(--ink) }
   font: italic 1.1rem var(--font-heading);
   text-align: center;
 }
+
+#caption { bottom: 0.5rem }
+.welcome { top: 0.4rem; pointer-events: none }
 
 .report {
   display: flex;
@@ -214,3 +217,21 @@ body { background: var(--ink) }
 }
 
 .report li { margin: 0; padding-left: 0.5rem; border-left: 4px solid var(--rule) }
+
+dialog.guide { width: min(42rem, 94vw); max-width: none; background: var(--slate); color: var(--bone) }
+
+.species {
+  display: grid;
+  grid-template-columns: repeat(auto-fit, minmax(7.5rem, 1fr));
+  gap: 1rem;
+  padding: 0;
+  font-size: 0.85rem;
+  list-style: none;
+  text-align: center;
+}
+
+.species li { margin: 0 }
+.species svg { width: 4.5rem; fill: #c2a981 }
+.species strong { display: block; font: 1.15rem var(--font-heading) }
+.lore { display: grid; gap: 0.5rem; padding: 0; list-style: none }
+.lore strong { color: var(--ochre) }

@@ -32,8 +32,12 @@ pub fn answer(given: Answer) {
   show_evidence()
 }
 
-pub fn show_flags() { viewport.show(@flags.map(((_, place)) => place)) }
+fn show_flags() {
+  if @puzzle?.question.flags().first() is some(print) { hand.inspect(print) }
+  viewport.show(@flags.map(((_, place)) => place))
+}
 
-pub fn show_evidence() {
+fn show_evidence() {
+  if @evidence.first() is some(print) { hand.inspect(print) }
   viewport.show(@evidence.map(print => field.prints[print].place()))
 }

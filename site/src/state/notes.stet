@@ -18,6 +18,7 @@ live open_notebook = @saved.value.by_shelf.get(field.number) else Notebook {}
 pub live marks = @open_notebook.marks.within(field.prints.size)
 pub live guesses = @open_notebook.guesses
 pub live has_seen_truth = @open_notebook.has_seen_truth
+pub live is_blank = @open_notebook == Notebook {}
 pub live can_undo = @history.can_undo()
 
 pub live trails: List<(Tag, Trail)> = Tag.all.filter_map(tag => {

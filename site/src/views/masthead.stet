@@ -4,8 +4,11 @@ import widgets/tabs
 import ../rules/dig { DigNumber }
 import ../state/field
 import ../state/room { Room }
+import ./guide { Guide }
 
 pub view Masthead() {
+  var shows_guide = false
+
   <header class="masthead">
     <h1>"Tracks in the Riverbed"</h1>
     <tabs.Tabs
@@ -26,7 +29,11 @@ pub view Masthead() {
         <Icon name={icons.chevron_right}/>
       </ShelfButton>
     </nav>
+    <button class="ghost" aria-label="Field guide" on.click={@shows_guide = true}>
+      <Icon name={icons.book_open}/><span class="wide-only">"Field guide"</span>
+    </button>
   </header>
+  if @shows_guide { <Guide on.close={@shows_guide = false}/> }
 }
 
 view ShelfButton(number: Int, label: Str, children: view()) {

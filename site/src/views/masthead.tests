@@ -26,3 +26,11 @@ test "an address that names no shelf opens the first, and saved marks on no prin
   wait(100ms)
   expect text_of(tab, "#shelf") == "Shelf 1" and tab.texts("Red chalk") == ["1"]
 }
+
+test "the field guide names the four species, and closes again" {
+  tab = open_shelf()
+  tab.click("Field guide")
+  expect text_of(tab, ".species strong") == "Sicklejaw | Spadebill | Reedrunner | Mudthumper"
+  tab.press("escape")
+  expect text_of(tab, ".species strong") == ""
+}

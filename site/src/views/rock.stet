@@ -47,6 +47,11 @@ pub view Rock() {
       on.wheel.prevent={turn_wheel(event)}
       on.keydown={press_key(event)}
     ></canvas>
+    if notes.is_blank {
+      <p class="welcome">
+        "Low water has uncovered the footprints of one afternoon. Can you tell what happened?"
+      </p>
+    }
     <Buttons
       can_zoom_in={viewport.frame.zoom < most_zoom}
       can_zoom_out={viewport.frame.zoom > 1.0}

@@ -1,0 +1,53 @@
+// The field guide, which is the page's help.
+import widgets/dialog
+import widgets/shortcuts
+import ../rules/animal { Species }
+import ../rules/outline
+import ../state/keys
+
+table field_mark(species: Species) -> Str {
+  :sicklejaw  => "Three clawed toes. A hunter."
+  :spadebill  => "Three blunt, spreading toes."
+  :reedrunner => "Two long, slender toes."
+  :mudthumper => "Four short toes on a huge pad."
+}
+
+pub view Guide(on.close) {
+  <dialog.Dialog class="guide" aria-label="Field guide" on.close={on.close()}>
+    <header class="row">
+      <h2>"Field guide"</h2>
+      <button class="end" on.click={on.close()}>"Close"</button>
+    </header>
+    <ul class="species">
+      for species in Species.all {
+        <li><Footprint species={species}/><strong>{species.title}</strong>{field_mark(species)}</li>
+      }
+    </ul>
+    <ul class="lore">
+      <li>
+        <strong>"Shape and size tell who. "</strong>
+        "One foot’s prints vary by a centimeter or two. Two animals of a kind differ by much more."
+      </li>
+      <li>
+        <strong>"Left and right alternate, "</strong>
+        "even where prints are missing. The small side toe points inward, so those above are right feet."
+      </li>
+      <li>
+        <strong>"Long strides mean speed. "</strong>
+        "A stride of more than 8 foot lengths is a run."
+      </li>
+      <li><strong>"The print on top came later. "</strong>"The hand lens shows which that is."</li>
+    </ul>
+    <details>
+      <summary>"Keys"</summary>
+      <p>"On the rock, the arrows move, + and − zoom, and Enter clicks the ringed print."</p>
+      <shortcuts.Sheet commands={keys.commands}/>
+    </details>
+  </dialog.Dialog>
+}
+
+view Footprint(species: Species) {
+  corners = outline.right_foot(species).map(at => "{at.y.to_fixed(3)},{(-at.x).to_fixed(3)}")
+
+  <svg viewBox="-0.6 -0.6 1.2 1.2" aria-hidden="true"><polygon points={corners.join(" ")}/></svg>
+}
