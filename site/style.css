@@ -235,3 +235,26 @@ dialog.guide { width: min(42rem, 94vw); max-width: none; background: var(--slate
 .species strong { display: block; font: 1.15rem var(--font-heading) }
 .lore { display: grid; gap: 0.5rem; padding: 0; list-style: none }
 .lore strong { color: var(--ochre) }
+
+/* On a narrow screen the page scrolls, with the tools and the question close under the rock. */
+@media (max-width: 60rem) {
+  .dig { height: auto; min-height: 100dvh }
+  .masthead { gap: 0 0.2rem; padding: 0.3rem 0.3rem 0.2rem 0.9rem }
+  .masthead h1 { font-size: 1.15rem }
+  .masthead [role="tablist"] { order: 1; width: 100% }
+  .shelves { gap: 0 }
+  .rock { flex: 1 0 42svh }
+  .desk { grid-template-columns: repeat(auto-fit, minmax(min(20rem, 100%), 1fr)); height: auto }
+  .desk > section { height: 13.5rem; padding: 0.7rem 0.9rem }
+  .desk > .lens { order: 1; grid-column: 1 / -1; flex-direction: row; gap: 1.25rem; height: auto }
+  #lens-note { width: 12rem; text-align: left }
+  .transport { flex-wrap: wrap; gap: 0.5rem }
+  .transport input { flex-basis: 40% }
+  #caption, .welcome { font-size: 0.9rem }
+}
+
+@media (max-width: 40rem) {
+  .rock { flex-grow: 0 }
+  .desk > section { height: auto }
+  .desk > section + section { border-top: 1px solid var(--rule); border-left: 0 }
+}

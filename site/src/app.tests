@@ -1,4 +1,4 @@
-import test_tabs { TestColor }
+import test_tabs { TestColor, css }
 import ./rules/dig { Dig }
 import ./rules/plane { Point }
 import ./visitor { color_of, go_to, open_shelf, point_to, rock }
@@ -43,4 +43,13 @@ test "dragging the rock and pressing the arrows both move along the shelf" {
   // Each press moves by a tenth of the picture's 1,140 pixels.
   for _ in 0..2 { tab.press_in(rock, "left") }
   expect is_water(color_of(tab, camera, pool))
+}
+
+test "both views fit a phone" {
+  tab = open_shelf()
+  tab.resize(360, 740)
+  expect not tab.overflows_horizontally(css("html"))
+  tab.click("Watch the afternoon")
+  tab.click("Show the true scene")
+  expect not tab.overflows_horizontally(css("html"))
 }
