@@ -73,7 +73,7 @@ body { background: var(--ink) }
 
 .desk > section + section { border-left: 1px solid var(--rule) }
 .desk header { display: flex; flex-wrap: wrap; align-items: center; gap: 0.5rem }
-.dig h2 { margin: 0; font-size: 1.15rem; font-weight: 500 }
+.dig h2 { margin: 0; font: 1.25rem / 1.2 var(--font-heading); letter-spacing: 0 }
 .dig p { margin: 0 }
 
 .chalks { display: flex; flex-wrap: wrap; align-items: center; gap: 0.55rem }

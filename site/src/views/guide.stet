@@ -6,7 +6,7 @@ import ../rules/outline
 import ../state/keys
 
 table field_mark(species: Species) -> Str {
-  :sicklejaw  => "Three clawed toes. A hunter."
+  :sicklejaw  => "A hunter, with three clawed toes."
   :spadebill  => "Three blunt, spreading toes."
   :reedrunner => "Two long, slender toes."
   :mudthumper => "Four short toes on a huge pad."
@@ -26,7 +26,7 @@ pub view Guide(on.close) {
     <ul class="lore">
       <li>
         <strong>"Shape and size tell who. "</strong>
-        "One foot’s prints vary by a centimeter or two. Two animals of a kind differ by much more."
+        "One foot’s prints vary by a few percent. Two animals of a kind differ by much more."
       </li>
       <li>
         <strong>"Left and right alternate, "</strong>

@@ -2,14 +2,14 @@
 import browser
 import ../paint/pen { fresh, on_shelf, size_of }
 import ../paint/prints { paint_prints }
-import ../rules/camera { Camera }
+import ../rules/camera { Camera, extent }
 import ../rules/print { Print }
 import ../state/field
 import ../state/hand
 import ../state/notes
 
-// Every print gets the same zoom, so that sizes can be compared by eye.
-const lens_zoom = 9.5
+// The lens is this many meters wider than the print.
+const surround = 0.3
 
 pub view Lens() {
   task repaint {
@@ -48,7 +48,9 @@ fn paint() {
   canvas = document.element("canvas#lens")
   pen = fresh(canvas, size_of(canvas)) else return
   index = hand.inspected else return
-  close_up = Camera { center: field.prints[index].place(), zoom: lens_zoom, size: size_of(canvas) }
+  print = field.prints[index]
+  zoom = extent.y / (print.length + surround)
+  close_up = Camera { center: print.place(), zoom, size: size_of(canvas) }
   on_shelf(pen, close_up, () => {
     field.ground.paint(pen, close_up, field.slab.pools)
     paint_prints(pen, close_up, field.prints, notes.marks)
