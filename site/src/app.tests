@@ -1,7 +1,8 @@
 import test_tabs { TestColor, css }
 import ./rules/dig { Dig }
 import ./rules/plane { Point }
-import ./visitor { color_of, go_to, open_shelf, point_to, rock }
+import ./visitor { click_print, color_of, go_to, open_shelf, point_to, rock }
+import ./rules/print { Print }
 
 with test_tabs
 
@@ -52,4 +53,62 @@ test "both views fit a phone" {
   tab.click("Watch the afternoon")
   tab.click("Show the true scene")
   expect not tab.overflows_horizontally(css("html"))
+}
+
+test "where two prints overlap, the later one is drawn and clicked" {
+  set_time_limit(120s)
+  (tab, dig) = (open_shelf(), Dig(1))
+  crossing =
+    dig.puzzles.first_where(puzzle => puzzle.question is :order(_, _)) else panic("tracks cross")
+  [earlier, later] = crossing.finding.evidence
+      .sorted_by(print => dig.slab.footfall_of(print).time)
+      .map(print => dig.slab.prints[print])
+    else panic("there are two")
+  shared = deep_in_both(earlier, later)
+
+  // The large window has enough pixels to look inside a toe.
+  tab.resize(1140, 1800)
+  camera = go_to(tab, shared)
+  click_print(tab, later)
+  expect color_of(tab, camera, shared).r > 170
+  point_to(tab, camera, shared)
+  tab.pointer_down()
+  tab.pointer_up()
+  expect tab.texts("Red chalk") == [""] and color_of(tab, camera, shared).r < 150
+}
+
+fn deep_in_both(a: Print, b: Print) -> Point {
+  grid = List.filled_by(3600, i => a.place() + Point(F64(i % 60 - 30), F64(i / 60 - 30)) / 100.0)
+  nudges = [Point(-0.025, -0.03), Point(0.015, -0.015), Point(-0.015, 0.015), Point(0.015, 0.015)]
+  grid.first_where(
+    point => nudges.all(nudge => a.covers(point + nudge) and b.covers(point + nudge))
+  ) else panic("they overlap")
+}
+
+test "a question's flag stands on its print" {
+  (tab, dig) = (open_shelf(), Dig(1))
+  place = dig.slab.prints[dig.puzzles[0].question.flags()[0]].place()
+  camera = go_to(tab, place)
+  cloth = color_of(tab, camera, place + Point(19.0, -41.0) / camera.scale())
+  expect (cloth.r, cloth.g, cloth.b) == (200, 24, 90)
+}
+
+test "a drag that's cut short by a change of view doesn't go on afterward" {
+  tab = open_shelf()
+  pool = Dig(1).slab.pools[2].center
+  camera = go_to(tab, pool)
+  point_to(tab, camera, pool)
+  tab.pointer_down()
+  tab.press_in("Study the rock", "right")
+  tab.pointer_up()
+  tab.press_in("Watch the afternoon", "left")
+  point_to(tab, camera, pool + Point(5.0, 0.0))
+  expect is_water(color_of(tab, camera, pool))
+}
+
+test "no clicking about breaks the page" {
+  set_time_limit(120s)
+  tab = open_shelf()
+  tab.set_frame_rate(2)
+  tab.run_random_steps(40)
 }

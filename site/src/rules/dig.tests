@@ -51,3 +51,13 @@ test "nothing is asked about a shelf whose prints can't be read" {
   var rng = random.new(1)
   expect quiz.choose(Slab(scene, Wear { pools: [], fates }), edit rng).is_empty()
 }
+
+test "the tape never calls one true stride several" {
+  set_time_limit(120s)
+  slab = Dig(each(1..=last_number)).slab
+  for from in 0..slab.prints.size {
+    footfall = slab.footfall_of(from)
+    to = slab.print_of(footfall.animal, footfall.step + 2) else continue
+    expect tape.read_tape(slab.prints, from, to) is :stride(_) | :worn | :gap
+  }
+}

@@ -31,8 +31,6 @@ pub fn Scene.new(seed: Int) -> Scene {
   Scene { cast: stage.turns.map(turn => turn.actor.animal), mud: stage.mud, beats: stage.beats }
 }
 
-pub fn Scene.duration(self) -> F64 { @mud.now }
-
 pub fn Scene.doing_at(self, animal: Size, time: F64) -> Doing {
   @beats.last_where(beat => beat.animal == animal and beat.time <= time)?.doing else :gone
 }

@@ -16,7 +16,7 @@ test "in every afternoon, animals wander, drink, meet and flee, and then they al
     beat => [0, 1].all(animal => scene.doing_at(animal, beat.time) == :meeting)
   )
   expect scene.beats.count(beat => beat.doing == :gone) == scene.cast.size
-  expect scene.duration() < 240.0
+  expect scene.mud.now < 240.0
 }
 
 test "no track begins or ends on the shelf" (seed: Int) {

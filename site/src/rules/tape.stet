@@ -3,8 +3,11 @@ import ./animal { Animal, Gait }
 import ./plane { Pose, turn_between }
 import ./print { Print }
 
-// No animal's stride is more foot lengths than this, and no step turns by more radians.
+// No stride is more foot lengths than the first of these, and none in a tight turn than the second.
 const longest_stride = 17.0
+const turning_stride = 6.0
+
+// In radians a step.
 const sharpest_turn = 1.1
 
 // Three prints in a row, by their positions in the slab. `length` is from `first` to `last`.
@@ -33,16 +36,17 @@ pub fn read_tape(prints: [Print], from: Size, to: Size) -> Reading {
   length = prints[first].place().distance_to(prints[last].place())
   if length > longest_stride * prints[first].length { return :several_strides }
 
+  // In a tight turn, prints from before and after a stride crowd in beside it, and prove nothing.
+  between = prints_between(prints, prints[first], prints[last])
+  inside = between.filter(((_, along)) => 0.2 < along < 0.8)
+  is_crowded = inside.size > 1 or inside.any(((index, _)) => prints[index].foot == foot)
+  if is_crowded and length > turning_stride * prints[first].length { return :several_strides }
+
   // Two strides of a walk are as long as one of a run. To be sure that it's one stride, there has
   // to be just one print between the ends, of the other foot and about halfway along.
-  between = prints_between(prints, prints[first], prints[last])
-  if between.size > 1 or between.any(((index, _)) => prints[index].foot == foot) {
-    return :several_strides
-  }
-
-  (middle, along) = between.first() else return :gap
+  [(middle, along)] = between else return :gap
   is_in_line = follows(prints[first], prints[middle]) and follows(prints[middle], prints[last])
-  if not is_in_line or not 0.3 < along < 0.7 { return :gap }
+  if prints[middle].foot == foot or not is_in_line or not 0.3 < along < 0.7 { return :gap }
 
   foot_length = (prints[first].length + prints[last].length) / 2.0
   :stride(Stride {

@@ -31,6 +31,8 @@ pub fn follow(prints: [Print], tagged: [Size]) -> Trail? {
   first = Step { pose: line[0].pose, side: first_side(line), print: order[0] }
   var trail = Trail { animal, steps: [first] }
   for position in 1..order.size {
+    invariant every step in trail.steps { is_true_to(prints, step) }
+
     trail.walk_to(prints, order[position], step_near(single_steps, position))
   }
 
@@ -65,6 +67,8 @@ fn Trail.walk_to(edit self, prints: [Print], index: Size, step_length: F64?) {
 
 // A trail that begins with hollows counts back from its first clear print.
 fn first_side(line: [Print]) -> Side {
+  claim if line.first()?.foot is some(foot) { result == foot.side }
+
   for position, print in line {
     if print.foot is some(foot) { return side_after(foot.side, position) }
   }

@@ -44,6 +44,9 @@ pub fn cancel(event: PointerEvent) {
   hand.drop_sweep()
 }
 
+// A canvas that's removed in the middle of a drag never hears the end of it.
+pub fn forget() { @pointers = gestures.Pointers.new() }
+
 fn hover(pixel: Point) {
   found = print_at(pixel, click_slack)
   @is_over_print = found is not none

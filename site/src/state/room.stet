@@ -1,6 +1,7 @@
 // Whether the visitor is at the rock, or watching the replay.
 import ./hand
 import ./playback
+import ./pointer
 
 pub table Room | title: Str {
   rock         | "Study the rock"
@@ -13,5 +14,6 @@ pub fn enter(next: Room) {
   if next == @current { return }
   @current = next
   hand.let_go()
+  pointer.forget()
   if next == :replay { playback.start_over() } else { playback.pause() }
 }

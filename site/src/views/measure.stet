@@ -49,6 +49,6 @@ table why_not_a_stride(reading: Reading) -> Str {
   :mismatched      => "Those prints differ in shape or size, so two animals made them."
   :opposite_feet   => "That’s a left foot and a right. A stride ends on the foot that it began with."
   :several_strides => "That’s more than one stride. Try the very next print of the same foot."
-  :gap             => "One stride has a clear print of the other foot halfway along. This doesn’t, so it can’t be trusted for a speed."
+  :gap             => "The steps between are lost, worn or uneven, so there’s no sure speed. Try another stride."
   :stride(_)       => ""
 }

@@ -57,9 +57,12 @@ view Pip(index: Size, verdict: Bool?) {
   </button>
 }
 
+// The second half of a double click on "Next question" mustn't answer that question.
 view Choices(question: Question) {
   for choice in question.choices() key wording.label(choice) {
-    <button on.click={asking.answer(choice)}>{wording.label(choice)}</button>
+    <button on.click={if event.click_count < 2 { asking.answer(choice) }}>
+      {wording.label(choice)}
+    </button>
   }
   if question.choices().is_empty() {
     <button aria-pressed={hand.is_answering} on.click={hand.toggle_answering()}>
@@ -78,7 +81,6 @@ view Verdict(puzzle: Puzzle, guess: Answer) {
   {wording.reason(field.prints, puzzle.question, puzzle.finding)}
 }
 
-// This is at the far end from the choices, so that a double click can't press one of each.
 view Onward() {
   unanswered = asking.verdicts[asking.position..].find(none).map(ahead => asking.position + ahead)
 
