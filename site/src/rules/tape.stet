@@ -1,9 +1,9 @@
 // What a tape between two prints can tell, going only by what's in the rock.
 import ./animal { Animal, Gait }
 import ./plane { Pose, turn_between }
-import ./print { Print }
+import ./print { Foot, Print }
 
-// No stride is more foot lengths than the first of these, and none in a tight turn than the second.
+// The most that a stride can be, in foot lengths, at a sprint and in a tight turn.
 const longest_stride = 17.0
 const turning_stride = 6.0
 
@@ -32,7 +32,11 @@ pub fn read_tape(prints: [Print], from: Size, to: Size) -> Reading {
   (some(foot), some(last_foot)) = (prints[first].foot, prints[last].foot) else return :worn
   if not prints[from].matches(prints[to]) { return :mismatched }
   if foot.side != last_foot.side { return :opposite_feet }
+  read_span(prints, first, last, foot)
+}
 
+// Reads the tape between two prints of the same foot.
+fn read_span(prints: [Print], first: Size, last: Size, foot: Foot) -> Reading {
   length = prints[first].place().distance_to(prints[last].place())
   if length > longest_stride * prints[first].length { return :several_strides }
 
