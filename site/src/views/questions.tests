@@ -53,3 +53,22 @@ test "leaving a question while pointing answers nothing" {
   click_print(tab, dig.slab.prints[20])
   expect tab.count(css(".pip.right, .pip.wrong")) == 0 and tab.texts("Red chalk") == ["1"]
 }
+
+test "pointing at the wrong print is left out of the score" {
+  set_time_limit(120s)
+  (tab, dig) = (open_shelf(), Dig(1))
+  for index, puzzle in dig.puzzles {
+    if index > 0 { tab.click("Next question") }
+    is_pointed = puzzle.finding.answer is :print(_)
+    give(
+      tab,
+      dig,
+      if is_pointed { :print(puzzle.question.flags()[0]) } else { puzzle.finding.answer },
+    )
+  }
+
+  expect text_of(tab, ".pip") == "✓ | ✓ | ✗ | ✓ | ✗ | ✓ | ✓"
+  expect text_of(tab, "#score") == "You read 5 of 7 right."
+  tab.click("See it happen")
+  expect tab.is_visible("Show the true scene")
+}
