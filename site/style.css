@@ -57,7 +57,7 @@ body { background: var(--ink) }
 .desk {
   display: grid;
   flex: none;
-  grid-template-columns: minmax(0, 1.1fr) minmax(0, 0.85fr) minmax(0, 1.45fr);
+  grid-template-columns: minmax(0, 1.2fr) minmax(0, 0.7fr) minmax(0, 1.45fr);
   height: 13.5rem;
   background: var(--slate);
   font-size: 0.92rem;

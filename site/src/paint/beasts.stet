@@ -98,7 +98,7 @@ fn paint_limbs(pen: Pen, figure: Figure, side: Side, coat: Coat) {
   fill(pen, thigh, coat.limbs)
   stroke(pen, thigh, coat.edge, 0.02)
 
-  arm = [(0.42, 0.0), (0.46, 0.09), (0.6, 0.05)].map(
+  arm = [(0.4, -0.06), (0.46, 0.09), (0.6, 0.05)].map(
     ((ahead, out)) => figure.point(ahead, outward * (breadth + out))
   )
   stroke(pen, line(arm), coat.limbs, 0.16 * animal.foot_length)

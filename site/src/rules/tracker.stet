@@ -120,7 +120,13 @@ fn headcount(prints: [Print]) -> Finding? {
   }
 
   if prints.any(print => kinds.count(kind => print.matches(prints[kind])) > 1) { return none }
-  Finding { answer: :count(kinds.size), evidence: kinds }
+
+  // The examples come from the middle of the shelf, so that they can be seen together.
+  examples = kinds.filter_map(kind => {
+    matching(prints, kind).min_by(index => (prints[index].place().x - shelf.length / 2.0).abs())
+  })
+
+  Finding { answer: :count(kinds.size), evidence: examples }
 }
 
 fn matching(prints: [Print], flag: Size) -> List<Size> {

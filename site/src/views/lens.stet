@@ -40,7 +40,7 @@ view Description(print: Print) {
     <p class="muted">"A {foot.side.name} foot, {centimeters} cm long"</p>
   } else {
     <h2>"A worn hollow"</h2>
-    <p class="muted">"Its toes are gone. About {centimeters} cm"</p>
+    <p class="muted">"Its toes are gone. {centimeters} cm"</p>
   }
 }
 
