@@ -2,6 +2,7 @@
 import json { Json }
 import storage
 import extra/undo
+import ../rules/edition { storage_key }
 import ../rules/notebook { Marks, Notebook, Tag }
 import ../rules/trail { Trail }
 import ../rules/question { Answer }
@@ -12,7 +13,7 @@ Notebooks is Json
 
 var history = undo.History<Marks>.new()
 
-live saved = storage.slot("notebooks", Notebooks {}, on.outside_change: @history.clear())
+live saved = storage.slot(storage_key, Notebooks {}, on.outside_change: @history.clear())
 live open_notebook = @saved.value.by_shelf.get(field.number) else Notebook {}
 
 pub live marks = @open_notebook.marks.within(field.prints.size)

@@ -1,5 +1,6 @@
 import test_tabs { wait }
 import ../rules/dig { Dig }
+import ../rules/edition { storage_key }
 import ../visitor { click_print, open_shelf, text_of }
 
 with test_tabs
@@ -22,7 +23,7 @@ test "an address that names no shelf opens the first, and saved marks on no prin
   set_time_limit(120s)
   tab = open_shelf("/?shelf=61")
   marks = `{"tags":[[3,"red"],[9999,"red"]],"tapes":[{"from":1,"to":9999}]}`
-  tab.store(:local, "notebooks", `{"by_shelf":[[1,{"marks":` + marks + `}]]}`)
+  tab.store(:local, storage_key, `{"by_shelf":[[1,{"marks":` + marks + `}]]}`)
   wait(100ms)
   expect text_of(tab, "#shelf") == "Shelf 1" and tab.texts("Red chalk") == ["1"]
 }

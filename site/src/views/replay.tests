@@ -2,6 +2,7 @@ import json
 import test_tabs { BrowserTab, TestColor, role, wait }
 import ../rules/camera { Camera }
 import ../rules/dig { Dig }
+import ../rules/edition { storage_key }
 import ../rules/notebook { Notebook }
 import ../rules/plane { Point }
 import ../rules/walker { Walker }
@@ -15,7 +16,7 @@ fn watch(tagged: [Size]) -> BrowserTab {
   tab.set_frame_rate(5)
   var book = Notebook {}
   book.marks.sweep(tagged, :green)
-  tab.store(:local, "notebooks", `{"by_shelf":[[1,` + json.encode(book) + "]]}")
+  tab.store(:local, storage_key, `{"by_shelf":[[1,` + json.encode(book) + "]]}")
   tab.click("Watch the afternoon")
   tab
 }
