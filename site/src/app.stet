@@ -1,6 +1,7 @@
 import widgets/tabs
 import ./state/asking
 import ./state/keys
+import ./state/notes
 import ./state/room
 import ./views/kit { Kit }
 import ./views/lens { Lens }
@@ -9,6 +10,9 @@ import ./views/overview { Overview }
 import ./views/questions { Questions }
 import ./views/replay { Replay }
 import ./views/rock { Rock }
+
+// Nothing is saved but by these, each of which calls a method that's proved to keep first answers.
+claim never uses Storage.set except [notes.record_guess, notes.see_truth, notes.save_marks]
 
 task begin { asking.open(0) }
 

@@ -1,20 +1,17 @@
 // The notebook for the open shelf. Every shelf's is kept in the browser.
-import json { Json }
 import storage
 import extra/undo
 import ../rules/edition { storage_key }
 import ../rules/notebook { Marks, Notebook, Tag }
+import ../rules/notebooks { Notebooks }
 import ../rules/trail { Trail }
 import ../rules/question { Answer }
 import ./field
 
-data Notebooks { by_shelf: Map<Int, Notebook> = Map() }
-Notebooks is Json
-
 var history = undo.History<Marks>.new()
 
-live saved = storage.slot(storage_key, Notebooks {}, on.outside_change: @history.clear())
-live open_notebook = @saved.value.by_shelf.get(field.number) else Notebook {}
+live saved = storage.slot(storage_key, Notebooks(), on.outside_change: @history.clear())
+live open_notebook = @saved.value.for_shelf(field.number)
 
 pub live marks = @open_notebook.marks.within(field.prints.size)
 pub live guesses = @open_notebook.guesses
@@ -40,14 +37,16 @@ pub fn take_back() {
 
 // Only the first guess at a question counts.
 pub fn record_guess(question: Size, guess: Answer) {
-  write(book => if not book.guesses.has(question) { book.guesses[question] = guess })
+  shelf = field.number
+  @saved.change(all => all.record_guess(shelf, question, guess))
 }
 
-pub fn see_truth() { write(book => book.has_seen_truth = true) }
-
-fn save_marks(new_marks: Marks) { write(book => book.marks = new_marks) }
-
-fn write(change: pure fn(edit Notebook)) {
+pub fn see_truth() {
   shelf = field.number
-  @saved.change(all => change(edit all.by_shelf.get_or_insert(shelf, Notebook {})))
+  @saved.change(all => all.see_truth(shelf))
+}
+
+fn save_marks(new_marks: Marks) {
+  shelf = field.number
+  @saved.change(all => all.save_marks(shelf, new_marks))
 }

@@ -1,4 +1,4 @@
-import test_tabs { BrowserTab, css }
+import test_tabs { BrowserTab, css, wait }
 import ../rules/dig { Dig }
 import ../rules/question { Answer }
 import ../rules/truth
@@ -71,4 +71,33 @@ test "pointing at the wrong print is left out of the score" {
   expect text_of(tab, "#score") == "You read 5 of 7 right."
   tab.click("See it happen")
   expect tab.is_visible("Show the true scene")
+}
+
+test "no tool takes an answer back" {
+  set_time_limit(120s)
+  (tab, dig) = (open_shelf(), Dig(1))
+  click_print(tab, dig.slab.prints[20])
+  give(tab, dig, :gait(:running))
+  for button in ["Rub out red", "Undo", "Undo", "Watch the afternoon", "Show the true scene"] {
+    tab.click(button)
+  }
+
+  tab.reload()
+  expect text_of(tab, ".pip") == "✗ | 2 | 3 | 4 | 5 | 6 | 7" and tab.texts("Red chalk") == [""]
+}
+
+test "of two tabs that are pointing at once, the first to answer counts" {
+  set_time_limit(120s)
+  (first, second, dig) = (open_shelf(), open_shelf(), Dig(1))
+  for tab in [first, second] {
+    tab.click("Question 3")
+    tab.click("Point to the place")
+  }
+
+  click_print(first, dig.slab.prints[20])
+  click_print(second, dig.slab.prints[dig.puzzles[2].finding.evidence[0]])
+  second.click("Question 1")
+  give(second, dig, :gait(:walking))
+  wait(100ms)
+  for tab in [first, second] { expect text_of(tab, ".pip") == "✓ | 2 | ✗ | 4 | 5 | 6 | 7" }
 }

@@ -1,0 +1,52 @@
+// Every shelf's notebook, as the browser keeps them. They change only by the methods here.
+import json { Json }
+import ./notebook { Marks, Notebook }
+import ./question { Answer }
+
+pub type Notebooks { by_shelf: Map<Int, Notebook> = Map() }
+  // A first answer stands: nothing changes it or takes it away, on any shelf.
+  claim every method {
+    every shelf, book in old @by_shelf {
+      every question, guess in book.guesses { @for_shelf(shelf).guesses.get(question) == guess }
+    }
+  }
+
+pub Notebooks is Json
+
+pub fn Notebooks.new() -> Notebooks { Notebooks {} }
+
+pub fn Notebooks.for_shelf(self, shelf: Int) -> Notebook { @by_shelf.get(shelf) else Notebook {} }
+
+pub spec fn Notebooks.guess_at(self, shelf: Int, question: Size) -> Answer? {
+  @for_shelf(shelf).guesses.get(question)
+}
+
+pub fn Notebooks.record_guess(edit self, shelf: Int, question: Size, guess: Answer) {
+  claim @guess_at(shelf, question) == (old @guess_at(shelf, question) else guess)
+
+  // It answers no other question.
+  claim every other_shelf: Int {
+    every other: Size {
+      (other_shelf, other) == (shelf, question)
+        or @guess_at(other_shelf, other) == (old self).guess_at(other_shelf, other)
+    }
+  }
+
+  edit book = @by_shelf.get_or_insert(shelf, Notebook {})
+  if not book.guesses.has(question) { book.guesses[question] = guess }
+}
+
+pub fn Notebooks.save_marks(edit self, shelf: Int, take marks: Marks) {
+  claim identical(@for_shelf(shelf), Notebook { ..old @for_shelf(shelf), marks })
+  claim every other: Int {
+    other == shelf or identical(@for_shelf(other), (old self).for_shelf(other))
+  }
+
+  @by_shelf.get_or_insert(shelf, Notebook {}).marks = marks
+}
+
+pub fn Notebooks.see_truth(edit self, shelf: Int) {
+  claim identical(@for_shelf(shelf), Notebook { ..old @for_shelf(shelf), has_seen_truth: true })
+
+  @by_shelf.get_or_insert(shelf, Notebook {}).has_seen_truth = true
+}
