@@ -57,10 +57,14 @@ view Pip(index: Size, verdict: Bool?) {
   </button>
 }
 
-// The second half of a double click on "Next question" mustn't answer that question.
+// The second half of a double click on "Next question" mustn't answer that question. Stet drops it
+// for half a second, and this covers someone whose double clicks are set to be slower.
+// A key that presses a button makes a click with a count of 0.
+pub fn is_first_click(click_count: Int) -> Bool { click_count < 2 }
+
 view Choices(question: Question) {
   for choice in question.choices() key wording.label(choice) {
-    <button on.click={if event.click_count < 2 { asking.answer(choice) }}>
+    <button on.click={if is_first_click(event.click_count) { asking.answer(choice) }}>
       {wording.label(choice)}
     </button>
   }

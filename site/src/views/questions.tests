@@ -101,3 +101,69 @@ test "of two tabs that are pointing at once, the first to answer counts" {
   wait(100ms)
   for tab in [first, second] { expect text_of(tab, ".pip") == "✓ | 2 | ✗ | 4 | 5 | 6 | 7" }
 }
+
+const last_choice = css(".choices button", text: "7")
+
+// In a window this wide, the headcount's last choice is in the same place as "Next question".
+fn open_narrow_shelf(has_touch: Bool = false) -> BrowserTab {
+  tab = open_shelf(has_touch: has_touch)
+  tab.resize(700, 1000)
+  tab
+}
+
+test "a double click on Next question doesn't answer that question" {
+  set_time_limit(120s)
+  tab = open_narrow_shelf()
+  tab.click("Question 6")
+  tab.click("The one at A")
+  tab.point_at("Next question", 18.0, 16.0)
+  tab.double_click("Next question")
+  expect text_of(tab, "#prompt") == "How many animals crossed this shelf?"
+  expect text_of(tab, ".pip").ends_with("✓ | 7")
+
+  // A single click there does answer, so the double click can't have missed the button.
+  wait(1s)
+  tab.pointer_down()
+  tab.pointer_up()
+  expect text_of(tab, ".pip").ends_with("✓ | ✗")
+}
+
+expect [0, 1, 2, 3].map(count => is_first_click(count)) == [true, true, false, false]
+
+test "a double tap on Next question doesn't answer that question, and a later tap does" {
+  set_time_limit(120s)
+  tab = open_narrow_shelf(has_touch: true)
+  tab.tap("Question 6")
+  tab.tap("The one at A")
+  (button, desk) = (tab.bounding_box("Next question"), tab.bounding_box(css(".desk")))
+  for (pause, pips) in [(1s, "✓ | 7"), (150ms, "✓ | 7"), (1s, "✓ | ✗")] {
+    wait(pause)
+    tab.finger_down(css(".desk"), button.x - desk.x + 18.0, button.y - desk.y + 16.0)
+    tab.finger_up()
+    expect text_of(tab, ".pip").ends_with(pips)
+  }
+}
+
+test "a double click on an answer leaves its verdict showing" {
+  set_time_limit(120s)
+  tab = open_narrow_shelf()
+  tab.click("Question 7")
+  tab.point_at(last_choice, 16.0, 28.0)
+  tab.double_click(last_choice)
+  expect text_of(tab, "#verdict").starts_with("Not quite.")
+
+  wait(1s)
+  tab.pointer_down()
+  tab.pointer_up()
+  expect tab.attribute("Question 1", "aria-current") == "step"
+}
+
+test "Enter pressed again and again on Next question answers nothing" {
+  set_time_limit(120s)
+  tab = open_shelf()
+  tab.click("Walking")
+  tab.focus("Next question")
+  for _ in 0..3 { tab.press("enter") }
+  expect tab.attribute("Question 2", "aria-current") == "step"
+  expect text_of(tab, ".pip") == "✓ | 2 | 3 | 4 | 5 | 6 | 7"
+}
