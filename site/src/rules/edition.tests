@@ -72,3 +72,21 @@ test "no shelf changes while the storage key stays the same" {
   number = each(1..=last_number)
   expect describe(number) == recorded(storage_key, number)
 }
+
+// A question is the same if its flag has only moved, so that the same prints give the same answer.
+fn without_flags(line: Str) -> Text { "{line.cut('[').0}{line.cut(']').1 else ""}" }
+
+test "the earlier edition has the same prints, and differs just in the questions that are listed" {
+  var different = List<(Int, Size)>()
+  for number in 1..=last_number {
+    (earlier, now) = (recorded(earlier_key, number), recorded(storage_key, number))
+    expect earlier[0] == now[0] and earlier.size == now.size
+    for position, line in now[1..] {
+      if without_flags(line) != without_flags(earlier[position + 1]) {
+        different.push((number, position))
+      }
+    }
+  }
+
+  expect different == replaced_questions
+}

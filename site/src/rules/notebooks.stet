@@ -50,3 +50,25 @@ pub fn Notebooks.see_truth(edit self, shelf: Int) {
 
   @by_shelf.get_or_insert(shelf, Notebook {}).has_seen_truth = true
 }
+
+// What's kept of notebooks from an edition in which some questions were different.
+pub fn Notebooks.carried_over(self, replaced: [(Int, Size)]) -> Notebooks {
+  claim every shelf: Int {
+    every question: Size {
+      result.guess_at(shelf, question)
+        == if replaced.has((shelf, question)) { none } else { @guess_at(shelf, question) }
+    }
+  }
+
+  claim every shelf: Int {
+    identical(result.for_shelf(shelf).marks, @for_shelf(shelf).marks)
+      and result.for_shelf(shelf).has_seen_truth == @for_shelf(shelf).has_seen_truth
+  }
+
+  var by_shelf = copy @by_shelf
+  for (shelf, question) in replaced {
+    if edit by_shelf.get(shelf) is some(book) { _ = book.guesses.swap_remove(question) }
+  }
+
+  Notebooks { by_shelf }
+}

@@ -1,6 +1,7 @@
 // Picks the questions for a slab. Candidates are proposed freely, and `vet` decides.
 import random { Rng }
 import ./actor { Doing }
+import ./poles
 import ./question { Finding, Question }
 import ./slab { Slab }
 import ./tracker
@@ -8,9 +9,11 @@ import ./truth
 
 pub data Puzzle { question: Question, finding: Finding }
 
-// A puzzle is fair if the prints alone lead to its answer, and that answer is what really happened.
+// A puzzle is fair if its poles show which prints it means, the prints alone lead to its answer,
+// and that answer is what really happened.
 pub spec fn is_fair(puzzle: Puzzle, slab: Slab) -> Bool {
-  tracker.answer(slab.prints, puzzle.question) == some(puzzle.finding)
+  poles.show_what_is_meant(slab.prints, puzzle.question)
+    and tracker.answer(slab.prints, puzzle.question) == some(puzzle.finding)
     and truth.answer(slab, puzzle.question) == some(puzzle.finding.answer)
 }
 
@@ -30,13 +33,39 @@ fn vet(slab: Slab, candidates: [Question], most: Int) -> List<Puzzle> {
   claim every puzzle in result { is_fair(puzzle, slab) }
 
   var puzzles = List<Puzzle>()
-  for question in candidates {
+  for candidate in candidates {
     if puzzles.size == most { break }
+    question = replanted(slab, candidate)
+    if not poles.are_plain(slab.prints, question) { continue }
     finding = tracker.answer(slab.prints, question) else continue
     if truth.answer(slab, question) == finding.answer { puzzles.push(Puzzle { question, finding }) }
   }
 
   puzzles
+}
+
+// A flag that only names an animal can stand on another of its prints. One that starts a stride
+// has to stay where it is.
+fn replanted(slab: Slab, question: Question) -> Question {
+  match question {
+    :lost_foot(a, place) => :lost_foot(plain_print_near(slab, a), place)
+    :drink(a) => :drink(plain_print_near(slab, a))
+    :order(a, b) => :order(plain_print_near(slab, a), plain_print_near(slab, b))
+    :bolt(a) => :bolt(plain_print_near(slab, a))
+    :gait(_) | :faster(_, _) | :headcount => question
+  }
+}
+
+// Goes back along the track, away from what's being asked about, to a print with room for a pole.
+fn plain_print_near(slab: Slab, flag: Size) -> Size {
+  footfall = slab.footfall_of(flag)
+  for back in 0..=3 {
+    index = slab.print_of(footfall.animal, footfall.step - back) else continue
+    print = slab.prints[index]
+    if print.foot is not none and poles.is_plain(slab.prints, print.place(), index) { return index }
+  }
+
+  flag
 }
 
 // The candidates of each kind, and how many of them to ask.

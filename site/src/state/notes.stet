@@ -1,7 +1,7 @@
 // The notebook for the open shelf. Every shelf's is kept in the browser.
 import storage
 import extra/undo
-import ../rules/edition { storage_key }
+import ../rules/edition { earlier_key, replaced_questions, storage_key }
 import ../rules/notebook { Marks, Notebook, Tag }
 import ../rules/notebooks { Notebooks }
 import ../rules/trail { Trail }
@@ -10,7 +10,10 @@ import ./field
 
 var history = undo.History<Marks>.new()
 
-live saved = storage.slot(storage_key, Notebooks(), on.outside_change: @history.clear())
+// Work from the earlier edition stands in until something is saved in this one.
+live earlier_saved = storage.slot(earlier_key, Notebooks())
+live inherited = @earlier_saved.value.carried_over(replaced_questions)
+live saved = storage.slot(storage_key, @inherited, on.outside_change: @history.clear())
 live open_notebook = @saved.value.for_shelf(field.number)
 
 pub live marks = @open_notebook.marks.within(field.prints.size)

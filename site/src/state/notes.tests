@@ -1,0 +1,23 @@
+import test_tabs { open_blank_tab }
+import ../visitor { text_of }
+
+with test_tabs
+
+test "work from the earlier edition is kept, but for an answer to a question that was replaced" {
+  set_time_limit(120s)
+  answers = `[[1,{"side":"left"}],[2,{"print":0}]]`
+  book = `{"marks":{"tags":[[3,"red"]]},"guesses":` + answers + `}`
+  written = `{"by_shelf":[[23,` + book + `],[24,` + book + `]]}`
+  tab = open_blank_tab()
+  tab.store(:local, "notebooks", written)
+  tab.visit("/?shelf=23")
+  expect text_of(tab, ".pip").starts_with("1 | 2 | ✗ | 4") and tab.texts("Red chalk") == ["1"]
+
+  tab.click("Question 2")
+  tab.click("Left")
+  tab.reload()
+  expect text_of(tab, ".pip").starts_with("1 | ✓ | ✗ | 4") and tab.texts("Red chalk") == ["1"]
+  tab.visit("/?shelf=24")
+  expect text_of(tab, ".pip").starts_with("1 | ✗ | ✗ | 4") and tab.texts("Red chalk") == ["1"]
+  expect tab.stored(:local, "notebooks") == written and tab.stored(:local, storage_key) is not none
+}
