@@ -1,3 +1,5 @@
+import ./patches { patch_in }
+import ./print { pointed_at }
 import ./tape
 import ./wear { Fate }
 
@@ -59,5 +61,15 @@ test "the tape never calls one true stride several" {
     footfall = slab.footfall_of(from)
     to = slab.print_of(footfall.animal, footfall.step + 2) else continue
     expect tape.read_tape(slab.prints, from, to) is :stride(_) | :worn | :gap
+  }
+}
+
+// The tracker reads a clear print whole. The lens does too, if the visitor can point at it.
+test "every clear print has a patch 4 cm across that shows, and pointing there gets it" {
+  set_time_limit(120s)
+  slab = Dig(each(1..=last_number)).slab
+  for index, print in slab.prints {
+    if print.foot is none { continue }
+    expect patch_in(slab, [index], 0.02) is some(at) and pointed_at(slab.prints, at, 0.25) == index
   }
 }

@@ -1,0 +1,106 @@
+import json
+import test_tabs { BrowserTab, TestColor, css }
+import ../rules/dig { Dig, last_number }
+import ../rules/edition { storage_key }
+import ../rules/notebooks { Notebooks }
+import ../rules/patches { crossing_of, rim_across, widest_patch_in }
+import ../rules/plane { Point }
+import ../rules/print { Print }
+import ../visitor { color_of, go_to, open_shelf, point_to }
+
+with test_tabs
+
+// Zooms right in, and scrolls the place to the middle.
+fn zoom_to(tab: BrowserTab, place: Point) -> Camera {
+  var frame = go_to(tab, place)
+  while tab.is_enabled("Zoom in") { tab.click("Zoom in") }
+  frame.zoom = most_zoom
+  away = (place - frame.center) * frame.scale()
+  tab.scroll_by(visitor.rock, away.x.round(), away.y.round())
+  frame.drag(Point(away.x.round(), away.y.round()), Point(0.0, 0.0), 1.0)
+  frame
+}
+
+// The color of a place on the rock, and then in the lens, which is on `inspected`.
+fn colors_of(tab: BrowserTab, frame: Camera, inspected: Print, place: Point) -> List<TestColor> {
+  offset = (place - inspected.place()) * 128.0 / (inspected.length + 0.3)
+  if offset.length() > 60.0 { panic("that's outside the round lens") }
+  [color_of(tab, frame, place), tab.color_at(css("#lens"), 64.0 + offset.x, 64.0 + offset.y)]
+}
+
+fn is_red(color: TestColor) -> Bool { color.r > color.g + 60 }
+
+test "on every shelf, the overlap that settles who came first shows on the rock and in the lens" {
+  set_time_limit(120s)
+  number = each(1..=last_number)
+  (tab, dig) = (open_shelf("/?shelf={number}"), Dig(number))
+  (earlier, later) = crossing_of(dig)
+  (under, over) = (dig.slab.prints[earlier], dig.slab.prints[later])
+  overlap = widest_patch_in(dig.slab, [earlier, later])
+
+  // The last question has no flags to get in the way.
+  tab.click("Question {dig.puzzles.size}")
+  frame = zoom_to(tab, overlap)
+  point_to(tab, frame, widest_patch_in(dig.slab, [earlier]))
+
+  // The later print's pale rim cuts across the earlier one.
+  bare = colors_of(tab, frame, under, overlap)
+  expect bare.all(color => color.r < 150)
+  expect colors_of(tab, frame, under, rim_across(dig.slab, earlier, later)).all(it => it.r > 160)
+
+  // Chalk in the earlier print stays out of the overlap, and a click there chalks the later one.
+  tab.pointer_down()
+  tab.pointer_up()
+  expect tab.texts("Red chalk") == ["1"] and colors_of(tab, frame, under, overlap) == bare
+  point_to(tab, frame, overlap)
+  tab.pointer_down()
+  tab.pointer_up()
+  expect tab.texts("Red chalk") == ["2"] and colors_of(tab, frame, over, overlap).all(is_red)
+}
+
+fn is_overlapping(prints: [Print], print: Print) -> Bool {
+  prints.any(other => other != print and print.share_within(other) > 0.0)
+}
+
+// Every click repaints the rock, so prints that lie alone are left to dig.tests, which is quicker.
+test "on every shelf, each overlapping print that an answer rests on can be clicked unzoomed" {
+  set_time_limit(180s)
+  number = each(1..=last_number)
+  (tab, dig) = (open_shelf("/?shelf={number}"), Dig(number))
+  needed = Set.of(dig.puzzles.flat_map(it => it.question.flags() + it.finding.evidence))
+    .keys()
+    .filter(index => is_overlapping(dig.slab.prints, dig.slab.prints[index]))
+  var frame = go_to(tab, Point(0.0, 0.0))
+  for index in needed.sorted_by(it => dig.slab.prints[it].place().x) {
+    patch = widest_patch_in(dig.slab, [index])
+    if not frame.shows(patch, margin: -0.5) { frame = go_to(tab, patch) }
+    tab.point_at(visitor.rock, frame.pixel_of(patch).x.round(), frame.pixel_of(patch).y.round())
+    tab.pointer_down()
+    tab.pointer_up()
+  }
+
+  saved = json.decode<Notebooks>(tab.stored(:local, storage_key) else "")
+  expect saved.for_shelf(number).marks.tagged(:red) == needed.sorted()
+}
+
+test "on the shelves where a pole once stood in another print, each is drawn on its own spot" {
+  set_time_limit(120s)
+  (number, question) = each((3, 6), (32, 3), (45, 3), (24, 4), (38, 4), (60, 4), (23, 2), (38, 2))
+  (tab, dig) = (open_shelf("/?shelf={number}"), Dig(number))
+  asked = dig.puzzles[question - 1].question
+  tab.click("Question {question}")
+  for position, (_, pole) in asked.markers(dig.slab.prints) {
+    frame = go_to(tab, pole)
+    cloth = color_of(tab, frame, pole + Point(19.0, -41.0) / frame.scale())
+    expect (cloth.r, cloth.g, cloth.b) == (200, 24, 90)
+
+    print = dig.slab.prints[asked.flags().get(position) else continue]
+    foot = print.foot else panic("a flagged print is clear")
+
+    // This takes the lens off flag A, where it starts.
+    tab.press("n")
+    point_to(tab, frame, pole)
+    expect visitor.text_of(tab, "#lens-note > *")
+      == "{foot.species.title} | A {foot.side.name} foot, {(100.0 * print.length).to_fixed(0)} cm long"
+  }
+}
