@@ -18,6 +18,11 @@ pub type Mud { pub readonly footfalls: List<Footfall>, pub readonly now: F64 }
     every earlier in 0..later { @footfalls[earlier].time <= @footfalls[later].time }
   }
   claim @now >= 0.0 and every footfall in @footfalls { footfall.time <= @now }
+  // A footfall that has been made never changes its animal, its foot or its layer.
+  claim every method {
+    @footfalls.size >= old @footfalls.size
+      and every i, footfall in old @footfalls { identical(@footfalls[i], footfall) }
+  }
 
 fn steps_taken(footfalls: [Footfall], animal: Size) -> Size {
   footfalls.count(footfall => footfall.animal == animal)
@@ -36,6 +41,11 @@ pub fn Mud.next_side(self, animal: Size) -> Side {
 
 // Puts down the animal's next foot.
 pub fn Mud.press(edit self, animal: Size, pose: Pose) {
+  claim @footfalls.size == old @footfalls.size + 1
+  claim @footfalls.last() is some(last)
+    and last.animal == animal
+    and identical((last.pose, last.time), (pose, @now))
+
   step = steps_taken(@footfalls, animal)
   @footfalls.push(Footfall { animal, step, side: @next_side(animal), pose, time: @now })
 }

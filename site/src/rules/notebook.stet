@@ -40,6 +40,7 @@ pub fn Marks.toggle(edit self, print: Size, tag: Tag) {
 pub fn Marks.sweep(edit self, prints: [Size], tag: Tag) {
   claim every print, earlier in old @tags { @tags.get(print) == earlier }
   claim every print in prints { (old @tags).has(print) or @tags.get(print) == tag }
+  claim every print, _ in @tags { (old @tags).has(print) or prints.has(print) }
 
   for print in prints {
     if not @tags.has(print) { @tags[print] = tag }
@@ -58,6 +59,8 @@ pub fn Marks.tagged(self, tag: Tag) -> List<Size> {
 // Saved marks may have been edited by hand, so this drops any that aren't on a print.
 pub fn Marks.within(self, print_count: Size) -> Marks {
   claim every print, _ in result.tags { print < print_count }
+  claim every print, tag in @tags { print >= print_count or result.tags.get(print) == tag }
+  claim result.tapes == @tapes.filter(tape => tape.from < print_count and tape.to < print_count)
 
   var marks = copy self
   marks.tags.retain((print, _) => print < print_count)

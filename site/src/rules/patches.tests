@@ -54,8 +54,9 @@ pub fn rim_across(slab: Slab, earlier: Size, later: Size) -> Point {
 
   later_edges = edges_after(slab, earlier, under)
   points
-    .filter(point => under.covers(point) and not later_edges.any(it => encloses(it, point)))
-    .min_by(point => point.distance_to(under.place())) else panic("the rim is hidden")
+      .filter(point => under.covers(point) and not later_edges.any(it => encloses(it, point)))
+      .min_by(point => point.distance_to(under.place()))
+    else panic("the rim is hidden")
 }
 
 // The outlines, round about `near`, of the prints that were made after this one.

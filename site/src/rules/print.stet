@@ -15,6 +15,11 @@ pub fn Print.maker(self) -> Animal? { Animal { species: try @foot?.species, foot
 
 // Two clear prints match if they have the same shape, and lengths within a tenth of each other.
 pub fn Print.matches(self, other: Print) -> Bool {
+  claim if result { @foot is not none and @foot?.species == other.foot?.species }
+  claim if result {
+    min(@length, other.length) > 0.9 * max(@length, other.length)
+  }
+
   (some(foot), some(other_foot)) = (@foot, other.foot) else return false
   foot.species == other_foot.species
     and min(@length, other.length) > 0.9 * max(@length, other.length)
@@ -63,6 +68,11 @@ pub fn topmost(prints: [Print], point: Point) -> Size? {
 
 // The print that someone means by pointing here, which may be up to `slack` meters outside it.
 pub fn pointed_at(prints: [Print], point: Point, slack: F64) -> Size? {
+  claim if result is some(index) { index < prints.size }
+
+  // However near another print is, pointing inside any print gets the one on top.
+  claim if prints.any(print => print.covers(point)) { result == topmost(prints, point) }
+
   if topmost(prints, point) is some(top) { return top }
 
   var nearest: Size? = none, least = slack

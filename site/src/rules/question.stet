@@ -31,6 +31,11 @@ pub data Finding { answer: Answer, evidence: List<Size> }
 pub fn Finding.accepts(self, guess: Answer) -> Bool {
   claim if guess == @answer { result }
 
+  // No other choice passes, and nor does a print that isn't part of the evidence.
+  claim if result and guess != @answer {
+    @answer is :print(_) and any print in @evidence { guess == :print(print) }
+  }
+
   guess == @answer or (@answer is :print(_) and guess is :print(print) and @evidence.has(print))
 }
 
