@@ -1,4 +1,4 @@
-import ./dig { Dig }
+import ./dig { Dig, last_number }
 
 fn ghost_of(slab: Slab, tagged: [Size]) -> Ghost? {
   raise(slab, try trail.follow(slab.prints, tagged), :red)
@@ -6,7 +6,7 @@ fn ghost_of(slab: Slab, tagged: [Size]) -> Ghost? {
 
 test "a faithful ghost reaches each print within a few seconds of its animal" {
   set_time_limit(120s)
-  slab = Dig(each(1..=20)).slab
+  slab = Dig(each(1..=last_number)).slab
   for animal in 0..slab.scene.cast.size {
     own = slab.prints_of(animal)
     ghost = ghost_of(slab, own) else panic("it has a trail")

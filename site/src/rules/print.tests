@@ -34,3 +34,10 @@ test "pointing picks the print on top, or else the nearest within reach" {
   expect pointed_at(prints, Point(2.3, 3.8), 0.1) == 2
   expect pointed_at(prints, Point(2.4, 3.8), 0.1) is none
 }
+
+test "the small side toe points inward, as the field guide says" {
+  (side, inward) = each((Side.left, 0.125), (Side.right, -0.125))
+  print = clear(0.0, side, species: :sicklejaw)
+  expect print.covers(print.pose.offset(-0.14, inward))
+  expect not print.covers(print.pose.offset(-0.14, -inward))
+}

@@ -1,6 +1,8 @@
+import ./dig { Dig, last_number }
 import ./plane { Point }
 import ./samples { clear, track }
 import ./tracker
+import ./animal
 
 fn reason_for(prints: [Print], question: Question) -> Text {
   reason(prints, question, tracker.answer(prints, question) else panic("it has an answer"))
@@ -25,4 +27,16 @@ test "the words name the right animals and feet" {
     .ends_with("left feet, so a right fell between.")
   expect reason_for(prints, :headcount)
     == "There are 2 kinds of print: Sicklejaw 50 cm, Spadebill 50 cm."
+}
+
+test "on every shelf, a question names the animals that were really at its flags, and has a reason" {
+  set_time_limit(120s)
+  dig = Dig(each(1..=last_number))
+  for puzzle in dig.puzzles {
+    words = prompt(dig.slab.prints, puzzle.question).words().list()
+    named = words.filter(word => animal.Species.all.any(species => species.title == word))
+    flagged = puzzle.question.flags().map(flag => dig.slab.footfall_of(flag).animal)
+    expect named == flagged.map(animal => dig.slab.scene.cast[animal].species.title)
+    expect reason(dig.slab.prints, puzzle.question, puzzle.finding).ends_with(".")
+  }
 }

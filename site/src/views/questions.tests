@@ -2,7 +2,8 @@ import test_tabs { BrowserTab, css, wait }
 import ../rules/dig { Dig }
 import ../rules/question { Answer }
 import ../rules/truth
-import ../visitor { click_print, open_shelf, text_of }
+import ../visitor { click_print, color_of, go_to, open_shelf, text_of }
+import ../rules/plane
 
 with test_tabs
 
@@ -166,4 +167,18 @@ test "Enter pressed again and again on Next question answers nothing" {
   for _ in 0..3 { tab.press("enter") }
   expect tab.attribute("Question 2", "aria-current") == "step"
   expect text_of(tab, ".pip") == "✓ | 2 | 3 | 4 | 5 | 6 | 7"
+}
+
+test "the prints that settle a question are ringed once it's answered, and not before" {
+  set_time_limit(120s)
+  (tab, dig) = (open_shelf(), Dig(1))
+  for is_answered in [false, true] {
+    if is_answered { tab.click("Running") }
+    for print in dig.puzzles[0].finding.evidence.map(index => dig.slab.prints[index]) {
+      camera = go_to(tab, print.place())
+      ring = print.place() - plane.Point(0.6 * print.length + 4.0 / camera.scale(), 0.0)
+      color = color_of(tab, camera, ring)
+      expect (color.r > color.g + 100) == is_answered
+    }
+  }
 }
