@@ -36,9 +36,9 @@ fn vet(slab: Slab, candidates: [Question], most: Int) -> List<Puzzle> {
   for candidate in candidates {
     if puzzles.size == most { break }
     question = replanted(slab, candidate)
-    if not poles.are_plain(slab.prints, question) { continue }
     finding = tracker.answer(slab.prints, question) else continue
-    if truth.answer(slab, question) == finding.answer { puzzles.push(Puzzle { question, finding }) }
+    if truth.answer(slab, question) != finding.answer { continue }
+    if poles.are_plain(slab.prints, question) { puzzles.push(Puzzle { question, finding }) }
   }
 
   puzzles
