@@ -7,7 +7,7 @@ away. You work out what happened.
 It's written in Stet, whose pages are experimental, and has been tried only in Chromium.
 
     stet run --watch    # serves it at http://127.0.0.1:8080
-    stet test           # needs Node 22.15 or later, and Chromium
+    stet test           # needs Node 22.15 or later, and Chromium, and takes some minutes
     stet prove
 
 ## How to use it
@@ -37,32 +37,64 @@ even number of steps apart. It's also proved that the steps of your own trails a
 tag, and never put the wrong foot on a print. It's only tested that a trail takes in every tagged
 print in the right order, and how many steps it fills in, which is an estimate.
 
-**Later prints overlie earlier ones.** It's proved that the layers are in order of time, and that
-the print on top at any point was made no earlier than any other there. It's only tested, at one
-overlap, that the canvas paints them that way and that a click gets the top one.
+**Later prints overlie earlier ones.** It's proved that the layers are in order of time, that the
+print on top at any point was made no earlier than any other there, and that pointing there picks it.
+The proofs stop at the prints' outlines, in meters. Painting, and turning a click into a place, are
+only tested. On all sixty shelves, a test zooms in on the overlap that settles who came first, and
+reads the pixels of the rock and of the lens, with and without chalk.
 
 **Only questions that the prints can answer are asked.** A tracker tries each candidate, knowing
-only the surviving prints and the old shoreline. It's proved that a question is kept only if the
-tracker finds an answer, and that the same answer is read from the true scene. That holds because
-every question is checked as the shelf is made. The tracker's reasoning, the reading of the true
-scene and the wording are only tested, and so is the fact that every shelf has questions at all.
+only the surviving prints and the old shoreline. It's proved that a question is kept only if:
 
-It's also proved that the tape gives no speed between prints that differ in side, shape or size, and
-that sweeping chalk over prints changes no tag that's already there. It's tested, for every pair of
-prints on every shelf, that what the tape calls a stride really was one. The scene, the ghosts'
-timing, the gestures and everything that's drawn are only tested.
+- the print on top under each flag's pole is the one that the tracker was given;
+- no print lies under the "?" for a missing one;
+- the tracker finds an answer, and the same answer is read from the true scene.
+
+That holds because every question is checked as the shelf is made. That check also looks for other
+prints at eight points round each pole, which is only tested. So are the tracker's reasoning, the
+reading of the true scene, the wording, and the fact that every shelf has questions at all.
+
+The tracker reads a clear print whole, even if it's partly covered, and so does the lens's caption.
+It's only tested, on all sixty shelves, that every clear print shows a patch 4 cm across to point
+at, and that flagged prints and evidence can be clicked where they overlap others. Those clicks are
+in a window of 1140 by 800. A smaller one may need zooming in.
+
+**Your first answer stands.** It's proved that an answer is recorded if its question has none, that
+it answers no other question, and that no method of the notebooks changes or removes one. The
+compiler checks that the page saves by just three functions. It's only tested that they call those
+methods rightly, through a reload, Undo and a second tab. A browser doesn't lock its storage, so two
+tabs that save within a few milliseconds can still lose a change.
+
+**A double click doesn't answer the next question.** It's proved that a choice is recorded only
+after a check that its click was a first one. That check is tested, and so are a double click and a
+double tap where the two buttons share a place.
+
+**Saved work keeps its meaning.** It's tested that all sixty shelves match the record for the
+storage key. It's proved that carrying work over from the earlier edition keeps every tag, tape and
+answer, but for answers to the questions that are listed as replaced. That list of seven is tested
+against the two records.
+
+It's also proved that a guess is scored right only if it's the answer or, for a place, a print of
+its evidence; that the tape gives no speed between prints that differ in side or shape, or by a tenth
+in size; and that sweeping chalk over prints changes no tag that's already there. It's tested, for
+every pair of prints on every shelf, that what the tape calls a stride really was one. The scene,
+the ghosts' timing, the gestures and everything that's drawn are only tested.
 
 ## The code
 
 | Folder in site/src | What's in it |
 |-|-|
-| rules | Plain functions, and all the claims. `cast`, `actor` and `scene` act out the afternoon in `mud`, and `wear` makes that a `slab`. `tracker`, `truth` and `quiz` choose the questions. `trail` and `ghost` make the reconstruction. |
+| rules | Plain functions, and all the claims but the two in app.stet. `cast`, `actor` and `scene` act out the afternoon in `mud`, and `wear` makes that a `slab`. `tracker`, `truth`, `poles` and `quiz` choose the questions. `trail` and `ghost` make the reconstruction. |
 | state | The page's vars, and what changes them |
 | views | The markup |
 | paint | The drawing on the canvases |
 
-A saved notebook names prints and questions by their positions. So a change to how shelves are made
-should also change the storage key in state/notes.stet.
+A saved notebook names prints and questions by their positions, so a test fails if any shelf changes.
+If the change is meant, leave the records in rules/editions as they are, and start a new edition:
+
+1. Set a new storage key in rules/edition.stet, and run `stet accept`.
+2. Add its record, by the command in rules/edition.tests.
+3. Decide what's carried over. Today that's from one earlier key, and needs the prints to be the same.
 
 The page uses Stet's look, icons, tabs, dialog, shortcuts, undo, gestures and zoom buttons. It leaves
 out these parts:
