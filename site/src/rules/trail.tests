@@ -29,6 +29,14 @@ test "a gap in a run is filled with running steps" {
   expect steps_of(prints, [0, 1, 2, 4]) == "L0.0 R2.5 L5.0 r7.5 L10.0"
 }
 
+test "the two ends of a running stride have one step between them" {
+  expect steps_of(track([0.0, 2.5, 5.0]), [0, 2]) == "L0.0 r2.5 L5.0"
+}
+
+test "the last step of a run isn't taken for three of the walk that follows" {
+  expect steps_of(track([0.0, 2.5, 3.7, 4.9]), [0, 1, 2, 3]) == "L0.0 R2.5 L3.7 R4.9"
+}
+
 test "a hollow takes whichever foot is next" {
   expect steps_of([clear(0.0, :left), hollow(1.0, :right)], [0, 1]) == "L0.0 R1.0"
   expect steps_of([hollow(0.0, :right), clear(1.0, :left)], [0, 1]) == "R0.0 L1.0"
