@@ -1,4 +1,5 @@
 import ./dig { Dig, last_number }
+import ./tape
 
 fn ghost_of(slab: Slab, tagged: [Size]) -> Ghost? {
   raise(slab, try trail.follow(slab.prints, tagged), :red)
@@ -16,6 +17,18 @@ test "a faithful ghost reaches each print within a few seconds of its animal" {
         ghost.walker.treads.first_where(it => it.pose == truth.pose) else panic("it treads there")
       expect tread.time.is_near(truth.time, 4.0)
     }
+  }
+}
+
+test "a ghost that's given the ends of a running stride goes at the speed that the tape reads" {
+  set_time_limit(120s)
+  slab = Dig(each(1..=last_number)).slab
+  for first in 0..slab.prints.size {
+    stride = tape.stride_from(slab.prints, first) else continue
+    if stride.gait() == :walking { continue }
+    walker = ghost_of(slab, [stride.first, stride.last])?.walker else panic("it has a trail")
+    speed = 3.6 * stride.length / (walker.end() - walker.start())
+    expect speed.is_near(stride.kilometers_an_hour(), 1.0)
   }
 }
 

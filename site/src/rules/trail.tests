@@ -1,5 +1,6 @@
 import ./dig { Dig }
 import ./samples { clear, hollow, track }
+import ./slab { Slab }
 
 // Each step as its side and how far along it is. One that was filled in is in lower case.
 fn steps_of(prints: [Print], tagged: [Size]) -> Text {
@@ -76,5 +77,32 @@ test "all of an animal's prints give its true order, and nearly its true number 
     })
 
     expect true_count - lost_turning - 4 <= trail.steps.size <= true_count + 4
+  }
+}
+
+// The prints of an animal's next steps, for as long as the tape reads each stride among them.
+fn measurable_from(slab: Slab, first: Size) -> List<Size> {
+  start = slab.footfall_of(first)
+  var found: List<Size> = [first]
+  while slab.print_of(start.animal, start.step + found.size) is some(next) {
+    is_read =
+      found.size < 2 or tape.read_tape(slab.prints, found[found.size - 2], next) is :stride(_)
+    if not is_read { break }
+    found.push(next)
+  }
+
+  found
+}
+
+test "where the tape reads every stride, a trail has the true steps however few are tagged" {
+  set_time_limit(120s)
+  slab = Dig(each(1..=60)).slab
+  for first in 0..slab.prints.size {
+    own = measurable_from(slab, first)
+    if own.size < 3 { continue }
+    for tagged in [own, [first, own[2]], [first, own[own.size - 1]]] {
+      trail = follow(slab.prints, tagged) else panic("it has clear prints")
+      for taken, step in trail.steps { expect step.print is none or step.print == own.get(taken) }
+    }
   }
 }
