@@ -76,6 +76,31 @@ pub fn stride_from(prints: [Print], first: Size) -> Stride? {
   stride
 }
 
+// How many steps lead from one print to another, if the tape reads every stride on the way.
+pub fn count_steps(prints: [Print], from: Size, to: Size) -> Int? {
+  var at = from
+  for taken in 0..prints.size {
+    stride = try any_stride_from(prints, at)
+    if stride.middle == to { return taken + 1 }
+    if stride.last == to { return taken + 2 }
+    at = stride.middle
+  }
+
+  none
+}
+
+// `stride_from` tries only the nearest print that's straight ahead, which is the one that a visitor
+// would. This also finds a stride in a turn, or beside the track that the animal came in by.
+fn any_stride_from(prints: [Print], first: Size) -> Stride? {
+  start = prints[first]
+  for last, print in prints {
+    if print.foot != start.foot or start.pose.sees(print.place()).x <= 0.0 { continue }
+    if read_tape(prints, first, last) is :stride(stride) { return stride }
+  }
+
+  none
+}
+
 fn follows(behind: Print, ahead: Print) -> Bool {
   behind.pose.sees(ahead.place()).x > 0.0
     and turn_between(behind.pose.heading, ahead.pose.heading).abs() < sharpest_turn

@@ -6,7 +6,7 @@ import ./plane { Point, Pose }
 import ./print { Print }
 import ./tape
 
-// In foot lengths. A walking step is taken for granted where no tagged step shows otherwise.
+// In foot lengths. A walking step is taken for granted where nothing shows otherwise.
 const usual_step = 2.5
 const shortest_step = 2.1
 const longest_step = 8.5
@@ -27,13 +27,23 @@ pub fn follow(prints: [Print], tagged: [Size]) -> Trail? {
   animal = try likely_maker(prints, tagged)
   order = chain.in_order(prints, tagged)
   line = order.map(index => prints[index])
-  single_steps = List.filled_by(line.size, position => single_step(prints, line, position))
+  counted = List<Int?>.filled_by(order.size, position => {
+    tape.count_steps(prints, try order.get(position - 1), order[position])
+  })
+
+  step_lengths = List.filled_by(line.size, position => {
+    step_before(prints, line, position, counted[position])
+  })
+
   first = Step { pose: line[0].pose, side: first_side(line), print: order[0] }
   var trail = Trail { animal, steps: [first] }
   for position in 1..order.size {
     invariant every step in trail.steps { is_true_to(prints, step) }
 
-    trail.walk_to(prints, order[position], step_near(single_steps, position))
+    distance = line[position - 1].place().distance_to(line[position].place())
+    step_length = step_near(step_lengths, position) else usual_step * animal.foot_length
+    estimate = if counted[position] is some(count) { F64(count) } else { distance / step_length }
+    trail.walk_to(prints, order[position], estimate)
   }
 
   trail
@@ -46,14 +56,13 @@ spec fn is_true_to(prints: [Print], step: Step) -> Bool {
   identical(step.pose, print.pose) and print.foot?.side != some(step.side.other())
 }
 
-fn Trail.walk_to(edit self, prints: [Print], index: Size, step_length: F64?) {
+// Goes on to a print, in about `estimate` steps.
+fn Trail.walk_to(edit self, prints: [Print], index: Size, estimate: F64) {
   proved require every step in @steps { is_true_to(prints, step) }
   claim every step in @steps { is_true_to(prints, step) }
 
   print = prints[index]
   last = @steps[@steps.size - 1]
-  distance = last.pose.place.distance_to(print.place())
-  estimate = distance / (step_length else usual_step * @animal.foot_length)
   count = step_count(estimate, last.side, print.foot?.side)
   end = Step { pose: print.pose, side: side_after(last.side, count), print: index }
   for taken in 1..count {
@@ -108,22 +117,27 @@ fn pose_between(animal: Animal, from: Step, to: Step, share: F64, side: Side) ->
   Pose { ..middle, place: middle.offset(0.0, side.sign() * straddle) }
 }
 
-// The length of a step on the way to a position, going by the nearest single step there is.
-fn step_near(single_steps: [F64?], position: Int) -> F64? {
-  for distance in 0..single_steps.size {
+// The length of a step on the way to a position, going by the nearest one that's known.
+fn step_near(step_lengths: [F64?], position: Int) -> F64? {
+  for distance in 0..step_lengths.size {
     for other in [position + distance, position - distance] {
-      if single_steps.get(other) is some(some(length)) { return length }
+      if step_lengths.get(other) is some(some(length)) { return length }
     }
   }
 
   none
 }
 
-// The distance to `line[position]` from the print before it, if that looks like one step. A shuffle
-// is left out, since it's no guide to the steps round it.
-fn single_step(prints: [Print], line: [Print], position: Int) -> F64? {
+// The length of a step on the way to `line[position]`, if the tape has `counted` those steps or
+// there looks to be just one. A shuffle is left out, since it's no guide to the steps round it.
+fn step_before(prints: [Print], line: [Print], position: Int, counted: Int?) -> F64? {
   gap = try gap_before(line, position)
   (from, to) = (line[position - 1], line[position])
+  if counted is some(count) {
+    step = gap / F64(count)
+    return if step > shortest_step { step * to.length } else { none }
+  }
+
   is_same_foot = to.foot is not none and from.foot == to.foot
   if is_same_foot or not shortest_step < gap < longest_step { return none }
   if not tape.prints_between(prints, from, to).is_empty() { return none }
