@@ -61,6 +61,13 @@ test "a trail has each tagged print once, however they lie" (scatter: List<(u8, 
   expect trail.steps.filter_map(step => step.print).sorted() == tagged
 }
 
+test "the way in comes before the way out, though the turn between them isn't tagged" {
+  slab = Dig(17).slab
+  tagged: List<Size> = [96, 99, 105, 141]
+  expect tagged.all(print => slab.footfall_of(print).animal == 1)
+  expect follow(slab.prints, tagged)?.steps.filter_map(step => step.print) == tagged
+}
+
 test "all of an animal's prints give its true order, and nearly its true number of steps" {
   set_time_limit(120s)
   slab = Dig(each(1..=60)).slab
