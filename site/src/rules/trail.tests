@@ -1,3 +1,4 @@
+import random
 import ./dig { Dig }
 import ./samples { clear, hollow, track }
 import ./slab { Slab }
@@ -66,6 +67,28 @@ test "the way in comes before the way out, though the turn between them isn't ta
   tagged: List<Size> = [96, 99, 105, 141]
   expect tagged.all(print => slab.footfall_of(print).animal == 1)
   expect follow(slab.prints, tagged)?.steps.filter_map(step => step.print) == tagged
+}
+
+test "any of an animal's prints are joined in the order in which it made them" {
+  set_time_limit(120s)
+  number = each(1..=60)
+  slab = Dig(number).slab
+  var rng = random.new(number)
+  for animal in 0..slab.scene.cast.size {
+    own = slab.prints_of(animal)
+    for count in 2..=own.size {
+      start = rng.below(own.size - count + 1)
+      for tagged in [rng.sample(own, count), own[start..start + count].list()] {
+        trail = follow(slab.prints, tagged) else {
+          expect tagged.all(print => slab.prints[print].foot is none)
+          continue
+        }
+
+        times = trail.steps.filter_map(step => step.print).map(it => slab.footfall_of(it).time)
+        expect times.size == count and times == times.sorted()
+      }
+    }
+  }
 }
 
 test "all of an animal's prints give its true order, and nearly its true number of steps" {
