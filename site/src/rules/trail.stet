@@ -24,8 +24,9 @@ pub fn follow(prints: [Print], tagged: [Size]) -> Trail? {
     every step in trail.steps { is_true_to(prints, step) }
   }
 
-  animal = try likely_maker(prints, tagged)
-  order = chain.in_order(prints, tagged)
+  typical = try typical_print(prints, tagged)
+  animal = try typical.maker()
+  order = walking_order(prints, tagged, typical)
   line = order.map(index => prints[index])
   counted = List<Int?>.filled_by(order.size, position => {
     tape.count_steps(prints, try order.get(position - 1), order[position])
@@ -47,6 +48,25 @@ pub fn follow(prints: [Print], tagged: [Size]) -> Trail? {
   }
 
   trail
+}
+
+// A few prints of a track that doubles back don't say at which end it turned. So they're put in
+// order along with the other clear prints that the animal left. A trail with strays in it leaves
+// that track, and has only its tags to go by.
+fn walking_order(prints: [Print], tagged: [Size], typical: Print) -> List<Size> {
+  if not tagged.all(index => could_match(prints[index], typical)) {
+    return chain.in_order(prints, tagged)
+  }
+
+  all = List<Size>.filled_by(prints.size, index => index)
+  track = all.filter(index => tagged.has(index) or prints[index].matches(typical))
+  chain.in_order(prints, track).filter(index => tagged.has(index))
+}
+
+// A hollow could have been any foot of its size.
+fn could_match(print: Print, typical: Print) -> Bool {
+  foot = if print.foot is none { typical.foot } else { print.foot }
+  Print { ..print, foot }.matches(typical)
 }
 
 // A step on a print is where that print is, and is never the wrong foot for it.
@@ -161,10 +181,10 @@ fn gap_before(line: [Print], position: Int) -> F64? {
 
 fn is_short(gap: F64) -> Bool { gap < 1.6 * usual_step }
 
-// The commonest species among the clear prints, at their middle size, so a stray doesn't count.
-fn likely_maker(prints: [Print], tagged: [Size]) -> Animal? {
-  makers = tagged.filter_map(index => prints[index].maker())
-  species = try Species.all.max_by(kind => makers.count(maker => maker.species == kind))
-  alike = makers.filter(maker => maker.species == species).sorted_by(maker => maker.foot_length)
+// A clear print of the commonest species, at their middle size, so a stray doesn't count.
+fn typical_print(prints: [Print], tagged: [Size]) -> Print? {
+  chosen = tagged.map(index => prints[index])
+  species = try Species.all.max_by(kind => chosen.count(print => print.foot?.species == kind))
+  alike = chosen.filter(print => print.foot?.species == species).sorted_by(print => print.length)
   alike.get(alike.size / 2)
 }

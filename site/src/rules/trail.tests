@@ -69,6 +69,13 @@ test "the way in comes before the way out, though the turn between them isn't ta
   expect follow(slab.prints, tagged)?.steps.filter_map(step => step.print) == tagged
 }
 
+test "a trail that strays onto another animal's track goes on along it" {
+  followed = track(List.filled_by(20, i => 20.0 + F64(i)))
+  other = track([23.5, 24.5], lane: 6.0, species: :sicklejaw)
+  tagged: List<Size> = [0, 1, 2, 20, 21]
+  expect follow(followed + other, tagged)?.steps.filter_map(step => step.print) == tagged
+}
+
 test "any of an animal's prints are joined in the order in which it made them" {
   set_time_limit(120s)
   number = each(1..=60)
