@@ -50,6 +50,18 @@ test "a faithful ghost is drawn in its color, where its animal really was" {
   expect color_in(tab, "Your ghosts", hunter_at(82.0), place).g < 100
 }
 
+test "a ghost stays in the picture while the true herd is at the other end of the shelf" {
+  slab = Dig(1).slab
+  tagged = slab.prints_of(1)[..10].list()
+  tab = watch(tagged)
+  tab.click("Show the true scene")
+  time = slab.footfall_of(tagged[6]).time.round()
+  tab.type("Time", time.to_fixed(0))
+  place = Walker.from_scene(slab.scene, 1).posture_at(time)?.hips.place else panic("it's about")
+  lit = color_in(tab, "Your ghosts", place, place)
+  expect lit.g > 120 and lit.g > lit.r + 15
+}
+
 test "the clock runs at the chosen speed, stops at the end, and starts over" {
   tab = watch(Dig(1).slab.prints_of(hunter))
   tab.type("Time", "82.5")
