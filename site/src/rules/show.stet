@@ -1,4 +1,5 @@
 // Everyone who takes part in a replay, and how its clock and its camera keep up with them.
+import ./ghost { Ghost }
 import ./plane { Point, middle_of }
 import ./walker { Walker }
 
@@ -7,6 +8,10 @@ const company = 14.0
 
 // The camera follows the first of the walkers who is on the shelf.
 pub data Show { walkers: List<Walker> }
+
+pub fn Show.new(animals: [Walker], ghosts: [Ghost]) -> Show {
+  Show { walkers: animals.list() + ghosts.map(it => it.walker) }
+}
 
 pub fn Show.start(self) -> F64 { @walkers.map(walker => walker.start()).min() else 0.0 }
 pub fn Show.end(self) -> F64 { @walkers.map(walker => walker.end()).max() else 0.0 }

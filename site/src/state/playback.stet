@@ -16,7 +16,7 @@ pub live animals = List.filled_by(
   index => Walker.from_scene(field.slab.scene, index),
 )
 
-pub live program = Show { walkers: @animals + @ghosts.map(it => it.walker) }
+pub live program = Show(@animals, @ghosts)
 
 live captions = story.captions(field.slab.scene)
 pub live caption = @captions.last_where(it => it.time <= @time)?.text else ""
