@@ -58,6 +58,19 @@ test "on every shelf, the overlap that settles who came first shows on the rock 
   expect tab.texts("Red chalk") == ["2"] and colors_of(tab, frame, over, overlap).all(is_red)
 }
 
+test "a drag that runs off the picture tags nothing that's out of sight" {
+  set_time_limit(120s)
+  (tab, prints) = (open_shelf(), Dig(1).slab.prints)
+  (shown, hidden) = (prints[147], prints[233])
+  frame = zoom_to(tab, shown.place())
+  expect not frame.shows(hidden.place(), margin: hidden.length / 2.0)
+  point_to(tab, frame, shown.place())
+  tab.pointer_down()
+  point_to(tab, frame, hidden.place())
+  tab.pointer_up()
+  expect tab.texts("Red chalk") == ["1"]
+}
+
 fn is_overlapping(prints: [Print], print: Print) -> Bool {
   prints.any(other => other != print and print.share_within(other) > 0.0)
 }
