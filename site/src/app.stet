@@ -1,8 +1,10 @@
 import widgets/tabs
 import ./state/asking
+import ./state/hand
 import ./state/keys
 import ./state/notes
 import ./state/room
+import ./state/viewport
 import ./views/kit { Kit }
 import ./views/lens { Lens }
 import ./views/masthead { Masthead }
@@ -18,6 +20,10 @@ claim never uses Storage.set except [notes.record_guess, notes.see_truth, notes.
 claim before notes.record_guess(_, guess) {
   questions.is_first_click returned true or guess is :print(_)
 }
+
+// She never tags, measures or answers with a print that she can't see.
+claim before hand.touch(print) { viewport.has_in_view(print) returned true }
+claim before hand.sweep_over(print) { viewport.has_in_view(print) returned true }
 
 task begin { asking.open(0) }
 

@@ -2,6 +2,7 @@
 import extra/gestures { Motion }
 import ../rules/camera { Camera }
 import ../rules/plane { Point, middle_of }
+import ./field
 
 const glide_ms = 600.0
 
@@ -23,6 +24,12 @@ pub fn slide_to(x: F64) {
   glide_to.stop()
   place = Point(x, @frame.center.y)
   @frame.look_at(place)
+}
+
+// Whether a print is in the picture, or so near its edge that a ring round it would show.
+pub fn has_in_view(index: Size) -> Bool {
+  print = field.prints[index]
+  @frame.shows(print.place(), margin: print.length / 2.0)
 }
 
 pub fn keep_in_view(place: Point) {
