@@ -2,7 +2,7 @@ import test_tabs { BrowserTab, css, wait }
 import ../rules/dig { Dig }
 import ../rules/question { Answer }
 import ../rules/truth
-import ../visitor { click_print, color_of, go_to, open_shelf, text_of }
+import ../visitor { ball_of, click_print, color_of, go_to, open_shelf, point_to, rock, text_of }
 import ../rules/plane
 
 with test_tabs
@@ -157,6 +157,19 @@ test "a double click on an answer leaves its verdict showing" {
   tab.pointer_down()
   tab.pointer_up()
   expect tab.attribute("Question 1", "aria-current") == "step"
+}
+
+test "a double click that answers with a print leaves its tag alone" {
+  set_time_limit(120s)
+  (tab, print) = (open_shelf(), Dig(1).slab.prints[168])
+  tab.set_reduced_motion(false)
+  click_print(tab, print)
+  tab.click("Question 5")
+  tab.click("Point to the place")
+  point_to(tab, go_to(tab, print.place()), ball_of(print))
+  wait(1s)
+  tab.double_click(rock)
+  expect text_of(tab, ".pip") == "1 | 2 | 3 | 4 | ✓ | 6 | 7" and tab.texts("Red chalk") == ["1"]
 }
 
 test "Enter pressed again and again on Next question answers nothing" {
