@@ -172,6 +172,30 @@ test "a double click that answers with a print leaves its tag alone" {
   expect text_of(tab, ".pip") == "1 | 2 | 3 | 4 | ✓ | 6 | 7" and tab.texts("Red chalk") == ["1"]
 }
 
+test "no tool acts on the second half of a press that answers, and each acts on a later one" {
+  set_time_limit(120s)
+  (tool, has_touch) = (each("Tag", "Measure"), each(false, true))
+  (tab, print) = (open_shelf(has_touch: has_touch), Dig(1).slab.prints[168])
+  tab.set_reduced_motion(false)
+  for button in [tool, "Question 5", "Point to the place"] { tab.click(button) }
+  pixel = go_to(tab, print.place()).pixel_of(ball_of(print))
+  untouched = text_of(tab, ".kit")
+  for (pause, is_used) in [(1s, false), (50ms, false), (1s, true)] {
+    wait(pause)
+    at = if is_used { go_to(tab, print.place()).pixel_of(ball_of(print)) } else { pixel }
+    if has_touch {
+      tab.finger_down(rock, at.x, at.y)
+      tab.finger_up()
+    } else {
+      tab.point_at(rock, at.x, at.y)
+      tab.pointer_down()
+      tab.pointer_up()
+    }
+
+    expect text_of(tab, ".pip").contains("✓") and (text_of(tab, ".kit") != untouched) == is_used
+  }
+}
+
 test "Enter pressed again and again on Next question answers nothing" {
   set_time_limit(120s)
   tab = open_shelf()
