@@ -1,5 +1,6 @@
-import test_tabs { open_blank_tab }
-import ../visitor { text_of }
+import test_tabs { open_blank_tab, wait }
+import ../rules/dig { Dig }
+import ../visitor { click_print, open_shelf, text_of }
 
 with test_tabs
 
@@ -20,4 +21,16 @@ test "work from the earlier edition is kept, but for an answer to a question tha
   tab.visit("/?shelf=24")
   expect text_of(tab, ".pip").starts_with("1 | ✗ | ✗ | 4") and tab.texts("Red chalk") == ["1"]
   expect tab.stored(:local, "notebooks") == written and tab.stored(:local, storage_key) is not none
+}
+
+test "Undo brings back a rubbed out color after an answer on another shelf, in another tab" {
+  set_time_limit(120s)
+  (tab, other) = (open_shelf(), open_shelf("/?shelf=2"))
+  click_print(tab, Dig(1).slab.prints[20])
+  tab.click("Rub out red")
+  other.click("Running")
+  wait(100ms)
+  expect tab.is_enabled("Undo")
+  tab.click("Undo")
+  expect tab.texts("Red chalk") == ["1"]
 }
