@@ -34,3 +34,30 @@ test "Undo brings back a rubbed out color after an answer on another shelf, in a
   tab.click("Undo")
   expect tab.texts("Red chalk") == ["1"]
 }
+
+type Deed = answer | see_truth | tag
+
+test "Undo lasts until another tab changes the same shelf's marks, and never undoes that tab's work" {
+  set_time_limit(120s)
+  (number, deed) = (each(1, 2), each(Deed.all))
+  (tab, other) = (open_shelf(), open_shelf("/?shelf={number}"))
+  click_print(tab, Dig(1).slab.prints[20])
+  tab.click("Rub out red")
+  match deed {
+    :answer => other.click("Running")
+    :see_truth => for button in ["Watch the afternoon", "Show the true scene", "Pause"] {
+      other.click(button)
+    }
+    :tag => for key in ["c", "n", "enter"] { other.press(key) }
+  }
+
+  wait(100ms)
+  tab.press("ctrl+z")
+  wait(100ms)
+  expect tab.texts("Red chalk") == [if (number, deed) == (1, :tag) { "" } else { "1" }]
+  expect match deed {
+    :answer => not text_of(other, ".pip").starts_with("1")
+    :see_truth => other.is_visible("Next event")
+    :tag => other.texts("Blue chalk") == ["1"]
+  }
+}
