@@ -10,10 +10,13 @@ import ./field
 
 var history = undo.History<Marks>.new()
 
+// The marks that the history leads up to.
+var last_saved_marks = Marks {}
+
 // Work from the earlier edition stands in until something is saved in this one.
 live earlier_saved = storage.slot(earlier_key, Notebooks())
 live inherited = @earlier_saved.value.carried_over(replaced_questions)
-live saved = storage.slot(storage_key, @inherited, on.outside_change: @history.clear())
+live saved = storage.slot(storage_key, @inherited, on.outside_change: drop_stale_history())
 live open_notebook = @saved.value.for_shelf(field.number)
 
 pub live marks = @open_notebook.marks.within(field.prints.size)
@@ -38,6 +41,11 @@ pub fn take_back() {
   if @history.undo(edit earlier) { save_marks(earlier) }
 }
 
+// Undo would erase marks that another tab has made on this shelf.
+fn drop_stale_history() {
+  if @marks != @last_saved_marks { @history.clear() }
+}
+
 // Only the first guess at a question counts.
 pub fn record_guess(question: Size, guess: Answer) {
   shelf = field.number
@@ -51,5 +59,6 @@ pub fn see_truth() {
 
 fn save_marks(new_marks: Marks) {
   shelf = field.number
+  @last_saved_marks = new_marks
   @saved.change(all => all.save_marks(shelf, new_marks))
 }
