@@ -74,6 +74,18 @@ test "pointing at the wrong print is left out of the score" {
   expect tab.is_visible("Show the true scene")
 }
 
+test "pointing asks for the animal's own print, since another's at the same place is wrong" {
+  set_time_limit(120s)
+  (tab, prints) = (open_shelf("/?shelf=9"), Dig(9).slab.prints)
+  tab.click("Question 5")
+  tab.click("Point to the place")
+  asked = text_of(tab, ".choices strong")
+  expect prints[205].covers(prints[187].place()) and Dig(9).puzzles[4].finding.accepts(:print(187))
+  click_print(tab, prints[205])
+  expect text_of(tab, "#verdict").starts_with("Not quite.")
+  expect asked == "Now click one of its prints there."
+}
+
 test "no tool takes an answer back" {
   set_time_limit(120s)
   (tab, dig) = (open_shelf(), Dig(1))
