@@ -24,6 +24,18 @@ test "every answer can be given, rests on clear prints, and isn't given away by 
   }
 }
 
+test "no print of the flagged animal's that touches the right place is marked wrong" {
+  set_time_limit(120s)
+  dig = Dig(each(1..=last_number))
+  for puzzle in dig.puzzles.filter(it => it.question.choices().is_empty()) {
+    places = puzzle.finding.evidence.map(index => dig.slab.prints[index])
+    for own in dig.slab.prints_of(dig.slab.footfall_of(puzzle.question.flags()[0]).animal) {
+      is_there = places.any(place => dig.slab.prints[own].share_within(place) > 0.0)
+      expect puzzle.finding.accepts(:print(own)) == is_there
+    }
+  }
+}
+
 test "two clear prints match just when one animal made both" {
   set_time_limit(120s)
   slab = Dig(each(1..=last_number)).slab
