@@ -72,7 +72,7 @@ view Choices(question: Question) {
     <button aria-pressed={hand.is_answering} on.click={hand.toggle_answering()}>
       <Icon name={icons.crosshair}/>if hand.is_answering { "Cancel" } else { "Point to the place" }
     </button>
-    if hand.is_answering { <strong>"Now click a print there."</strong> }
+    if hand.is_answering { <strong>"Now click one of its prints there."</strong> }
   }
 }
 
