@@ -47,11 +47,12 @@ test "two clear prints match just when one animal made both" {
   }
 }
 
-test "whatever the tape calls a stride really was one" {
+test "whatever the tape calls a stride really was one, from whichever end it's laid" {
   set_time_limit(120s)
   slab = Dig(each(1..=last_number)).slab
   for to in 0..slab.prints.size {
-    for from in 0..to {
+    for from in 0..slab.prints.size {
+      if from == to { continue }
       :stride(stride) = tape.read_tape(slab.prints, from, to) else continue
       first = slab.footfall_of(stride.first).step
       expect stride.prints().map(print => slab.footfall_of(print).step - first) == [0, 1, 2]

@@ -32,6 +32,7 @@ pub Notebook is Json
 pub fn Marks.toggle(edit self, print: Size, tag: Tag) {
   claim @tags.get(print) == (if (old @tags).get(print) == tag { none } else { some(tag) })
   claim every other: Size { other == print or @tags.get(other) == (old @tags).get(other) }
+  claim @tapes == old @tapes
 
   if @tags.get(print) == tag { _ = @tags.swap_remove(print) } else { @tags[print] = tag }
 }
@@ -41,6 +42,7 @@ pub fn Marks.sweep(edit self, prints: [Size], tag: Tag) {
   claim every print, earlier in old @tags { @tags.get(print) == earlier }
   claim every print in prints { (old @tags).has(print) or @tags.get(print) == tag }
   claim every print, _ in @tags { (old @tags).has(print) or prints.has(print) }
+  claim @tapes == old @tapes
 
   for print in prints {
     if not @tags.has(print) { @tags[print] = tag }
@@ -48,6 +50,9 @@ pub fn Marks.sweep(edit self, prints: [Size], tag: Tag) {
 }
 
 pub fn Marks.lay(edit self, tape: Tape) {
+  claim identical(@tags, old @tags)
+  claim every laid in old @tapes { @tapes.has(laid) }
+
   is_there = @tapes.has(tape) or @tapes.has(Tape { from: tape.to, to: tape.from })
   if not is_there { @tapes.push(tape) }
 }

@@ -32,6 +32,9 @@ pub fn Notebooks.record_guess(edit self, shelf: Int, question: Size, guess: Answ
     }
   }
 
+  // It leaves every shelf's tags and tapes alone.
+  claim every other: Int { identical(@for_shelf(other).marks, (old self).for_shelf(other).marks) }
+
   edit book = @by_shelf.get_or_insert(shelf, Notebook {})
   if not book.guesses.has(question) { book.guesses[question] = guess }
 }
@@ -47,6 +50,9 @@ pub fn Notebooks.save_marks(edit self, shelf: Int, take marks: Marks) {
 
 pub fn Notebooks.see_truth(edit self, shelf: Int) {
   claim identical(@for_shelf(shelf), Notebook { ..old @for_shelf(shelf), has_seen_truth: true })
+  claim every other: Int {
+    other == shelf or identical(@for_shelf(other), (old self).for_shelf(other))
+  }
 
   @by_shelf.get_or_insert(shelf, Notebook {}).has_seen_truth = true
 }
