@@ -10,6 +10,23 @@ It's written in Stet, whose pages are experimental, and has been tried only in C
     stet test           # needs Node 22.15 or later, and Chromium, and takes some minutes
     stet prove
 
+## Open questions for the owner
+
+1. **Should any print at the right place count?** Today only the flagged animal's own do, and the
+   first click stands. On four shelves another animal trod on the middle of one, and on an unzoomed
+   phone about one tap in fifty that's 4 pixels off lands on a wrong print. The page could accept
+   those, or ask before it takes the answer.
+2. **Should the steps in a gap be called a guess?** Where prints are lost or worn they are one, and
+   the page says flatly that "the gaps call for" them. With all of an animal's prints tagged, about
+   one trail in five is miscounted. With every fifth step tagged, a ghost can be 27 seconds out.
+3. **Should the replay let you choose whom to follow?** It follows one ghost at a time, so another
+   that's far off, or the deed in a caption, can be out of the picture.
+4. **Should "Rub out" ask first?** Undo brings the color back, but not after a reload, a change of
+   shelf, or another tab's marks on the same shelf.
+5. **Do saves need a lock?** Two tabs that save within some 50 milliseconds can lose a change, even
+   on different shelves. Only a click or a key saves, so one person can hardly do that. Keeping each
+   shelf apart would narrow it, and would mean moving everyone's saved work.
+
 ## How to use it
 
 - **Move** by dragging bare rock or the strip below it. The hand lens shows the print you point at.
@@ -19,8 +36,9 @@ It's written in Stet, whose pages are experimental, and has been tried only in C
 - **Answer** the shelf's seven or eight questions. Your first answer stands, and then the prints
   that settle it are ringed.
 - **Watch the afternoon.** Each color walks as a ghost, beside the true scene once you ask for it.
-  A ghost's path and pace come from your tags. Rock has no clock, so it borrows its start and its
-  pauses from the true scene.
+  A ghost's path and pace come from your tags, and from the strides between them. Rock has no clock,
+  so it borrows its start and its pauses from the true scene. Both pictures follow a ghost whenever
+  one is about.
 
 There are sixty shelves, at addresses such as `?shelf=12`. They vary one plot, in its cast, its
 paths and its wear. Your work on each is kept in the browser. The field guide lists the keys.
@@ -35,7 +53,9 @@ side or species. It's only tested that shape and size tell the animals apart, on
 numbered with none skipped, and that two of its clear prints show the same foot just when they're an
 even number of steps apart. It's also proved that the steps of your own trails alternate whatever you
 tag, and never put the wrong foot on a print. It's only tested that a trail takes in every tagged
-print in the right order, and how many steps it fills in, which is an estimate.
+print, that one animal's prints come in their true order, and that it has the true steps wherever the
+tape can read each stride. Elsewhere the number of steps is an estimate, and so is the order of a
+trail that mixes animals.
 
 **Later prints overlie earlier ones.** It's proved that the layers are in order of time, that the
 print on top at any point was made no earlier than any other there, and that pointing there picks it.
@@ -62,12 +82,17 @@ in a window of 1140 by 800. A smaller one may need zooming in.
 **Your first answer stands.** It's proved that an answer is recorded if its question has none, that
 it answers no other question, and that no method of the notebooks changes or removes one. The
 compiler checks that the page saves by just three functions. It's only tested that they call those
-methods rightly, through a reload, Undo and a second tab. A browser doesn't lock its storage, so two
-tabs that save within a few milliseconds can still lose a change.
+methods rightly, through a reload, Undo and a second tab. Two tabs that save at the same moment can
+still lose a change (question 5).
 
 **A double click doesn't answer the next question.** It's proved that a choice is recorded only
 after a check that its click was a first one. That check is tested, and so are a double click and a
-double tap where the two buttons share a place.
+double tap where the two buttons share a place. It's only tested that a double click on a print
+answers without also tagging or measuring it.
+
+**You can't tag, measure or answer with a print that's out of sight.** It's proved that the page
+first checks that the print is in the picture, or at its edge. That check is only tested. Enter on a
+ringed print that's out of sight brings it back.
 
 **Saved work keeps its meaning.** It's tested that all sixty shelves match the record for the
 storage key. It's proved that carrying work over from the earlier edition keeps every tag, tape and
@@ -75,16 +100,17 @@ answer, but for answers to the questions that are listed as replaced. That list 
 against the two records.
 
 It's also proved that a guess is scored right only if it's the answer or, for a place, a print of
-its evidence; that the tape gives no speed between prints that differ in side or shape, or by a tenth
-in size; and that sweeping chalk over prints changes no tag that's already there. It's tested, for
-every pair of prints on every shelf, that what the tape calls a stride really was one. The scene,
-the ghosts' timing, the gestures and everything that's drawn are only tested.
+its evidence; that the tape gives no speed between prints that differ in side or shape, or by a
+tenth in size; that sweeping chalk over prints changes no tag that's already there; and that
+recording an answer or a look at the true scene changes no tag or tape. It's tested, for every pair
+of prints on every shelf, that what the tape calls a stride really was one. The scene, the ghosts'
+timing, the gestures and everything that's drawn are only tested.
 
 ## The code
 
 | Folder in site/src | What's in it |
 |-|-|
-| rules | Plain functions, and all the claims but the two in app.stet. `cast`, `actor` and `scene` act out the afternoon in `mud`, and `wear` makes that a `slab`. `tracker`, `truth`, `poles` and `quiz` choose the questions. `trail` and `ghost` make the reconstruction. |
+| rules | Plain functions, and all the claims but those in app.stet. `cast`, `actor` and `scene` act out the afternoon in `mud`, and `wear` makes that a `slab`. `tracker`, `truth`, `poles` and `quiz` choose the questions. `trail` and `ghost` make the reconstruction. |
 | state | The page's vars, and what changes them |
 | views | The markup |
 | paint | The drawing on the canvases |
