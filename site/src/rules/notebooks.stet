@@ -33,7 +33,9 @@ pub fn Notebooks.record_guess(edit self, shelf: Int, question: Size, guess: Answ
   }
 
   // It leaves every shelf's tags and tapes alone.
-  claim every other: Int { identical(@for_shelf(other).marks, (old self).for_shelf(other).marks) }
+  claim every other: Int {
+    identical(@for_shelf(other).marks, (old self).for_shelf(other).marks)
+  }
 
   edit book = @by_shelf.get_or_insert(shelf, Notebook {})
   if not book.guesses.has(question) { book.guesses[question] = guess }
