@@ -86,6 +86,20 @@ test "pointing asks for the animal's own print, since another's at the same plac
   expect asked == "Now click one of its prints there."
 }
 
+test "a slip onto another animal's print can be put right before it's the answer" {
+  set_time_limit(120s)
+  (tab, prints) = (open_shelf("/?shelf=9"), Dig(9).slab.prints)
+  tab.click("Question 5")
+  tab.click("Point to the place")
+  click_print(tab, prints[205])
+  expect tab.count(css(".pip.right, .pip.wrong")) == 0
+  expect text_of(tab, "#pick").starts_with("Picked: Sicklejaw. A right foot")
+  click_print(tab, prints[190])
+  expect text_of(tab, "#pick").starts_with("Picked: Reedrunner. A right foot")
+  tab.click("Answer with this print")
+  expect text_of(tab, "#verdict").starts_with("Right.") and tab.texts("Red chalk") == [""]
+}
+
 test "no tool takes an answer back" {
   set_time_limit(120s)
   (tab, dig) = (open_shelf(), Dig(1))
