@@ -16,10 +16,8 @@ import ./views/rock { Rock }
 // Nothing is saved but by these, each of which calls a method that's proved to keep first answers.
 claim never uses Storage.set except [notes.record_guess, notes.see_truth, notes.save_marks]
 
-// An answer comes from a first click on a choice, or from pointing at a print.
-claim before notes.record_guess(_, guess) {
-  questions.is_first_click returned true or guess is :print(_)
-}
+// Every answer comes from a first click on a button, and none from touching the rock.
+claim before notes.record_guess(_, _) { questions.is_first_click returned true }
 
 // She never tags, measures or answers with a print that she can't see.
 claim before hand.touch(print) { viewport.has_in_view(print) returned true }
