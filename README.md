@@ -12,10 +12,6 @@ It's written in Stet, whose pages are experimental, and has been tried only in C
 
 ## Open questions for the owner
 
-1. **Should any print at the right place count?** Today only the flagged animal's own do, and the
-   first click stands. On four shelves another animal trod on the middle of one, and on an unzoomed
-   phone about one tap in fifty that's 4 pixels off lands on a wrong print. The page could accept
-   those, or ask before it takes the answer.
 2. **Should the steps in a gap be called a guess?** Where prints are lost or worn they are one, and
    the page says flatly that "the gaps call for" them. With all of an animal's prints tagged, about
    one trail in five is miscounted. With every fifth step tagged, a ghost can be 27 seconds out.
@@ -34,7 +30,8 @@ It's written in Stet, whose pages are experimental, and has been tried only in C
 - **Measure** from a print to the next of the same foot. More than 8 foot lengths is a run, and the
   speed comes from Alexander's formula for dinosaur tracks.
 - **Answer** the shelf's seven or eight questions. Your first answer stands, and then the prints
-  that settle it are ringed.
+  that settle it are ringed. To answer with a place, pick one of the flagged animal's own prints
+  there, and press "Answer with this print". A pick is never saved.
 - **Watch the afternoon.** Each color walks as a ghost, beside the true scene once you ask for it.
   A ghost's path and pace come from your tags, and from the strides between them. Rock has no clock,
   so it borrows its start and its pauses from the true scene. Both pictures follow a ghost whenever
@@ -85,14 +82,20 @@ compiler checks that the page saves by just three functions. It's only tested th
 methods rightly, through a reload, Undo and a second tab. Two tabs that save at the same moment can
 still lose a change (question 5).
 
-**A double click doesn't answer the next question.** It's proved that a choice is recorded only
+**A double click doesn't answer the next question.** It's proved that an answer is recorded only
 after a check that its click was a first one. That check is tested, and so are a double click and a
-double tap where the two buttons share a place. It's only tested that a double click on a print
-answers without also tagging or measuring it.
+double tap where two buttons share a place.
 
-**You can't tag, measure or answer with a print that's out of sight.** It's proved that the page
-first checks that the print is in the picture, or at its edge. That check is only tested. Enter on a
-ringed print that's out of sight brings it back.
+**A pointed answer is the print that you picked, confirmed while you can see it.** It's proved that
+the page records a print only if that's the pick, and only after a check that its middle is on the
+screen with nothing in front of it. That check is only tested. So are the facts that the pick is the
+last print you touched, that picking saves nothing, and that whatever ends pointing drops the pick,
+which includes an answer from another tab. The button brings back a pick that's out of sight. While
+you point, the rock stays in the window as the page scrolls, and shrinks if the window is very low.
+
+**You can't tag, measure or pick a print that's out of sight.** It's proved that the page first
+checks that the print is in the picture, or at its edge. That check is only tested. Enter on a ringed
+print that's out of sight brings it back.
 
 **Saved work keeps its meaning.** It's tested that all sixty shelves match the record for the
 storage key. It's proved that carrying work over from the earlier edition keeps every tag, tape and

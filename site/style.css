@@ -129,7 +129,16 @@ body { background: var(--ink) }
   background: #fff;
 }
 
-.rock canvas.answering { cursor: crosshair }
+/* She confirms a pick while she can see it, so the rock doesn't scroll away from the button. */
+.rock.answering { position: sticky; top: 0; z-index: 1 }
+.rock.answering canvas { cursor: crosshair }
+#pick { flex-basis: 100% }
+.questions:has(#pick) { gap: 0.25rem }
+
+@media (max-height: 28rem) {
+  .rock.answering { min-height: 0; max-height: 48svh; margin-top: auto }
+}
+
 .questions { outline: none }
 .questions header { gap: 0.3rem; min-height: 1.9rem }
 .choices { display: flex; flex-wrap: wrap; align-items: center; gap: 0.5rem; margin-top: auto }

@@ -19,7 +19,14 @@ claim never uses Storage.set except [notes.record_guess, notes.see_truth, notes.
 // Every answer comes from a first click on a button, and none from touching the rock.
 claim before notes.record_guess(_, _) { questions.is_first_click returned true }
 
-// She never tags, measures or answers with a print that she can't see.
+// A pointed answer is the print that she picked, and it's on the screen as she confirms it.
+claim before notes.record_guess(_, guess) {
+  if guess is :print(print) {
+    hand.pick returned some(print) and viewport.shows_plainly(print) returned true
+  }
+}
+
+// She never tags, measures or picks a print that she can't see.
 claim before hand.touch(print) { viewport.has_in_view(print) returned true }
 claim before hand.sweep_over(print) { viewport.has_in_view(print) returned true }
 

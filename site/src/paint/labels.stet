@@ -41,6 +41,15 @@ pub fn paint_ring(pen: Pen, camera: Camera, print: Print, color: Str = bone) {
   stroke(pen, ring, color, 2.2)
 }
 
+// A diamond, so that it isn't taken for a ring.
+pub fn paint_pick(pen: Pen, camera: Camera, print: Print) {
+  reach = 0.85 * print.length * camera.scale() + 10.0
+  corners = [Point(1.0, 0.0), Point(0.0, 1.0), Point(-1.0, 0.0), Point(0.0, -1.0)]
+  diamond = polygon(corners.map(way => camera.pixel_of(print.place()) + way * reach))
+  stroke(pen, diamond, ink, 6.0)
+  stroke(pen, diamond, "#3ee6ff", 3.0)
+}
+
 pub fn paint_flag(pen: Pen, foot: Point, letter: Str, height: F64 = 44.0) {
   top = foot - Point(0.0, height)
   cloth = polygon([

@@ -39,6 +39,13 @@ pub fn label(answer: Answer) -> Text {
   }
 }
 
+// What a print is, as a name and a remark.
+pub fn description(print: Print) -> (Text, Text) {
+  centimeters = (100.0 * print.length).to_fixed(0)
+  foot = print.foot else return ("A worn hollow", "Its toes are gone. {centimeters} cm")
+  (foot.species.title, "A {foot.side.name} foot, {centimeters} cm long")
+}
+
 // How the prints show the answer.
 pub fn reason(prints: [Print], question: Question, finding: Finding) -> Text {
   evidence = finding.evidence.map(index => prints[index])

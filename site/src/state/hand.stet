@@ -4,14 +4,23 @@ import ../rules/tape { read_tape }
 import ./asking
 import ./field
 import ./notes
+import ./viewport
 
 pub type Tool = tag | measure
 
 pub var tool = Tool.tag
 pub var chalk = Tag.red
 
-// Whether the next print that she touches is her answer to a question.
-pub var is_answering = false
+// While she's pointing, touching a print only picks it. It's her answer once she confirms it.
+type Pointing = off | searching | picked(Size)
+var pointing = Pointing.off
+
+// An answer from another tab leaves nothing to point for.
+pub live is_answering = @pointing != :off and asking.guess is none
+
+pub fn pick() -> Size? {
+  if @is_answering and @pointing is :picked(print) { print } else { none }
+}
 
 // Where a tape that's half laid begins, and the one that was laid last.
 pub var tape_start: Size? = none
@@ -37,10 +46,24 @@ pub fn choose_chalk(tag: Tag) {
 
 // Drops whatever is half done.
 pub fn let_go() {
-  (@tape_start, @last_tape, @swept, @is_answering) = (none, none, [], false)
+  (@tape_start, @last_tape, @swept, @pointing) = (none, none, [], :off)
 }
 
-pub fn toggle_answering() { (@is_answering, @tape_start) = (not @is_answering, none) }
+pub fn toggle_answering() {
+  @pointing = if @is_answering { :off } else { :searching }
+  @tape_start = none
+}
+
+pub fn confirm_pick() {
+  print = pick() else return
+  if not viewport.shows_plainly(print) {
+    viewport.bring_back(print)
+    return
+  }
+
+  @pointing = :off
+  asking.answer(:print(print))
+}
 
 pub fn undo() {
   let_go()
@@ -50,8 +73,7 @@ pub fn undo() {
 pub fn touch(print: Size) {
   inspect(print)
   if @is_answering {
-    @is_answering = false
-    asking.answer(:print(print))
+    @pointing = :picked(print)
     return
   }
 

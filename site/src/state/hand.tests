@@ -2,8 +2,10 @@
 import test_tabs { BrowserTab, css, wait }
 import ../rules/dig { Dig }
 import ../rules/edition { storage_key }
+import ../rules/camera { Camera, most_zoom }
+import ../rules/plane { Point }
 import ../rules/print { Print }
-import ../visitor { ball_of, go_to, open_shelf, rock, text_of }
+import ../visitor { ball_of, click_print, color_of, go_to, open_shelf, point_to, rock, text_of }
 
 with test_tabs
 
@@ -49,4 +51,135 @@ test "however she touches prints while pointing, nothing is saved until she conf
   wait(1s)
   touch_by(tab, :click, prints[171])
   expect text_of(tab, ".kit") != untouched
+}
+
+fn open_with_pick(question: Int, print: Size) -> BrowserTab {
+  tab = open_shelf()
+  tab.click("Question {question}")
+  tab.click("Point to the place")
+  expect tab.is_disabled(confirm_button)
+  click_print(tab, Dig(1).slab.prints[print])
+  tab
+}
+
+fn is_unanswered(tab: BrowserTab) -> Bool { tab.count(css(".pip.right, .pip.wrong")) == 0 }
+
+// This looks for the left corner of the pick's diamond.
+fn is_marked(tab: BrowserTab, frame: Camera, print: Print) -> Bool {
+  corner = print.place() - Point(0.85 * print.length + 9.5 / frame.scale(), 0.0)
+  color = color_of(tab, frame, corner)
+  color.b > color.r + 100
+}
+
+test "a pick stays while she points at other prints, and a double click leaves its verdict" {
+  set_time_limit(120s)
+  (tab, prints) = (open_with_pick(3, 62), Dig(1).slab.prints)
+  (frame, named) = (go_to(tab, prints[62].place()), text_of(tab, "#pick"))
+  point_to(tab, frame, ball_of(prints[56]))
+  expect text_of(tab, "#pick") == named
+  expect is_marked(tab, frame, prints[62]) and not is_marked(tab, frame, prints[56])
+
+  tab.double_click(confirm_button)
+  expect text_of(tab, "#verdict").starts_with("Right.")
+  expect tab.attribute("Question 3", "aria-current") == "step"
+}
+
+test "picking another print moves the mark, and a wrong pick that's confirmed outlasts a reload" {
+  set_time_limit(120s)
+  (tab, prints) = (open_with_pick(3, 62), Dig(1).slab.prints)
+  click_print(tab, prints[56])
+  frame = go_to(tab, prints[56].place())
+  expect is_marked(tab, frame, prints[56]) and not is_marked(tab, frame, prints[62])
+  tab.click(confirm_button)
+  expect text_of(tab, "#verdict").starts_with("Not quite.")
+  tab.reload()
+  tab.click("Question 3")
+  expect text_of(tab, "#verdict").starts_with("Not quite.")
+}
+
+test "a pick that's out of sight is brought back, and only a later press answers with it" {
+  set_time_limit(120s)
+  (tab, print) = (open_with_pick(5, 171), Dig(1).slab.prints[171])
+  var frame = go_to(tab, Point(0.0, 0.0))
+  expect not frame.shows(print.place(), margin: 1.0)
+  match each("click", "double click", "held Enter") {
+    "click" => tab.click(confirm_button)
+    "double click" => tab.double_click(confirm_button)
+    else => {
+      tab.focus(confirm_button)
+      tab.key_down("enter")
+      tab.key_repeat("enter")
+      tab.key_up("enter")
+    }
+  }
+
+  frame.look_at(print.place())
+  expect is_unanswered(tab) and is_marked(tab, frame, print)
+  tab.click(confirm_button)
+  expect text_of(tab, "#verdict").starts_with("Right.")
+}
+
+test "a pick that's behind the zoom buttons is out of sight" {
+  set_time_limit(120s)
+  (tab, print) = (open_with_pick(5, 171), Dig(1).slab.prints[171])
+  var frame = go_to(tab, print.place())
+  while tab.is_enabled("Zoom in") { tab.click("Zoom in") }
+  frame.zoom = most_zoom
+  (button, box) = (tab.bounding_box("Zoom out"), tab.bounding_box(rock))
+  behind = Point(button.x + button.width / 2.0, button.y - box.y + button.height / 2.0)
+  away = frame.pixel_of(print.place()) - behind
+  tab.scroll_by(rock, away.x.round(), away.y.round())
+  frame.drag(away, Point(0.0, 0.0), 1.0)
+  expect frame.pixel_of(print.place()).distance_to(behind) < 2.0
+
+  tab.click(confirm_button)
+  expect is_unanswered(tab)
+  tab.click(confirm_button)
+  expect text_of(tab, "#verdict").starts_with("Right.")
+}
+
+test "a pick in the shelf's last corner can be brought out from behind the zoom buttons" {
+  set_time_limit(120s)
+  tab = open_with_pick(5, 199)
+  tab.resize(844, 390)
+  tab.scroll_by(rock, 5000.0, 0.0)
+  for is_answered in [false, true] {
+    tab.click(confirm_button)
+    expect is_unanswered(tab) != is_answered
+  }
+}
+
+test "however small the window, the whole rock is in it beside the button" {
+  set_time_limit(120s)
+  (width, height) = each((390, 800), (360, 560), (844, 390), (970, 700), (1280, 320))
+  tab = open_with_pick(3, 62)
+  tab.resize(width, height)
+  tab.scroll_by(css(".lens"), 0.0, 1000.0)
+  wait(100ms)
+  (button, box) = (tab.bounding_box(confirm_button), tab.bounding_box(rock))
+  expect 0.0 <= box.y and box.y + box.height <= button.y <= F64(height) - button.height
+  expect not tab.overflows_horizontally(css("html"))
+
+  tab.double_click(confirm_button)
+  expect text_of(tab, "#verdict").starts_with("Right.")
+}
+
+test "whatever ends pointing drops the pick" {
+  set_time_limit(120s)
+  (tab, print) = (open_with_pick(5, 171), Dig(1).slab.prints[171])
+  match each("escape", "ctrl+z", "reload", "room", "question", "Cancel", "Measure", "Blue chalk") {
+    "escape" => tab.press("escape")
+    "ctrl+z" => tab.press("ctrl+z")
+    "reload" => {
+      tab.reload()
+      tab.click("Question 5")
+    }
+    "room" => for room in ["Watch the afternoon", "Study the rock"] { tab.click(room) }
+    "question" => for number in [3, 5] { tab.click("Question {number}") }
+    button => tab.click(button)
+  }
+
+  expect not is_marked(tab, go_to(tab, print.place()), print)
+  tab.click("Point to the place")
+  expect tab.is_disabled(confirm_button) and tab.stored(:local, storage_key) is none
 }

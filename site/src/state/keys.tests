@@ -16,14 +16,16 @@ test "prints can be tagged and measured from the keyboard" {
   expect text_of(tab, "#tape-note").starts_with("A stride goes from")
 }
 
-test "Enter brings a ringed print back into view before it answers with it" {
+test "Enter brings a ringed print back into view before it picks it" {
   set_time_limit(120s)
   tab = open_shelf()
   tab.click("Question 5")
   tab.click("Point to the place")
   for _ in 0..8 { tab.press_in(rock, "right") }
   tab.press("enter")
-  expect text_of(tab, ".pip") == "1 | 2 | 3 | 4 | 5 | 6 | 7"
+  expect tab.is_disabled("Answer with this print")
   tab.press("enter")
+  expect text_of(tab, ".pip") == "1 | 2 | 3 | 4 | 5 | 6 | 7"
+  tab.press_in("Answer with this print", "enter")
   expect text_of(tab, ".pip") == "1 | 2 | 3 | 4 | ✗ | 6 | 7"
 }

@@ -11,8 +11,6 @@ const click_slack = 12.0
 const sweep_slack = 4.0
 
 var pointers = gestures.Pointers.new()
-var taps = gestures.Taps.new()
-var last_click_answered = false
 pub var is_over_print = false
 
 pub fn press(event: PointerEvent) {
@@ -35,18 +33,10 @@ pub fn move(event: PointerEvent) {
 pub fn lift(event: PointerEvent) {
   if @pointers.lift(event) {
     hand.drop_sweep()
-    click(event)
+    if print_at(Point(event.x, event.y), click_slack) is some(print) { hand.touch(print) }
   } else {
     hand.finish_sweep()
   }
-}
-
-// Once a double click has answered, its second half isn't meant for the chalk or the tape.
-fn click(event: PointerEvent) {
-  if @taps.is_double(event) and @last_click_answered { return }
-  print = print_at(Point(event.x, event.y), click_slack)
-  @last_click_answered = hand.is_answering and print is not none
-  if print is some(clicked) { hand.touch(clicked) }
 }
 
 pub fn cancel(event: PointerEvent) {

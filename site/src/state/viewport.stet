@@ -1,6 +1,7 @@
 // Where the visitor is looking.
+import browser
 import extra/gestures { Motion }
-import ../rules/camera { Camera }
+import ../rules/camera { Camera, most_zoom }
 import ../rules/plane { Point, middle_of }
 import ./field
 
@@ -30,6 +31,24 @@ pub fn slide_to(x: F64) {
 pub fn has_in_view(index: Size) -> Bool {
   print = field.prints[index]
   @frame.shows(print.place(), margin: print.length / 2.0)
+}
+
+// Whether a print's middle is on the screen, with nothing in front of it.
+pub fn shows_plainly(index: Size) -> Bool {
+  box = document.element("canvas#rock").get_bounding_client_rect()
+  pixel = Point(box.x, box.y) + @frame.pixel_of(field.prints[index].place())
+  document.element_from_point(pixel.x, pixel.y)?.id == "rock"
+}
+
+pub fn bring_back(index: Size) {
+  glide_to.stop()
+  @frame.look_at(field.prints[index].place())
+
+  // In the shelf's last corner, only zooming in gets a print out from behind the zoom buttons.
+  if not shows_plainly(index) {
+    @frame.zoom = most_zoom
+    @frame.look_at(field.prints[index].place())
+  }
 }
 
 pub fn keep_in_view(place: Point) {

@@ -3,7 +3,7 @@ import browser
 import ../paint/pen { fresh, on_shelf, size_of }
 import ../paint/prints { paint_prints }
 import ../rules/camera { Camera, extent }
-import ../rules/print { Print }
+import ../rules/wording
 import ../state/field
 import ../state/hand
 import ../state/notes
@@ -23,25 +23,15 @@ pub view Lens() {
     <canvas id="lens" role="img" aria-label="The print, enlarged"></canvas>
     <div id="lens-note" aria-live="polite">
       if hand.inspected is some(index) {
-        <Description print={field.prints[index]}/>
+        (name, remark) = wording.description(field.prints[index])
+        <h2>{name}</h2>
+        <p class="muted">{remark}</p>
       } else {
         <h2>"Hand lens"</h2>
         <p class="muted">"Point at a print to look closely."</p>
       }
     </div>
   </section>
-}
-
-view Description(print: Print) {
-  centimeters = (100.0 * print.length).to_fixed(0)
-
-  if print.foot is some(foot) {
-    <h2>{foot.species.title}</h2>
-    <p class="muted">"A {foot.side.name} foot, {centimeters} cm long"</p>
-  } else {
-    <h2>"A worn hollow"</h2>
-    <p class="muted">"Its toes are gone. {centimeters} cm"</p>
-  }
 }
 
 fn paint() {

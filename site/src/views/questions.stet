@@ -57,9 +57,9 @@ view Pip(index: Size, verdict: Bool?) {
   </button>
 }
 
-// The second half of a double click on "Next question" mustn't answer that question. Stet drops it
-// for half a second, and this covers someone whose double clicks are set to be slower.
-// A key that presses a button makes a click with a count of 0.
+// The second half of a double click mustn't give an answer, or leave a verdict unread. Where the
+// button has been replaced, Stet drops it for half a second, but some people's are set to be
+// slower. A key that presses a button makes a click with a count of 0.
 pub fn is_first_click(click_count: Int) -> Bool { click_count < 2 }
 
 view Choices(question: Question) {
@@ -68,11 +68,31 @@ view Choices(question: Question) {
       {wording.label(choice)}
     </button>
   }
-  if question.choices().is_empty() {
-    <button aria-pressed={hand.is_answering} on.click={hand.toggle_answering()}>
-      <Icon name={icons.crosshair}/>if hand.is_answering { "Cancel" } else { "Point to the place" }
+  if question.choices().is_empty() { <Pointing/> }
+}
+
+view Pointing() {
+  if hand.is_answering {
+    <p id="pick" role="status">
+      if hand.pick() is some(print) {
+        (name, remark) = wording.description(field.prints[print])
+        "Picked: " <strong>"{name}. "</strong>{remark}
+      } else {
+        <strong>"Now click one of its prints there."</strong>
+      }
+    </p>
+  }
+  <button aria-pressed={hand.is_answering} on.click={hand.toggle_answering()}>
+    <Icon name={icons.crosshair}/>if hand.is_answering { "Cancel" } else { "Point to the place" }
+  </button>
+  if hand.is_answering {
+    <button
+      class="primary"
+      disabled={hand.pick() is none}
+      on.click={if is_first_click(event.click_count) { hand.confirm_pick() }}
+    >
+      "Answer with this print"
     </button>
-    if hand.is_answering { <strong>"Now click one of its prints there."</strong> }
   }
 }
 
@@ -89,10 +109,20 @@ view Onward() {
   unanswered = asking.verdicts[asking.position..].find(none).map(ahead => asking.position + ahead)
 
   if (unanswered else asking.verdicts.find(none)) is some(next) {
-    <button class="primary end" on.click={asking.open(next)}>"Next question"</button>
+    <button
+      class="primary end"
+      on.click={if is_first_click(event.click_count) { asking.open(next) }}
+    >
+      "Next question"
+    </button>
   } else {
     right = asking.verdicts.count(verdict => verdict == true)
     <strong id="score">"You read {right} of {asking.verdicts.size} right."</strong>
-    <button class="primary end" on.click={room.enter(:replay)}>"See it happen"</button>
+    <button
+      class="primary end"
+      on.click={if is_first_click(event.click_count) { room.enter(:replay) }}
+    >
+      "See it happen"
+    </button>
   }
 }

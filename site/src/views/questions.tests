@@ -11,6 +11,7 @@ fn give(tab: BrowserTab, dig: Dig, answer: Answer) {
   if answer is :print(print) {
     tab.click("Point to the place")
     click_print(tab, dig.slab.prints[print])
+    tab.click("Answer with this print")
   } else {
     tab.click(css(".choices button", text: wording.label(answer)))
   }
@@ -82,6 +83,7 @@ test "pointing asks for the animal's own print, since another's at the same plac
   asked = text_of(tab, ".choices strong")
   expect prints[205].covers(prints[187].place()) and Dig(9).puzzles[4].finding.accepts(:print(187))
   click_print(tab, prints[205])
+  tab.click("Answer with this print")
   expect text_of(tab, "#verdict").starts_with("Not quite.")
   expect asked == "Now click one of its prints there."
 }
@@ -123,6 +125,13 @@ test "of two tabs that are pointing at once, the first to answer counts" {
 
   click_print(first, dig.slab.prints[20])
   click_print(second, dig.slab.prints[dig.puzzles[2].finding.evidence[0]])
+  first.click("Answer with this print")
+  wait(100ms)
+
+  // That ends the second tab's pointing too, so its chalk works again.
+  expect text_of(second, ".choices button") == "Next question"
+  click_print(second, dig.slab.prints[20])
+  expect second.texts("Red chalk") == ["1"]
   second.click("Question 1")
   give(second, dig, :gait(:walking))
   wait(100ms)
@@ -185,7 +194,7 @@ test "a double click on an answer leaves its verdict showing" {
   expect tab.attribute("Question 1", "aria-current") == "step"
 }
 
-test "a double click that answers with a print leaves its tag alone" {
+test "a double click that picks a print leaves its tag alone" {
   set_time_limit(120s)
   (tab, print) = (open_shelf(), Dig(1).slab.prints[168])
   tab.set_reduced_motion(false)
@@ -195,31 +204,8 @@ test "a double click that answers with a print leaves its tag alone" {
   point_to(tab, go_to(tab, print.place()), ball_of(print))
   wait(1s)
   tab.double_click(rock)
+  tab.click("Answer with this print")
   expect text_of(tab, ".pip") == "1 | 2 | 3 | 4 | ✓ | 6 | 7" and tab.texts("Red chalk") == ["1"]
-}
-
-test "no tool acts on the second half of a press that answers, and each acts on a later one" {
-  set_time_limit(120s)
-  (tool, has_touch) = (each("Tag", "Measure"), each(false, true))
-  (tab, print) = (open_shelf(has_touch: has_touch), Dig(1).slab.prints[168])
-  tab.set_reduced_motion(false)
-  for button in [tool, "Question 5", "Point to the place"] { tab.click(button) }
-  pixel = go_to(tab, print.place()).pixel_of(ball_of(print))
-  untouched = text_of(tab, ".kit")
-  for (pause, is_used) in [(1s, false), (50ms, false), (1s, true)] {
-    wait(pause)
-    at = if is_used { go_to(tab, print.place()).pixel_of(ball_of(print)) } else { pixel }
-    if has_touch {
-      tab.finger_down(rock, at.x, at.y)
-      tab.finger_up()
-    } else {
-      tab.point_at(rock, at.x, at.y)
-      tab.pointer_down()
-      tab.pointer_up()
-    }
-
-    expect text_of(tab, ".pip").contains("✓") and (text_of(tab, ".kit") != untouched) == is_used
-  }
 }
 
 test "Enter pressed again and again on Next question answers nothing" {

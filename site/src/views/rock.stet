@@ -7,7 +7,7 @@ import ../paint/prints { paint_prints }
 import ../paint/chalk { paint_trail }
 import ../rules/camera { Camera, most_zoom }
 import ../rules/notebook { Tape }
-import ../paint/labels { paint_distances, paint_flag, paint_ring, paint_tape }
+import ../paint/labels { paint_distances, paint_flag, paint_pick, paint_ring, paint_tape }
 import ../state/asking
 import ../state/field
 import ../state/hand
@@ -22,6 +22,7 @@ pub view Rock() {
       notes.marks,
       hand.swept,
       hand.inspected,
+      hand.pick(),
       hand.tape_start,
       hand.last_tape,
       asking.flags,
@@ -31,14 +32,13 @@ pub view Rock() {
     paint()
   }
 
-  <div class="rock">
+  <div class="rock" class.answering={hand.is_answering}>
     <canvas
       id="rock"
       role="application"
       tabindex="0"
       aria-label="The shelf of footprints"
       on.mount={ResizeObserver(_ => viewport.resize(size_of(element))).observe(element)}
-      class.answering={hand.is_answering}
       class.over-print={pointer.is_over_print}
       on.pointerdown={pointer.press(event)}
       on.pointermove={pointer.move(event)}
@@ -47,7 +47,7 @@ pub view Rock() {
       on.wheel.prevent={turn_wheel(event)}
       on.keydown={press_key(event)}
     ></canvas>
-    if notes.is_blank {
+    if notes.is_blank and not hand.is_answering {
       <p class="welcome">
         "Low water has uncovered the footprints of one afternoon. Can you tell what happened?"
       </p>
@@ -82,6 +82,7 @@ fn paint_question(pen: Pen, frame: Camera) {
     paint_ring(pen, frame, field.prints[print], color: "#ff4f93")
   }
 
+  if hand.pick() is some(print) { paint_pick(pen, frame, field.prints[print]) }
   for (letter, place) in asking.flags { paint_flag(pen, frame.pixel_of(place), letter) }
 }
 
