@@ -62,6 +62,23 @@ test "a ghost stays in the picture while the true herd is at the other end of th
   expect lit.g > 120 and lit.g > lit.r + 15
 }
 
+test "Next event shows the animal that its caption tells of, though a ghost is far off" {
+  set_time_limit(120s)
+  slab = Dig(1).slab
+  tab = watch(slab.prints_of(1))
+  tab.resize(each(1140, 390), 800)
+  tab.click("Show the true scene")
+  tab.type("Time", "56")
+  tab.click("Next event")
+  expect text_of(tab, "#caption") == "The grown Spadebill stops to drink."
+
+  // Its green is far from the mud's brown and the lake's blue.
+  place = Walker.from_scene(slab.scene, 0).posture_at(59.0)?.hips.place else panic("it's about")
+  skin = color_in(tab, "The true scene", place, place)
+  expect place.x.is_near(11.0, 1.0) and skin.g > skin.r and skin.g > skin.b + 20
+  expect tab.value("Follow") == "The story"
+}
+
 test "the clock runs at the chosen speed, stops at the end, and starts over" {
   tab = watch(Dig(1).slab.prints_of(hunter))
   tab.type("Time", "82.5")
