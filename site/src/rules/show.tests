@@ -1,6 +1,10 @@
 import ./camera { Camera }
 import ./dig { Dig, last_number }
+import ./notebook { Tag }
 import ./scene { Scene }
+import ./shelf
+import ./slab { Slab }
+import ./story
 import ./trail
 
 test "the clock skips from one walker's exit to the next one's entrance, and stops at the end" {
@@ -34,6 +38,69 @@ test "whenever a ghost is on the shelf, a phone's picture has a ghost in it" {
       var frame = Camera { size: Point(360.0, 320.0) }
       frame.look_at(show.focus(F64(second)) else panic("someone is about"))
       expect places.any(place => frame.shows(place))
+    }
+  }
+}
+
+// Each animal's ghost, in a color of its own.
+fn ghosts_of(slab: Slab) -> List<Ghost> {
+  List.filled_by(slab.scene.cast.size, index => {
+    tagged = trail.follow(slab.prints, slab.prints_of(index)) else panic("it's clear")
+    ghost.raise(slab, tagged, Tag.all[index]) else panic("it has steps")
+  })
+}
+
+// The places of those who are on the shelf.
+fn on_shelf(walkers: [Walker], time: F64) -> List<Point> {
+  walkers.filter_map(it => it.posture_at(time)?.hips.place).filter(place => shelf.holds(place))
+}
+
+// The pictures are a phone's, which shows the least of the shelf's length, and a wide screen's,
+// which shows the least of its width.
+fn is_in_every_picture(focus: Point?, place: Point) -> Bool {
+  [Point(320.0, 400.0), Point(2560.0, 208.0)].all(size => {
+    var frame = Camera { size }
+    frame.look_at(focus else return false)
+    frame.shows(place, margin: -0.5)
+  })
+}
+
+// This goes by the caption's words.
+fn is_named(scene: Scene, animal: Size, caption: Str) -> Bool {
+  name = story.name_of(scene, animal)
+  ["A {name} ", "The {name} ", "The {scene.cast[animal].species.title}s "].any(
+    opening => caption.starts_with(opening)
+  )
+}
+
+test "the story has an animal of its caption in the picture, whenever one is on the shelf" {
+  set_time_limit(120s)
+  slab = Dig(each(1..=last_number)).slab
+  animals = List.filled_by(slab.scene.cast.size, index => Walker.from_scene(slab.scene, index))
+  (ghosts, captions) = (ghosts_of(slab), story.captions(slab.scene))
+  show = Show(animals, ghosts)
+  moments = List.filled_by(4 * show.end().to_int_clamped(), quarter => F64(quarter) / 4.0)
+  for time in moments + captions.map(it => it.time) {
+    caption = captions.last_where(it => it.time <= time) else panic("the first is at 0:00")
+    named = List<Size>
+      .filled_by(animals.size, index => index)
+      .filter(index => is_named(slab.scene, index, caption.text))
+    expect not named.is_empty()
+    places = on_shelf(named.map(index => animals[index]), time)
+    focus = show.focus(time)
+    expect places.is_empty() or places.any(place => is_in_every_picture(focus, place))
+  }
+}
+
+test "any ghost can be kept in the picture for as long as it's on the shelf" {
+  set_time_limit(120s)
+  ghosts = ghosts_of(Dig(each(1..=last_number)).slab)
+  show = Show([], ghosts)
+  for chosen in ghosts {
+    for quarter in 0..4 * show.end().to_int_clamped() {
+      time = F64(quarter) / 4.0
+      focus = show.focus(time)
+      expect on_shelf([chosen.walker], time).all(place => is_in_every_picture(focus, place))
     }
   }
 }
