@@ -15,8 +15,6 @@ It's written in Stet, whose pages are experimental, and has been tried only in C
 2. **Should the steps in a gap be called a guess?** Where prints are lost or worn they are one, and
    the page says flatly that "the gaps call for" them. With all of an animal's prints tagged, about
    one trail in five is miscounted. With every fifth step tagged, a ghost can be 27 seconds out.
-3. **Should the replay let you choose whom to follow?** It follows one ghost at a time, so another
-   that's far off, or the deed in a caption, can be out of the picture.
 4. **Should "Rub out" ask first?** Undo brings the color back, but not after a reload, a change of
    shelf, or another tab's marks on the same shelf.
 5. **Do saves need a lock?** Two tabs that save within some 50 milliseconds can lose a change, even
@@ -34,8 +32,10 @@ It's written in Stet, whose pages are experimental, and has been tried only in C
   there, and press "Answer with this print". A pick is never saved.
 - **Watch the afternoon.** Each color walks as a ghost, beside the true scene once you ask for it.
   A ghost's path and pace come from your tags, and from the strides between them. Rock has no clock,
-  so it borrows its start and its pauses from the true scene. Both pictures follow a ghost whenever
-  one is about.
+  so it borrows its start and its pauses from the true scene.
+- **Follow** one color, or "The story", which is the animal in the caption. "Next event" chooses that
+  too. "Automatic" follows a ghost whenever one is about, and stands in while your choice isn't, as
+  when a caption tells of an animal that has yet to take its first step. The choice isn't saved.
 
 There are sixty shelves, at addresses such as `?shelf=12`. They vary one plot, in its cast, its
 paths and its wear. Your work on each is kept in the browser. The field guide lists the keys.
@@ -97,6 +97,12 @@ you point, the rock stays in the window as the page scrolls, and shrinks if the 
 checks that the print is in the picture, or at its edge. That check is only tested. Enter on a ringed
 print that's out of sight brings it back.
 
+**Whoever you follow is in the picture while it's on the shelf.** It's proved that the choices are
+"Automatic", just the colors that have ghosts, and "The story" just when the true scene is shown. It's
+also proved that a color gives the camera the very place of its ghost whenever that's about. It's
+only tested that the pictures show that place, on a phone too, and that "The story" shows an animal
+that its caption names, on all sixty shelves.
+
 **Saved work keeps its meaning.** It's tested that all sixty shelves match the record for the
 storage key. It's proved that carrying work over from the earlier edition keeps every tag, tape and
 answer, but for answers to the questions that are listed as replaced. That list of seven is tested
@@ -113,7 +119,7 @@ timing, the gestures and everything that's drawn are only tested.
 
 | Folder in site/src | What's in it |
 |-|-|
-| rules | Plain functions, and all the claims but those in app.stet. `cast`, `actor` and `scene` act out the afternoon in `mud`, and `wear` makes that a `slab`. `tracker`, `truth`, `poles` and `quiz` choose the questions. `trail` and `ghost` make the reconstruction. |
+| rules | Plain functions, and all the claims but those in app.stet. `cast`, `actor` and `scene` act out the afternoon in `mud`, and `wear` makes that a `slab`. `tracker`, `truth`, `poles` and `quiz` choose the questions. `trail` and `ghost` make the reconstruction, and `show` and `lead` aim its camera. |
 | state | The page's vars, and what changes them |
 | views | The markup |
 | paint | The drawing on the canvases |
@@ -131,4 +137,6 @@ out these parts:
 - The frame of extra/zoomable enlarges a picture that fits inside it. The shelf is far longer than
   its frame and is repainted at each zoom, so it uses extra/gestures directly.
 - extra/panes would let the replay's two pictures differ in size, and they have to keep one scale.
+- The menus' select is for options that need markup. Those of "Follow" are plain words, so it's the
+  browser's own.
 - Tooltips and toasts would hide or take away words that are wanted beside the tools.

@@ -195,6 +195,8 @@ body { background: var(--ink) }
 
 .transport input { flex: 1; min-width: 4rem }
 .play { min-width: 5.8rem }
+.follow { display: flex; align-items: center; gap: 0.5rem }
+.follow select { width: auto }
 #clock { font-variant-numeric: tabular-nums }
 
 #caption,

@@ -9,7 +9,7 @@ const company = 14.0
 // But it's never drawn further away than this, since a phone shows only some 5 meters each way.
 const leash = 3.0
 
-// The camera follows the first of the walkers who is on the shelf.
+// Left to itself, the camera follows the first of the walkers who is on the shelf.
 pub data Show { walkers: List<Walker> }
 
 // The ghosts are what she has come to see, so they go first, in the order of the cast.

@@ -1,5 +1,6 @@
 import ./camera { Camera }
 import ./dig { Dig, last_number }
+import ./lead { Lead }
 import ./notebook { Tag }
 import ./scene { Scene }
 import ./shelf
@@ -87,7 +88,8 @@ test "the story has an animal of its caption in the picture, whenever one is on 
       .filter(index => is_named(slab.scene, index, caption.text))
     expect not named.is_empty()
     places = on_shelf(named.map(index => animals[index]), time)
-    focus = show.focus(time)
+    focus = Lead.story.place(ghosts, animals, caption, time)
+    expect caption.animals.sorted() == named
     expect places.is_empty() or places.any(place => is_in_every_picture(focus, place))
   }
 }
@@ -99,7 +101,8 @@ test "any ghost can be kept in the picture for as long as it's on the shelf" {
   for chosen in ghosts {
     for quarter in 0..4 * show.end().to_int_clamped() {
       time = F64(quarter) / 4.0
-      focus = show.focus(time)
+      focus = Lead.ghost(chosen.tag).place(ghosts, [], none, time)
+      expect (focus is none) == (chosen.walker.posture_at(time) is none)
       expect on_shelf([chosen.walker], time).all(place => is_in_every_picture(focus, place))
     }
   }

@@ -2,7 +2,8 @@
 import ./actor { Doing }
 import ./scene { Beat, Scene }
 
-pub data Caption { time: F64, text: Text }
+// `animals` are those that it tells of, by their positions in the cast.
+pub data Caption { time: F64, text: Text, animals: List<Size> }
 
 pub fn captions(scene: Scene) -> List<Caption> {
   var told = List<Caption>()
@@ -10,7 +11,7 @@ pub fn captions(scene: Scene) -> List<Caption> {
     before = scene.beats[..index].last_where(other => other.animal == beat.animal)
     text = describe(scene, beat, before?.doing else :gone) else continue
     if not told.any(caption => caption.text == text) {
-      told.push(Caption { time: beat.time, text })
+      told.push(Caption { time: beat.time, text, animals: told_of(scene, beat) })
     }
   }
 
@@ -41,6 +42,19 @@ fn describe(scene: Scene, beat: Beat, was_doing: Doing) -> Text? {
     (_, :fleeing) => "The {herd} flee."
     else => none
   }
+}
+
+// What's told of a whole herd begins with the one that set it off.
+fn told_of(scene: Scene, beat: Beat) -> List<Size> {
+  var animals: List<Size> = [beat.animal]
+  if beat.doing is :meeting | :retreating | :fleeing {
+    for index, other in scene.cast {
+      is_kin = other.species == scene.cast[beat.animal].species
+      if is_kin and index != beat.animal { animals.push(index) }
+    }
+  }
+
+  animals
 }
 
 fn has_company(scene: Scene, beat: Beat) -> Bool {

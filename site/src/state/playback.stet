@@ -1,5 +1,6 @@
 // The replay's clock, and where its camera is.
 import ../rules/ghost { Ghost }
+import ../rules/lead { Lead }
 import ../rules/plane { Point }
 import ../rules/show { Show }
 import ../rules/story
@@ -19,13 +20,26 @@ pub live animals = List.filled_by(
 pub live program = Show(@animals, @ghosts)
 
 live captions = story.captions(field.slab.scene)
-pub live caption = @captions.last_where(it => it.time <= @time)?.text else ""
+pub live caption = @captions.last_where(it => it.time <= @time)
 pub live next_event = @captions.first_where(it => it.time > @time)?.time
 
 pub var time = 0.0
 pub var is_playing = false
 pub var speed = 2
-pub var focus = Point(0.0, 0.0)
+
+pub var followed = Lead.automatic
+pub live leads = lead.choices(@ghosts, notes.has_seen_truth)
+
+// The automatic camera glides, and would fall behind. So it's only used while the one that she has
+// chosen isn't about.
+var automatic_focus = Point(0.0, 0.0)
+pub live focus = @followed.place(@ghosts, @animals, @caption, @time) else @automatic_focus
+
+task drop_lost_lead {
+  run while @followed != :automatic and not @leads.has(@followed)
+
+  follow(:automatic)
+}
 
 task run {
   run while @is_playing
@@ -42,13 +56,23 @@ task run {
 
 fn advance(seconds: F64) {
   @time = @program.advance(@time, seconds)
-  if @program.focus(@time) is some(aim) { @focus = @focus.toward(aim, min(1.0, 2.0 * seconds)) }
+  if @program.focus(@time) is some(aim) {
+    @automatic_focus = @automatic_focus.toward(aim, min(1.0, 2.0 * seconds))
+  }
+
   if @time >= @program.end() { @is_playing = false }
 }
 
 pub fn seek(to: F64) {
   @time = to.clamp(@program.start(), @program.end())
-  if @program.focus(@time) is some(aim) { @focus = aim }
+  if @program.focus(@time) is some(aim) { @automatic_focus = aim }
+}
+
+pub fn follow(chosen: Lead) { @followed = chosen }
+
+pub fn go_to_next_event() {
+  seek(@next_event else return)
+  follow(:story)
 }
 
 // It begins where the first ghost does, since that's what she has come to see.

@@ -56,7 +56,7 @@ view TrueScene() {
   <figure class="pane" tabindex="-1">
     if notes.has_seen_truth {
       <Stage era={:long_ago} label="The true scene"/>
-      <p id="caption" role="status">{playback.caption}</p>
+      <p id="caption" role="status">{playback.caption?.text else ""}</p>
     } else {
       <div class="veil">
         <h2>"One afternoon, 113 million years ago"</h2>
@@ -96,7 +96,7 @@ view Transport() {
       <button
         class="ghost"
         disabled={playback.next_event is none}
-        on.click={if playback.next_event is some(time) { playback.seek(time) }}
+        on.click={playback.go_to_next_event()}
       >
         <Icon name={icons.skip_forward}/>"Next event"
       </button>
@@ -108,7 +108,26 @@ view Transport() {
         </button>
       }
     </div>
+    <Follow/>
   </fieldset>
+}
+
+view Follow() {
+  <label class="follow">
+    "Follow"
+    <select
+      value={playback.followed.label()}
+      on.change={
+        if playback.leads.first_where(it => it.label() == value) is some(chosen) {
+          playback.follow(chosen)
+        }
+      }
+    >
+      for choice in playback.leads key choice.label() {
+        <option value={choice.label()}>{choice.label()}</option>
+      }
+    </select>
+  </label>
 }
 
 fn clock_face(time: F64) -> Text {

@@ -1,25 +1,33 @@
 import json
-import test_tabs { BrowserTab, TestColor, role, wait }
+import test_tabs { BrowserTab, TestColor, css, role, wait }
 import ../rules/camera { Camera }
 import ../rules/dig { Dig }
 import ../rules/edition { storage_key }
-import ../rules/notebook { Notebook }
+import ../rules/notebook { Notebook, Tag }
 import ../rules/plane { Point }
+import ../rules/trail
 import ../rules/walker { Walker }
 import ../visitor { hunter, open_shelf, text_of }
 
 with test_tabs
 
-// Opens the replay with these prints tagged in green.
-fn watch(tagged: [Size]) -> BrowserTab {
+// Saves these tags, as another tab would.
+fn store_tags(tab: BrowserTab, colors: [(Tag, List<Size>)]) {
+  var book = Notebook {}
+  for (tag, tagged) in colors { book.marks.sweep(tagged, tag) }
+  tab.store(:local, storage_key, `{"by_shelf":[[1,` + json.encode(book) + "]]}")
+}
+
+fn watch_colors(colors: [(Tag, List<Size>)]) -> BrowserTab {
   tab = open_shelf()
   tab.set_frame_rate(5)
-  var book = Notebook {}
-  book.marks.sweep(tagged, :green)
-  tab.store(:local, storage_key, `{"by_shelf":[[1,` + json.encode(book) + "]]}")
+  store_tags(tab, colors)
   tab.click("Watch the afternoon")
   tab
 }
+
+// Opens the replay with these prints tagged in green.
+fn watch(tagged: [Size]) -> BrowserTab { watch_colors([(Tag.green, tagged.list())]) }
 
 // The color at a place, in a picture whose camera is on `focus`.
 fn color_in(tab: BrowserTab, picture: Str, focus: Point, place: Point) -> TestColor {
@@ -72,10 +80,10 @@ test "Next event shows the animal that its caption tells of, though a ghost is f
   tab.click("Next event")
   expect text_of(tab, "#caption") == "The grown Spadebill stops to drink."
 
-  // Its green is far from the mud's brown and the lake's blue.
-  place = Walker.from_scene(slab.scene, 0).posture_at(59.0)?.hips.place else panic("it's about")
-  skin = color_in(tab, "The true scene", place, place)
-  expect place.x.is_near(11.0, 1.0) and skin.g > skin.r and skin.g > skin.b + 20
+  // The green between its stripes is far from the mud's brown and the lake's blue.
+  hips = Walker.from_scene(slab.scene, 0).posture_at(59.0)?.hips else panic("it's about")
+  skin = color_in(tab, "The true scene", hips.place, hips.offset(0.16, 0.0))
+  expect hips.place.x.is_near(11.0, 1.0) and skin.g > skin.r and skin.g > skin.b + 20
   expect tab.value("Follow") == "The story"
 }
 
@@ -118,4 +126,86 @@ test "the report counts a ghost's own prints and its strays" {
   tab.click("Show the true scene")
   expect text_of(tab, ".report li")
     == "Green is the Sicklejaw: 7 of its {own.size} prints, and 2 strays"
+}
+
+// On shelf 1, these are the grown Spadebill and the half-grown one.
+fn watch_red_and_blue() -> BrowserTab {
+  slab = Dig(1).slab
+  watch_colors([(Tag.red, slab.prints_of(0)), (Tag.blue, slab.prints_of(1))])
+}
+
+fn ghost_at(animal: Size, time: F64) -> Point {
+  slab = Dig(1).slab
+  tagged = trail.follow(slab.prints, slab.prints_of(animal)) else panic("it's clear")
+  ghost.raise(slab, tagged, :red)?.walker.posture_at(time)?.hips.place else panic("it's about")
+}
+
+fn shows_red(tab: BrowserTab, time: F64) -> Bool {
+  lit = color_in(tab, "Your ghosts", ghost_at(0, time), ghost_at(0, time))
+  lit.r > 120 and lit.r > lit.b
+}
+
+fn shows_blue(tab: BrowserTab, time: F64) -> Bool {
+  lit = color_in(tab, "Your ghosts", ghost_at(1, time), ghost_at(1, time))
+  lit.b > 150 and lit.b > lit.r + 20
+}
+
+test "a choice of whom to follow takes effect while paused, and leaves the clock alone" {
+  set_time_limit(120s)
+  tab = watch_red_and_blue()
+  tab.resize(each(1140, 360), 800)
+  expect tab.texts(css("option")) == ["Automatic", "Red", "Blue"]
+  expect ghost_at(0, 60.0).x.is_near(11.0, 1.0) and ghost_at(1, 60.0).x.is_near(54.0, 1.0)
+  tab.type("Time", "60")
+  expect tab.value("Follow") == "Automatic" and shows_red(tab, 60.0) and not shows_blue(tab, 60.0)
+  tab.type("Follow", "Blue")
+  expect shows_blue(tab, 60.0) and not shows_red(tab, 60.0)
+  tab.type("Follow", "Automatic")
+  expect shows_red(tab, 60.0) and text_of(tab, "#clock") == "1:00" and tab.is_visible("Play")
+
+  tab.click("Show the true scene")
+  expect tab.texts(css("option")) == ["Automatic", "Red", "Blue", "The story"]
+  expect not tab.overflows_horizontally(css("html"))
+}
+
+test "a choice outlasts its ghost's absence, but not its rubbing out, even if that's undone" {
+  set_time_limit(120s)
+  tab = watch_red_and_blue()
+  tab.type("Follow", "Blue")
+  tab.type("Time", "50")
+  expect shows_red(tab, 50.0) and tab.value("Follow") == "Blue"
+
+  for button in ["Study the rock", "Blue chalk", "Rub out blue"] { tab.click(button) }
+  is_undone = each(false, true)
+  if is_undone { tab.click("Undo") }
+  tab.click("Watch the afternoon")
+  expect tab.value("Follow") == "Automatic" and tab.texts(css("option")).has("Blue") == is_undone
+}
+
+test "a choice is made by keyboard, isn't saved, and goes with a ghost that another tab rubs out" {
+  set_time_limit(120s)
+  tab = watch_red_and_blue()
+  saved = tab.stored(:local, storage_key)
+  tab.type("Time", "60")
+  for _ in 0..2 { tab.press_in("Follow", "down") }
+  expect shows_blue(tab, 60.0) and tab.stored(:local, storage_key) == saved
+
+  store_tags(tab, [(Tag.red, Dig(1).slab.prints_of(0))])
+  expect shows_red(tab, 60.0) and tab.value("Follow") == "Automatic"
+
+  tab.type("Follow", "Red")
+  for button in ["Next shelf", "Previous shelf", "Watch the afternoon"] { tab.click(button) }
+  expect tab.value("Follow") == "Automatic"
+}
+
+test "a phone's camera keeps up with a chosen ghost that sets off far away, or runs" {
+  set_time_limit(120s)
+  tab = watch_red_and_blue()
+  tab.resize(360, 800)
+  tab.type("Follow", "Blue")
+  tab.type("Time", each("58", "96"))
+  tab.click("Play")
+  wait(1s)
+  tab.click("Pause")
+  expect shows_blue(tab, tab.value("Time").to_float() else panic("it's a number"))
 }

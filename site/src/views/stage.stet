@@ -36,7 +36,7 @@ pub view Stage(era: Era, label: Str) {
   }
 
   task follow_clock {
-    restart on playback.time
+    restart on playback.time, playback.focus
 
     paint_frame()
   }
