@@ -1,6 +1,9 @@
 // What the page tests do over and over.
+import json
 import test_tabs { BrowserTab, TestColor, css, open_blank_tab, role, wait }
 import ./rules/camera { Camera }
+import ./rules/edition { storage_key }
+import ./rules/notebook { Notebook, Tag }
 import ./rules/plane { Point }
 import ./rules/actor { Doing }
 import ./rules/print { Print }
@@ -20,6 +23,13 @@ pub fn open_shelf(address: Str = "/", has_touch: Bool = false) -> BrowserTab {
   tab.visit(address)
   wait(100ms)
   tab
+}
+
+// Saves these tags, as another tab would.
+pub fn store_tags(tab: BrowserTab, colors: [(Tag, List<Size>)], shelf: Int = 1) {
+  var book = Notebook {}
+  for (tag, tagged) in colors { book.marks.sweep(tagged, tag) }
+  tab.store(:local, storage_key, `{"by_shelf":[[` + "{shelf}," + json.encode(book) + "]]}")
 }
 
 // Brings a place into view by the overview, which has 20 pixels to a meter in this window.

@@ -1,8 +1,9 @@
 import test_tabs
 import ../rules/dig { Dig }
+import ../rules/notebook { Tag }
 import ../visitor {
   ball_of, click_print, color_of, go_to, hunter, open_shelf, point_to, rock, steps_in_a_row,
-  text_of,
+  store_tags, text_of,
 }
 
 with test_tabs
@@ -29,6 +30,26 @@ test "two prints of one foot call for a step between them" {
   prints = steps_in_a_row(Dig(1).slab, hunter, :stalking, 3)
   for print in [prints[0], prints[2]] { click_print(tab, print) }
   expect text_of(tab, "#chalk-note").ends_with("the gaps call for 1 more step, shown dotted.")
+}
+
+test "the step in one clear stride is given as fact" {
+  tab = open_shelf()
+  store_tags(tab, [(Tag.red, [147, 155])])
+  expect text_of(tab, "#chalk-note")
+    == "2 prints tagged as one Sicklejaw’s. "
+      + "Left and right alternate, so the gaps call for 1 more step, shown dotted."
+}
+
+test "a number of steps that the rock doesn't settle is called a guess" {
+  (tab, slab) = (open_shelf("/?shelf=3"), Dig(3).slab)
+  own = slab.prints_of(4)
+  steps_taken = slab.footfall_of(own[own.size - 1]).step - slab.footfall_of(own[0]).step + 1
+  expect (own.size, steps_taken) == (50, 62)
+  store_tags(tab, [(Tag.red, own)], shelf: 3)
+  expect text_of(tab, "#chalk-note")
+    == "50 prints tagged as one Spadebill’s. "
+      + "Left and right alternate, so the gaps call for about 10 more steps, shown dotted. "
+      + "The rock doesn’t settle how many."
 }
 
 test "a drag along a track tags it, and Undo takes back the drag or a rubbing out as one" {

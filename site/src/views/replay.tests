@@ -1,22 +1,14 @@
-import json
 import test_tabs { BrowserTab, TestColor, css, role, wait }
 import ../rules/camera { Camera }
 import ../rules/dig { Dig }
 import ../rules/edition { storage_key }
-import ../rules/notebook { Notebook, Tag }
+import ../rules/notebook { Tag }
 import ../rules/plane { Point }
 import ../rules/trail
 import ../rules/walker { Walker }
-import ../visitor { hunter, open_shelf, text_of }
+import ../visitor { hunter, open_shelf, store_tags, text_of }
 
 with test_tabs
-
-// Saves these tags, as another tab would.
-fn store_tags(tab: BrowserTab, colors: [(Tag, List<Size>)]) {
-  var book = Notebook {}
-  for (tag, tagged) in colors { book.marks.sweep(tagged, tag) }
-  tab.store(:local, storage_key, `{"by_shelf":[[1,` + json.encode(book) + "]]}")
-}
 
 fn watch_colors(colors: [(Tag, List<Size>)]) -> BrowserTab {
   tab = open_shelf()
