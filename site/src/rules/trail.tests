@@ -2,6 +2,7 @@ import random
 import ./dig { Dig }
 import ./samples { clear, hollow, track }
 import ./slab { Slab }
+import ./wording
 
 // Each step as its side and how far along it is. One that was filled in is in lower case.
 fn steps_of(prints: [Print], tagged: [Size]) -> Text {
@@ -142,4 +143,47 @@ test "where the tape reads every stride, a trail has the true steps however few 
       for taken, step in trail.steps { expect step.print is none or step.print == own.get(taken) }
     }
   }
+}
+
+// A few prints from a stretch of one animal's track, at times with another animal's among them.
+fn draw_tags(slab: Slab, edit rng: random.Rng) -> List<Size> {
+  own = slab.prints_of(rng.below(slab.scene.cast.size))
+  size = 2 + rng.below(if rng.chance(0.9) { 8 } else { own.size - 1 })
+  start = rng.below(own.size - size + 1)
+  var tagged = rng.sample(own[start..start + size], 2 + rng.below(size - 1))
+  if rng.chance(0.3) {
+    near = slab.prints[own[start + size / 2]].place()
+    others = List<Size>.filled_by(slab.prints.size, index => index).filter(it => not own.has(it))
+    tagged.push(others.sorted_by(it => slab.prints[it].place().distance_to(near))[rng.below(3)])
+  }
+
+  tagged.sorted()
+}
+
+test "filled-in steps are given as fact just where the tape reads them all, and are then true" {
+  set_time_limit(120s)
+  number = each(1..=60)
+  slab = Dig(number).slab
+  var rng = random.new(number), facts = 0, guesses = 0
+  for _ in 0..400 {
+    tagged = draw_tags(slab, edit rng)
+    trail = follow(slab.prints, tagged) else continue
+    said = wording.summary(slab.prints, trail)
+    filled_in = trail.steps.size - tagged.size
+    measurable = measurable_from(slab, tagged[0])
+    if filled_in == 0 {
+      expect not said.contains("step")
+    } else if tagged.all(print => measurable.has(print)) and measurable.size > 2 {
+      (first, last) = (slab.footfall_of(tagged[0]), slab.footfall_of(tagged[tagged.size - 1]))
+      untagged = last.step - first.step + 1 - tagged.size
+      expect said.ends_with("for {untagged.with_noun("more step", "more steps")}, shown dotted.")
+      facts += 1
+    } else {
+      expect said.contains("for about {filled_in} more step")
+      expect said.ends_with("The rock doesn’t settle how many.")
+      guesses += 1
+    }
+  }
+
+  expect facts > 10 and guesses > 10
 }

@@ -1,7 +1,8 @@
-// The questions and their answers, in words.
+// The questions, their answers and what the visitor has found, in words.
 import ./print { Print }
 import ./question { Answer, Finding, Flag, Question }
 import ./tape { Stride, stride_from }
+import ./trail { Trail }
 
 pub fn prompt(prints: [Print], question: Question) -> Text {
   first = question.flags().first().map(flag => species_of(prints[flag])) else ""
@@ -44,6 +45,15 @@ pub fn description(print: Print) -> (Text, Text) {
   centimeters = (100.0 * print.length).to_fixed(0)
   foot = print.foot else return ("A worn hollow", "Its toes are gone. {centimeters} cm")
   (foot.species.title, "A {foot.side.name} foot, {centimeters} cm long")
+}
+
+// What a color's tags come to.
+pub fn summary(_prints: [Print], trail: Trail) -> Text {
+  count = trail.steps.count(step => step.print is not none)
+  tagged = "{count.with_noun("print", "prints")} tagged as one {trail.animal.species.title}’s."
+  if trail.steps.size == count { return tagged }
+  filled_in = (trail.steps.size - count).with_noun("more step", "more steps")
+  "{tagged} Left and right alternate, so the gaps call for {filled_in}, shown dotted."
 }
 
 // How the prints show the answer.

@@ -1,6 +1,8 @@
 // The tools that the visitor works with.
 import icons { Icon }
 import ../rules/notebook { Tag }
+import ../rules/wording
+import ../state/field
 import ../state/hand
 import ../state/notes
 import ./measure { Measure }
@@ -53,16 +55,12 @@ view Chalks() {
 }
 
 fn chalk_note() -> Text {
-  count = notes.marks.tagged(hand.chalk).size
-  if count == 0 {
+  if notes.marks.tagged(hand.chalk).is_empty() {
     return "Give each animal a color. Click its prints, or drag from one along its track. "
       + "Drag bare rock to move along the shelf."
   }
 
   (_, trail) = notes.trails.first_where(((tag, _)) => tag == hand.chalk)
     else return "Hollows don’t say who made them. Tag a clear print of this animal too."
-  summary = "{count.with_noun("print", "prints")} tagged as one {trail.animal.species.title}’s."
-  if trail.steps.size == count { return summary }
-  filled_in = (trail.steps.size - count).with_noun("more step", "more steps")
-  "{summary} Left and right alternate, so the gaps call for {filled_in}, shown dotted."
+  wording.summary(field.prints, trail)
 }
