@@ -12,9 +12,6 @@ It's written in Stet, whose pages are experimental, and has been tried only in C
 
 ## Open questions for the owner
 
-2. **Should the steps in a gap be called a guess?** Where prints are lost or worn they are one, and
-   the page says flatly that "the gaps call for" them. With all of an animal's prints tagged, about
-   one trail in five is miscounted. With every fifth step tagged, a ghost can be 27 seconds out.
 4. **Should "Rub out" ask first?** Undo brings the color back, but not after a reload, a change of
    shelf, or another tab's marks on the same shelf.
 5. **Do saves need a lock?** Two tabs that save within some 50 milliseconds can lose a change, even
@@ -51,8 +48,13 @@ numbered with none skipped, and that two of its clear prints show the same foot 
 even number of steps apart. It's also proved that the steps of your own trails alternate whatever you
 tag, and never put the wrong foot on a print. It's only tested that a trail takes in every tagged
 print, that one animal's prints come in their true order, and that it has the true steps wherever the
-tape can read each stride. Elsewhere the number of steps is an estimate, and so is the order of a
-trail that mixes animals.
+tape can read each stride. The order of a trail that mixes animals is an estimate.
+
+**A number of filled-in steps that isn't called a guess is the true one.** The page gives it as fact
+only when the tape reads every stride from the trail's first print to its last, and every tagged
+print is one of those steps. Where prints are lost or worn, the rock doesn't settle how many steps
+there were, so the page says "about", and the number and the ghost's timing can be well out. This is
+only tested, on 400 drawn choices of tags for each of the sixty shelves.
 
 **Later prints overlie earlier ones.** It's proved that the layers are in order of time, that the
 print on top at any point was made no earlier than any other there, and that pointing there picks it.

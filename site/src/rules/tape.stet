@@ -76,14 +76,14 @@ pub fn stride_from(prints: [Print], first: Size) -> Stride? {
   stride
 }
 
-// How many steps lead from one print to another, if the tape reads every stride on the way.
-pub fn count_steps(prints: [Print], from: Size, to: Size) -> Int? {
-  var at = from
-  for taken in 0..prints.size {
-    stride = try any_stride_from(prints, at)
-    if stride.middle == to { return taken + 1 }
-    if stride.last == to { return taken + 2 }
-    at = stride.middle
+// The print of each step after one print and up to another, if the tape reads every stride there.
+pub fn steps_to(prints: [Print], from: Size, to: Size) -> List<Size>? {
+  var steps = List<Size>()
+  for _ in 0..prints.size {
+    stride = try any_stride_from(prints, steps.last() else from)
+    steps.push(stride.middle)
+    if stride.last == to { steps.push(to) }
+    if steps.last() == to { return steps }
   }
 
   none

@@ -29,7 +29,7 @@ pub fn follow(prints: [Print], tagged: [Size]) -> Trail? {
   order = walking_order(prints, tagged, typical)
   line = order.map(index => prints[index])
   counted = List<Int?>.filled_by(order.size, position => {
-    tape.count_steps(prints, try order.get(position - 1), order[position])
+    tape.steps_to(prints, try order.get(position - 1), order[position])?.size
   })
 
   step_lengths = List.filled_by(line.size, position => {
@@ -117,6 +117,20 @@ fn step_count(estimate: F64, from: Side, to: Side?) -> Int {
   nearest = estimate.round().to_int_clamped(1, 1000)
   if to is none or to == side_after(from, nearest) { return nearest }
   if nearest == 1 or estimate > F64(nearest) { nearest + 1 } else { nearest - 1 }
+}
+
+// Whether the rock settles how many steps there are. The tape has to read every stride from the
+// first print to the last, and find these very steps, which it doesn't if there's a stray between
+// them.
+pub fn Trail.is_measured(self, prints: [Print]) -> Bool {
+  (some(first), some(last)) = (@steps.first()?.print, @steps.last()?.print) else return false
+  measured = tape.steps_to(prints, first, last) else return false
+  if measured.size != @steps.size - 1 { return false }
+  for index, step in @steps[1..] {
+    if step.print is some(print) and print != measured[index] { return false }
+  }
+
+  true
 }
 
 // How far the body moves on the way to one of the steps.

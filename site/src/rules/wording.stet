@@ -48,12 +48,14 @@ pub fn description(print: Print) -> (Text, Text) {
 }
 
 // What a color's tags come to.
-pub fn summary(_prints: [Print], trail: Trail) -> Text {
+pub fn summary(prints: [Print], trail: Trail) -> Text {
   count = trail.steps.count(step => step.print is not none)
   tagged = "{count.with_noun("print", "prints")} tagged as one {trail.animal.species.title}’s."
   if trail.steps.size == count { return tagged }
   filled_in = (trail.steps.size - count).with_noun("more step", "more steps")
-  "{tagged} Left and right alternate, so the gaps call for {filled_in}, shown dotted."
+  opening = "{tagged} Left and right alternate, so the gaps call for"
+  if trail.is_measured(prints) { return "{opening} {filled_in}, shown dotted." }
+  "{opening} about {filled_in}, shown dotted. The rock doesn’t settle how many."
 }
 
 // How the prints show the answer.
