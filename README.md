@@ -10,18 +10,12 @@ It's written in Stet, whose pages are experimental, and has been tried only in C
     stet test           # needs Node 22.15 or later, and Chromium, and takes some minutes
     stet prove
 
-## Open questions for the owner
-
-4. **Should "Rub out" ask first?** Undo brings the color back, but not after a reload, a change of
-   shelf, or another tab's marks on the same shelf.
-5. **Do saves need a lock?** Two tabs that save within some 50 milliseconds can lose a change, even
-   on different shelves. Only a click or a key saves, so one person can hardly do that. Keeping each
-   shelf apart would narrow it, and would mean moving everyone's saved work.
-
 ## How to use it
 
 - **Move** by dragging bare rock or the strip below it. The hand lens shows the print you point at.
 - **Tag** each animal's prints in its own color, by clicking them or dragging along a track.
+  "Rub out" doesn't ask first, and Undo can't bring the color back after a reload, a change of shelf,
+  or another tab's marks on the same shelf.
 - **Measure** from a print to the next of the same foot. More than 8 foot lengths is a run, and the
   speed comes from Alexander's formula for dinosaur tracks.
 - **Answer** the shelf's seven or eight questions. Your first answer stands, and then the prints
@@ -57,7 +51,7 @@ there were, so the page says "about", and the number and the ghost's timing can 
 only tested, on 400 drawn choices of tags for each of the sixty shelves.
 
 **Later prints overlie earlier ones.** It's proved that the layers are in order of time, that the
-print on top at any point was made no earlier than any other there, and that pointing there picks it.
+print on top at any point was made no earlier than any other there, and that pointing there finds it.
 The proofs stop at the prints' outlines, in meters. Painting, and turning a click into a place, are
 only tested. On all sixty shelves, a test zooms in on the overlap that settles who came first, and
 reads the pixels of the rock and of the lens, with and without chalk.
@@ -81,8 +75,8 @@ in a window of 1140 by 800. A smaller one may need zooming in.
 **Your first answer stands.** It's proved that an answer is recorded if its question has none, that
 it answers no other question, and that no method of the notebooks changes or removes one. The
 compiler checks that the page saves by just three functions. It's only tested that they call those
-methods rightly, through a reload, Undo and a second tab. Two tabs that save at the same moment can
-still lose a change (question 5).
+methods rightly, through a reload, Undo and a second tab. Saves have no lock, so two tabs that save
+within some 50 milliseconds of each other can lose a change, even on different shelves.
 
 **A double click doesn't answer the next question.** It's proved that an answer is recorded only
 after a check that its click was a first one. That check is tested, and so are a double click and a
