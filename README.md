@@ -23,10 +23,18 @@ It's written in Stet, whose pages are experimental, and has been tried only in C
   there, and press "Answer with this print". A pick is never saved.
 - **Watch the afternoon.** Each color walks as a ghost, beside the true scene once you ask for it.
   A ghost's path and pace come from your tags, and from the strides between them. Rock has no clock,
-  so it borrows its start and its pauses from the true scene.
+  so it borrows its pauses from the true scene, and its start too until you set "Timing" to "Mine".
+- **Time it yourself** under "Mine". Each ghost has a row, where you set its first step in whole
+  seconds from 0:00 to 3:00. Its pauses are still borrowed. Once the true scene is shown, the row
+  marks the borrowed start too, and you aren't scored on it. Undo doesn't take back a move.
+- **Let the rock check your timing.** An overlap is two clear prints, in two colors that have ghosts,
+  where one covers enough of the other to settle "Which came by first". It clashes unless the ghost
+  of the print underneath steps there strictly first. Choose a clash to see that moment, and go on
+  from there to the rock. A clash can come from guessed steps, and not only from a wrong start or
+  tag, since the dotted steps set a ghost's pace. Many timings fit, so none is called right.
 - **Follow** one color, or "The story", which is the animal in the caption. "Next event" chooses that
-  too. "Automatic" follows a ghost whenever one is about, and stands in while your choice isn't, as
-  when a caption tells of an animal that has yet to take its first step. The choice isn't saved.
+  too, and an entrance's caption waits until its animal is on the shelf. "Automatic" follows a ghost
+  whenever one is about, and stands in while your choice isn't. The choice isn't saved.
 
 There are sixty shelves, at addresses such as `?shelf=12`. They vary one plot, in its cast, its
 paths and its wear. Your work on each is kept in the browser. The field guide lists the keys.
