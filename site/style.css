@@ -214,6 +214,7 @@ body { background: var(--ink) }
 }
 
 #caption { bottom: 0.5rem }
+#caption:empty { padding: 0 }
 .welcome { top: 0.4rem; pointer-events: none }
 
 .report {

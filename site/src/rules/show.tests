@@ -82,7 +82,11 @@ test "the story has an animal of its caption in the picture, whenever one is on 
   show = Show(animals, ghosts)
   moments = List.filled_by(4 * show.end().to_int_clamped(), quarter => F64(quarter) / 4.0)
   for time in moments + captions.map(it => it.time) {
-    caption = captions.last_where(it => it.time <= time) else panic("the first is at 0:00")
+    caption = captions.last_where(it => it.time <= time) else {
+      expect on_shelf(animals, time).all(place => not shelf.holds(place, margin: 1.0))
+      continue
+    }
+
     named = List<Size>
       .filled_by(animals.size, index => index)
       .filter(index => is_named(slab.scene, index, caption.text))

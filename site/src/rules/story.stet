@@ -1,6 +1,8 @@
 // The true scene, in captions.
 import ./actor { Doing }
 import ./scene { Beat, Scene }
+import ./shelf
+import ./walker { Walker }
 
 // `animals` are those that it tells of, by their positions in the cast.
 pub data Caption { time: F64, text: Text, animals: List<Size> }
@@ -11,11 +13,21 @@ pub fn captions(scene: Scene) -> List<Caption> {
     before = scene.beats[..index].last_where(other => other.animal == beat.animal)
     text = describe(scene, beat, before?.doing else :gone) else continue
     if not told.any(caption => caption.text == text) {
-      told.push(Caption { time: beat.time, text, animals: told_of(scene, beat) })
+      time = if before is none { arrival(scene, beat.animal) } else { beat.time }
+      told.push(Caption { time, text, animals: told_of(scene, beat) })
     }
   }
 
-  told
+  told.sorted_by(caption => caption.time)
+}
+
+// An animal sets off some way beyond the shelf's end. This is the step that brings it on.
+fn arrival(scene: Scene, animal: Size) -> F64 {
+  walker = Walker.from_scene(scene, animal)
+  step = walker.treads.first_where(
+    tread => walker.posture_at(tread.time) is some(posture) and shelf.holds(posture.hips.place)
+  )
+  step?.time else panic("every animal crosses the shelf")
 }
 
 // Such as "Sicklejaw", or "young Spadebill" where there are several of a species.

@@ -79,6 +79,22 @@ test "Next event shows the animal that its caption tells of, though a ghost is f
   expect tab.value("Follow") == "The story"
 }
 
+test "Next event shows an animal that's making its entrance" {
+  set_time_limit(120s)
+  slab = Dig(1).slab
+  tab = watch(slab.prints_of(0))
+  tab.resize(each(1140, 390), 800)
+  tab.click("Show the true scene")
+  tab.type("Time", "80")
+  expect text_of(tab, "#caption") == "The Spadebills meet."
+  tab.click("Next event")
+  expect text_of(tab, "#caption") == "A Sicklejaw creeps up on their trail."
+
+  place = hunter_at(tab.value("Time").to_float() else panic("it's a number"))
+  skin = color_in(tab, "The true scene", place, place)
+  expect 0.0 < place.x < 2.0 and 2 * skin.r > 3 * skin.g
+}
+
 test "the clock runs at the chosen speed, stops at the end, and starts over" {
   tab = watch(Dig(1).slab.prints_of(hunter))
   tab.type("Time", "82.5")
