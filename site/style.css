@@ -182,20 +182,21 @@ body { background: var(--ink) }
   text-align: center;
 }
 
+.controls { display: flex; flex-wrap: wrap; gap: 0.5rem 1rem; padding: 0.7rem 1.25rem; background: var(--slate) }
+
 .transport {
   display: flex;
+  flex: 1 1 38rem;
   align-items: center;
   gap: 0.5rem 1rem;
   margin: 0;
-  padding: 0.7rem 1.25rem;
+  padding: 0;
   border: 0;
-  border-radius: 0;
-  background: var(--slate);
 }
 
 .transport input { flex: 1; min-width: 4rem }
 .play { min-width: 5.8rem }
-.follow { display: flex; align-items: center; gap: 0.5rem }
+.follow, .timing-choice { display: flex; align-items: center; gap: 0.5rem }
 .follow select { width: auto }
 #clock { font-variant-numeric: tabular-nums }
 

@@ -14,7 +14,13 @@ import ./views/replay { Replay }
 import ./views/rock { Rock }
 
 // Nothing is saved but by these, each of which calls a method that's proved to keep first answers.
-claim never uses Storage.set except [notes.record_guess, notes.see_truth, notes.save_marks]
+claim never uses Storage.set except [
+  notes.record_guess,
+  notes.see_truth,
+  notes.save_marks,
+  notes.choose_timing,
+  notes.set_start,
+]
 
 // Every answer comes from a first click on a button, and none from touching the rock.
 claim before notes.record_guess(_, _) { questions.is_first_click returned true }

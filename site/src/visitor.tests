@@ -2,8 +2,9 @@
 import json
 import test_tabs { BrowserTab, TestColor, css, open_blank_tab, role, wait }
 import ./rules/camera { Camera }
+import ./rules/dig { Dig }
 import ./rules/edition { storage_key }
-import ./rules/notebook { Notebook, Tag }
+import ./rules/notebook { Marks, Tag }
 import ./rules/plane { Point }
 import ./rules/actor { Doing }
 import ./rules/print { Print }
@@ -25,11 +26,12 @@ pub fn open_shelf(address: Str = "/", has_touch: Bool = false) -> BrowserTab {
   tab
 }
 
-// Saves these tags, as another tab would.
+// Saves these tags, as another tab would have before there was a timing to save.
 pub fn store_tags(tab: BrowserTab, colors: [(Tag, List<Size>)], shelf: Int = 1) {
-  var book = Notebook {}
-  for (tag, tagged) in colors { book.marks.sweep(tagged, tag) }
-  tab.store(:local, storage_key, `{"by_shelf":[[` + "{shelf}," + json.encode(book) + "]]}")
+  var marks = Marks {}
+  for (tag, tagged) in colors { marks.sweep(tagged, tag) }
+  book = `{"marks":` + json.encode(marks) + `,"guesses":[],"has_seen_truth":false}`
+  tab.store(:local, storage_key, `{"by_shelf":[[` + "{shelf}," + book + "]]}")
 }
 
 // Brings a place into view by the overview, which has 20 pixels to a meter in this window.
@@ -55,6 +57,15 @@ pub fn color_of(tab: BrowserTab, camera: Camera, place: Point) -> TestColor {
   wait(50ms)
   pixel = camera.pixel_of(place)
   tab.color_at(rock, pixel.x, pixel.y)
+}
+
+// The color at a place, in a picture whose camera is on `focus`.
+pub fn color_in(tab: BrowserTab, picture: Str, focus: Point, place: Point) -> TestColor {
+  wait(400ms)
+  box = tab.bounding_box(role(:img, picture))
+  var frame = Camera { size: Point(box.width, box.height) }
+  frame.look_at(focus)
+  tab.color_at(role(:img, picture), frame.pixel_of(place).x, frame.pixel_of(place).y)
 }
 
 // The ball of the foot, which is inside a print of any shape.
@@ -84,3 +95,25 @@ pub fn steps_in_a_row(slab: Slab, animal: Size, doing: Doing, count: Size) -> Li
 }
 
 pub fn text_of(tab: BrowserTab, selector: Str) -> Text { tab.texts(css(selector)).join(" | ") }
+
+// The grown Spadebill of shelf 1 in red, and its Sicklejaw in yellow.
+pub fn the_pair() -> List<(Tag, List<Size>)> {
+  slab = Dig(1).slab
+  [(Tag.red, slab.prints_of(0)), (Tag.yellow, slab.prints_of(hunter))]
+}
+
+// Opens the replay with these tags, and pauses it.
+pub fn watch_paused(
+  colors: [(Tag, List<Size>)],
+  shelf: Int = 1,
+  has_touch: Bool = false,
+) -> BrowserTab {
+  tab = open_shelf("/?shelf={shelf}", has_touch: has_touch)
+  tab.set_frame_rate(5)
+  store_tags(tab, colors, shelf)
+  tab.click("Watch the afternoon")
+  tab.click("Pause")
+  tab
+}
+
+pub fn timing_of(tab: BrowserTab) -> Text { text_of(tab, ".timing-choice [aria-pressed=true]") }

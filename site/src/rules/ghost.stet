@@ -1,7 +1,8 @@
 // A ghost walks one of the visitor's trails, at the pace that its steps give. Rock has no clock, so
-// it borrows two things from the true scene: when it sets off, and how long it stands still.
+// it borrows two things from the true scene: how long it stands still, and when it sets off, unless
+// she has timed that herself.
 import ./mud { Footfall }
-import ./notebook { Tag }
+import ./notebook { Start, Tag, Timing }
 import ./slab { Slab }
 import ./trail { Trail }
 import ./walker { Tread, Walker }
@@ -21,6 +22,21 @@ pub fn raise(slab: Slab, trail: Trail, tag: Tag) -> Ghost? {
   anchors = truths.map(truth => if truth?.animal == original { truth } else { none })
   walker = Walker { animal: trail.animal, treads: try timed(slab, trail, anchors) }
   Ghost { tag, walker, original, found, strays: makers.size - found }
+}
+
+// The ghosts that she watches.
+pub fn with_timing(borrowed: [Ghost], timing: Timing) -> List<Ghost> {
+  if not timing.is_mine { return borrowed.list() }
+  borrowed.map(it => it.starting_at(timing.start_of(it.tag)))
+}
+
+fn Ghost.starting_at(self, start: Start) -> Ghost {
+  treads = @walker.treads.map(tread => Tread {
+    ..tread,
+    time: (tread.time - @walker.start()) + F64(start),
+  })
+
+  Ghost { ..self, walker: Walker { ..@walker, treads } }
 }
 
 // `anchors` has the true footfall for each step that's on one of the original's prints.

@@ -40,3 +40,24 @@ test "a stray print is counted, and takes the ghost out of its way" {
   expect ghost.walker.treads.any(tread => tread.pose == slab.prints[stray].pose)
   expect ghost_of(slab, [stray]) is none
 }
+
+test "her timing moves a ghost's start, and keeps its path, its pace and its pauses" (
+  start: Start,
+) {
+  slab = Dig(1).slab
+  red = ghost_of(slab, slab.prints_of(0)) else panic("it has a trail")
+  borrowed = [red, Ghost { ..red, tag: :blue }]
+  var timing = Timing {}
+  timing.starts[:red] = start
+  expect with_timing(borrowed, timing) == borrowed
+
+  timing.is_mine = true
+  mine = with_timing(borrowed, timing)
+  expect mine.map(it => it.walker.start()) == [F64(start), 0.0]
+  expect mine[0].walker.treads.size == red.walker.treads.size
+  for step, tread in red.walker.treads {
+    moved = mine[0].walker.treads[step]
+    expect Tread { ..moved, time: tread.time } == tread
+    expect (moved.time - F64(start)).is_near(tread.time - red.walker.start(), 1e-9)
+  }
+}

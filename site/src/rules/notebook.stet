@@ -19,11 +19,22 @@ pub Tape is Json
 pub data Marks { tags: Map<Size, Tag> = Map(), tapes: List<Tape> = [] }
 pub Marks is Json
 
+// When a ghost takes its first step, in seconds.
+pub const latest_start = 180
+pub type Start = Int where 0 <= it <= latest_start
+
+// A start belongs to its color, and is kept while that has no ghost or the timing is borrowed.
+pub data Timing { is_mine: Bool = false, starts: Map<Tag, Start> = Map() }
+pub Timing is Json
+
+pub fn Timing.start_of(self, tag: Tag) -> Start { @starts.get(tag) else 0 }
+
 // `guesses` go by the positions of their questions.
 pub data Notebook {
   marks: Marks = Marks {},
   guesses: Map<Size, Answer> = Map(),
   has_seen_truth: Bool = false,
+  timing: Timing = Timing {},
 }
 
 pub Notebook is Json

@@ -1,6 +1,6 @@
 // Every shelf's notebook, as the browser keeps them. They change only by the methods here.
 import json { Json }
-import ./notebook { Marks, Notebook }
+import ./notebook { Marks, Notebook, Start, Tag, Timing }
 import ./question { Answer }
 
 pub type Notebooks { by_shelf: Map<Int, Notebook> = Map() }
@@ -32,9 +32,10 @@ pub fn Notebooks.record_guess(edit self, shelf: Int, question: Size, guess: Answ
     }
   }
 
-  // It leaves every shelf's tags and tapes alone.
+  // It leaves every shelf's tags, tapes and timing alone.
   claim every other: Int {
     identical(@for_shelf(other).marks, (old self).for_shelf(other).marks)
+      and identical(@for_shelf(other).timing, (old self).for_shelf(other).timing)
   }
 
   edit book = @by_shelf.get_or_insert(shelf, Notebook {})
@@ -57,6 +58,35 @@ pub fn Notebooks.see_truth(edit self, shelf: Int) {
   }
 
   @by_shelf.get_or_insert(shelf, Notebook {}).has_seen_truth = true
+}
+
+pub fn Notebooks.choose_timing(edit self, shelf: Int, is_mine: Bool) {
+  claim identical(@for_shelf(shelf).timing, Timing { ..old @for_shelf(shelf).timing, is_mine })
+  claim differ_only_in_timing(self, old self, shelf)
+
+  @by_shelf.get_or_insert(shelf, Notebook {}).timing.is_mine = is_mine
+}
+
+pub fn Notebooks.set_start(edit self, shelf: Int, tag: Tag, start: Start) {
+  spec before = old @for_shelf(shelf).timing
+  claim every color: Tag {
+    @for_shelf(shelf).timing.start_of(color)
+      == if color == tag { start } else { before.start_of(color) }
+  }
+
+  claim @for_shelf(shelf).timing.is_mine == before.is_mine
+  claim differ_only_in_timing(self, old self, shelf)
+
+  @by_shelf.get_or_insert(shelf, Notebook {}).timing.starts[tag] = start
+}
+
+// No tag, tape or answer differs on any shelf, and nor does another shelf's timing.
+spec fn differ_only_in_timing(now: Notebooks, before: Notebooks, shelf: Int) -> Bool {
+  timing = now.for_shelf(shelf).timing
+  identical(now.for_shelf(shelf), Notebook { ..before.for_shelf(shelf), timing })
+    and every other: Int {
+      other == shelf or identical(now.for_shelf(other), before.for_shelf(other))
+    }
 }
 
 // What's kept of notebooks from an edition in which some questions were different.

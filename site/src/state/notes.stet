@@ -2,7 +2,7 @@
 import storage
 import extra/undo
 import ../rules/edition { earlier_key, replaced_questions, storage_key }
-import ../rules/notebook { Marks, Notebook, Tag }
+import ../rules/notebook { Marks, Notebook, Start, Tag }
 import ../rules/notebooks { Notebooks }
 import ../rules/trail { Trail }
 import ../rules/question { Answer }
@@ -22,6 +22,7 @@ live open_notebook = @saved.value.for_shelf(field.number)
 pub live marks = @open_notebook.marks.within(field.prints.size)
 pub live guesses = @open_notebook.guesses
 pub live has_seen_truth = @open_notebook.has_seen_truth
+pub live timing = @open_notebook.timing
 pub live is_blank = @open_notebook == Notebook {}
 pub live can_undo = @history.can_undo()
 
@@ -55,6 +56,17 @@ pub fn record_guess(question: Size, guess: Answer) {
 pub fn see_truth() {
   shelf = field.number
   @saved.change(all => all.see_truth(shelf))
+}
+
+// The timing isn't among the marks, so Undo knows nothing of it.
+pub fn choose_timing(is_mine: Bool) {
+  shelf = field.number
+  @saved.change(all => all.choose_timing(shelf, is_mine))
+}
+
+pub fn set_start(tag: Tag, start: Start) {
+  shelf = field.number
+  @saved.change(all => all.set_start(shelf, tag, start))
 }
 
 fn save_marks(new_marks: Marks) {

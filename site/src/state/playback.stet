@@ -8,8 +8,10 @@ import ../rules/walker { Walker }
 import ./field
 import ./notes
 
-pub live ghosts: List<Ghost> =
+pub live borrowed_ghosts: List<Ghost> =
   notes.trails.filter_map(((tag, trail)) => ghost.raise(field.slab, trail, tag))
+
+pub live ghosts = ghost.with_timing(@borrowed_ghosts, notes.timing)
 
 // The true animals take no part until the visitor asks to see them.
 pub live animals = List.filled_by(
@@ -39,6 +41,20 @@ task drop_lost_lead {
   run while @followed != :automatic and not @leads.has(@followed)
 
   follow(:automatic)
+}
+
+// A clock that was left where "Borrowed" had put it would give away a true start.
+task rewind_for_other_timing {
+  restart on notes.timing.is_mine
+
+  rewind()
+}
+
+// A move may leave the clock outside the replay, and the camera where nobody is any longer.
+task keep_up_with_moves {
+  restart on notes.timing.starts
+
+  seek(@time)
 }
 
 task run {
@@ -76,8 +92,10 @@ pub fn go_to_next_event() {
 }
 
 // It begins where the first ghost does, since that's what she has come to see.
+fn rewind() { seek(@ghosts.map(it => it.walker.start()).min() else 0.0) }
+
 pub fn start_over() {
-  seek(@ghosts.map(it => it.walker.start()).min() else 0.0)
+  rewind()
   @is_playing = not @program.walkers.is_empty()
 }
 

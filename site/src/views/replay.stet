@@ -6,11 +6,12 @@ import ../state/field
 import ../state/notes
 import ../state/playback
 import ./stage { Stage }
+import ./timeline { TimingChoice }
 
 pub view Replay() {
   <Reconstruction/>
   <TrueScene/>
-  <Transport/>
+  <div class="controls"><Transport/><TimingChoice/></div>
   <ul class="report" aria-label="How your ghosts did">
     if notes.has_seen_truth {
       for each_ghost in playback.ghosts key each_ghost.tag {
@@ -19,7 +20,11 @@ pub view Replay() {
     } else {
       <li class="muted">
         "A ghost takes its path and its pace from your tags. "
-        "Rock has no clock, so its start and its pauses come from the true scene."
+        if notes.timing.is_mine {
+          "You set its start, but its pauses still come from the true scene."
+        } else {
+          "Rock has no clock, so its start and its pauses come from the true scene."
+        }
       </li>
     }
   </ul>

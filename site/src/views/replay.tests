@@ -1,12 +1,11 @@
-import test_tabs { BrowserTab, TestColor, css, role, wait }
-import ../rules/camera { Camera }
+import test_tabs { BrowserTab, css, role, wait }
 import ../rules/dig { Dig }
 import ../rules/edition { storage_key }
 import ../rules/notebook { Tag }
 import ../rules/plane { Point }
 import ../rules/trail
 import ../rules/walker { Walker }
-import ../visitor { hunter, open_shelf, store_tags, text_of }
+import ../visitor { color_in, hunter, open_shelf, store_tags, text_of }
 
 with test_tabs
 
@@ -20,15 +19,6 @@ fn watch_colors(colors: [(Tag, List<Size>)]) -> BrowserTab {
 
 // Opens the replay with these prints tagged in green.
 fn watch(tagged: [Size]) -> BrowserTab { watch_colors([(Tag.green, tagged.list())]) }
-
-// The color at a place, in a picture whose camera is on `focus`.
-fn color_in(tab: BrowserTab, picture: Str, focus: Point, place: Point) -> TestColor {
-  wait(400ms)
-  box = tab.bounding_box(role(:img, picture))
-  var frame = Camera { size: Point(box.width, box.height) }
-  frame.look_at(focus)
-  tab.color_at(role(:img, picture), frame.pixel_of(place).x, frame.pixel_of(place).y)
-}
 
 fn hunter_at(time: F64) -> Point {
   Walker.from_scene(Dig(1).slab.scene, hunter).posture_at(time)?.hips.place else panic("it's about")

@@ -36,7 +36,7 @@ pub view Stage(era: Era, label: Str) {
   }
 
   task follow_clock {
-    restart on playback.time, playback.focus
+    restart on playback.time, playback.focus, playback.ghosts
 
     paint_frame()
   }
