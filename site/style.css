@@ -218,6 +218,75 @@ body { background: var(--ink) }
 #caption:empty { padding: 0 }
 .welcome { top: 0.4rem; pointer-events: none }
 
+/* Her reconstruction stays in the window while she times it, and the two pictures keep one scale. */
+:root:has(.timing) { --pane: min(13rem, 45svh); scroll-padding-top: var(--pane) }
+.dig:has(.timing) { height: auto; min-height: 100dvh }
+.dig:has(.timing) .pane { min-height: var(--pane) }
+.dig:has(.timing) .reconstruction { position: sticky; top: 0; z-index: 1 }
+
+.timing { display: grid; gap: 0.5rem 1.5rem; padding: 0 1.25rem 0.5rem; background: var(--slate); font-size: 0.88rem }
+
+.timeline {
+  --thumb: 1rem;
+  display: grid;
+  grid-template-columns: auto minmax(0, 1fr) auto auto;
+  align-content: start;
+  align-items: center;
+}
+
+.timeline p { grid-column: 1 / -1; font-size: 0.8rem }
+.ghost-row { display: contents }
+.ghost-row button { touch-action: manipulation }
+.start { display: flex; justify-content: space-between; gap: 0 0.6rem; margin-right: 1rem; line-height: 1.2 }
+.start b { color: var(--bone); font-variant-numeric: tabular-nums }
+.lane { position: relative; align-self: stretch; margin-right: 0.4rem }
+
+.lane input {
+  position: absolute;
+  left: calc(var(--thumb) / -2);
+  max-width: none;
+  height: 100%;
+  margin: 0;
+  padding: 0;
+  appearance: none;
+  background: linear-gradient(#5a4d3e 0 0) center / calc(100% - var(--thumb)) 2px no-repeat;
+  color: inherit;
+  cursor: pointer;
+}
+
+.lane input::-webkit-slider-runnable-track { height: var(--thumb); background: none }
+.lane input::-moz-range-track { background: none }
+.lane input::-moz-range-progress { background: none }
+
+.lane input::-webkit-slider-thumb {
+  width: var(--thumb);
+  height: var(--thumb);
+  margin: 0;
+  border: 0;
+  border-image: none;
+  border-radius: 50%;
+  appearance: none;
+  background: currentColor;
+  color: inherit;
+}
+
+.lane input::-moz-range-thumb { width: var(--thumb); height: var(--thumb); border: 0; background: currentColor }
+
+.bar {
+  position: absolute;
+  height: 100%;
+  background: linear-gradient(currentColor 0 0) center / 100% 0.5rem no-repeat;
+  cursor: grab;
+  touch-action: pan-y;
+  user-select: none;
+}
+
+.now { position: absolute; height: 100%; border-left: 1px solid #f1e6d270; pointer-events: none }
+.borrowed { position: absolute; top: -1px; color: var(--bone); font-size: 0.7rem; line-height: 1; white-space: nowrap; pointer-events: none }
+.borrowed::before { content: "▼"; display: inline-block; width: 1em; margin-left: -0.5em; text-align: center }
+.axis { position: relative; grid-column: 2; height: 1.1rem; margin-right: 0.4rem; color: var(--muted-foreground); font-size: 0.72rem }
+.axis span { position: absolute; translate: -50% }
+
 .report {
   display: flex;
   flex-wrap: wrap;
@@ -268,6 +337,8 @@ dialog.guide { width: min(42rem, 94vw); max-width: none; background: var(--slate
 
 @media (max-width: 40rem) {
   .rock { flex-grow: 0 }
+  .timing { padding-inline: 0.9rem 0.4rem }
+  .start { flex-direction: column; padding-block: 0.2rem }
   .desk > section { height: auto }
   .desk > section + section { border-top: 1px solid var(--rule); border-left: 0 }
 }

@@ -116,4 +116,14 @@ pub fn watch_paused(
   tab
 }
 
+// Every print of shelf 1, with each animal in a color of its own.
+pub fn everyone() -> List<(Tag, List<Size>)> {
+  slab = Dig(1).slab
+  List.filled_by(slab.scene.cast.size, animal => (Tag.all[animal], slab.prints_of(animal)))
+}
+
+pub fn set_start(tab: BrowserTab, tag: Tag, seconds: Int) {
+  tab.type("{tag.title}’s start", "{seconds}")
+}
+
 pub fn timing_of(tab: BrowserTab) -> Text { text_of(tab, ".timing-choice [aria-pressed=true]") }

@@ -21,6 +21,7 @@ pub fn Walker.from_scene(scene: Scene, animal: Size) -> Walker {
 
 pub fn Walker.start(self) -> F64 { @treads[0].time }
 pub fn Walker.end(self) -> F64 { @treads[@treads.size - 1].time }
+pub fn Walker.duration(self) -> F64 { @end() - @start() }
 
 // One foot is on its latest print, and the other is on its way to the next.
 pub fn Walker.posture_at(self, time: F64) -> Posture? {

@@ -58,6 +58,11 @@ pub fn summary(prints: [Print], trail: Trail) -> Text {
   "{opening} about {filled_in}, shown dotted. The rock doesn’t settle how many."
 }
 
+pub fn clock_face(time: F64) -> Text {
+  seconds = time.floor().to_int_clamped()
+  "{seconds / 60}:{(seconds % 60).zero_pad(2)}"
+}
+
 // How the prints show the answer.
 pub fn reason(prints: [Print], question: Question, finding: Finding) -> Text {
   evidence = finding.evidence.map(index => prints[index])

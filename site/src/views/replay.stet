@@ -2,16 +2,20 @@
 import icons { Icon }
 import ../rules/ghost { Ghost }
 import ../rules/story
+import ../rules/wording { clock_face }
 import ../state/field
 import ../state/notes
 import ../state/playback
 import ./stage { Stage }
-import ./timeline { TimingChoice }
+import ./timeline { Timeline, TimingChoice }
 
 pub view Replay() {
   <Reconstruction/>
   <TrueScene/>
   <div class="controls"><Transport/><TimingChoice/></div>
+  if notes.timing.is_mine and not playback.ghosts.is_empty() {
+    <div class="timing"><Timeline/></div>
+  }
   <ul class="report" aria-label="How your ghosts did">
     if notes.has_seen_truth {
       for each_ghost in playback.ghosts key each_ghost.tag {
@@ -43,7 +47,7 @@ fn report(judged: Ghost) -> Text {
 }
 
 view Reconstruction() {
-  <figure class="pane">
+  <figure class="pane reconstruction">
     <Stage era={:today} label="Your ghosts"/>
     <figcaption>"Your reconstruction"</figcaption>
     if playback.ghosts.is_empty() {
@@ -133,9 +137,4 @@ view Follow() {
       }
     </select>
   </label>
-}
-
-fn clock_face(time: F64) -> Text {
-  seconds = time.floor().to_int_clamped()
-  "{seconds / 60}:{(seconds % 60).zero_pad(2)}"
 }
