@@ -224,7 +224,19 @@ body { background: var(--ink) }
 .dig:has(.timing) .pane { min-height: var(--pane) }
 .dig:has(.timing) .reconstruction { position: sticky; top: 0; z-index: 1 }
 
-.timing { display: grid; gap: 0.5rem 1.5rem; padding: 0 1.25rem 0.5rem; background: var(--slate); font-size: 0.88rem }
+.timing {
+  display: grid;
+  grid-template-columns: minmax(0, 1fr) 22rem;
+  gap: 0.5rem 1rem;
+  padding: 0 1.25rem 0.5rem;
+  background: var(--slate);
+  font-size: 0.88rem;
+}
+
+/* Its words don't set its height, or the rows would shift under her hand as clashes come and go. */
+.check { display: flex; flex-direction: column; gap: 0.35rem; min-height: 9.5rem; contain: size; outline: none; overflow-y: auto }
+.clashes { display: flex; flex-wrap: wrap; gap: 0.3rem; margin: 0; padding: 0; list-style: none }
+.clashes li { margin: 0 }
 
 .timeline {
   --thumb: 1rem;
@@ -330,6 +342,7 @@ dialog.guide { width: min(42rem, 94vw); max-width: none; background: var(--slate
   .desk > section { height: 13.5rem; padding: 0.7rem 0.9rem }
   .desk > .lens { order: 1; grid-column: 1 / -1; flex-direction: row; gap: 1.25rem; height: auto }
   #lens-note { width: 12rem; text-align: left }
+  .timing { grid-template-columns: minmax(0, 1fr) }
   .transport { flex-wrap: wrap; gap: 0.5rem }
   .transport input { flex-basis: 40% }
   #caption, .welcome { font-size: 0.9rem }

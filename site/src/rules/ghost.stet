@@ -52,7 +52,7 @@ fn timed(slab: Slab, trail: Trail, anchors: [Footfall?]) -> List<Tread>? {
       true_step = reached
     }
 
-    treads.push(Tread { pose: step.pose, side: step.side, time })
+    treads.push(Tread { pose: step.pose, side: step.side, time, print: step.print })
   }
 
   delay = max(0.0, origin.time - treads[first].time)

@@ -79,13 +79,16 @@ pub fn trodden(prints: [Print], under: Size, over: Size) -> List<Size>? {
   var pairs = List<List<Size>>()
   for lower in matching(prints, under) {
     for upper in uppers {
-      if lower < upper and prints[lower].share_within(prints[upper]) >= least_overlap {
-        pairs.push([lower, upper])
-      }
+      if lies_on(prints, upper, lower) { pairs.push([lower, upper]) }
     }
   }
 
   pairs.min_by(pair => prints[pair[0]].place().distance_to(prints[under].place()))
+}
+
+// Whether one print covers enough of another to settle which came first.
+pub fn lies_on(prints: [Print], upper: Size, lower: Size) -> Bool {
+  lower < upper and prints[lower].share_within(prints[upper]) >= least_overlap
 }
 
 // A run begins at a print that's the middle of a walking stride and the start of a running one.

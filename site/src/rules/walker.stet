@@ -7,7 +7,8 @@ import ./scene { Scene }
 // No foot is in the air for more seconds than this. Before that, the animal was standing.
 const longest_swing = 1.3
 
-pub data Tread { pose: Pose, side: Side, time: F64 }
+// `print` is the tagged one that a ghost's foot lands on, if there is one.
+pub data Tread { pose: Pose, side: Side, time: F64, print: Size? = none }
 pub data Walker { animal: Animal, treads: List<Tread> } where treads.size >= 2
 
 // `bend` is how sharply the body is turning to the right, and `sway` swings from -1 to 1.

@@ -1,4 +1,6 @@
 // The questions, their answers and what the visitor has found, in words.
+import ./notebook { Tag }
+import ./overlap { Overlap }
 import ./print { Print }
 import ./question { Answer, Finding, Flag, Question }
 import ./tape { Stride, stride_from }
@@ -61,6 +63,24 @@ pub fn summary(prints: [Print], trail: Trail) -> Text {
 pub fn clock_face(time: F64) -> Text {
   seconds = time.floor().to_int_clamped()
   "{seconds / 60}:{(seconds % 60).zero_pad(2)}"
+}
+
+pub fn tally(overlaps: Size, clashes: Size) -> Text {
+  if overlaps == 0 { return "No overlaps, so there’s nothing to check." }
+  verb = if clashes == 1 { "clashes" } else { "clash" }
+  "{clashes} of {overlaps.with_noun("overlap", "overlaps")} {verb}."
+}
+
+pub fn clash(prints: [Print], clashing: Overlap) -> Text {
+  meters = clashing.place(prints).x.to_fixed(0)
+  "{meters} m: {clashing.upper.tag.name} on {clashing.lower.tag.name}"
+}
+
+// Such as "red, blue and white", where `conjunction` is "and".
+pub fn colors(tags: [Tag], conjunction: Str) -> Text {
+  names = tags.map(tag => "{tag.name}")
+  if names.size < 2 { return names.join("") }
+  "{names[..names.size - 1].join(", ")} {conjunction} {names[names.size - 1]}"
 }
 
 // How the prints show the answer.

@@ -6,6 +6,7 @@ import ../rules/wording { clock_face }
 import ../state/field
 import ../state/notes
 import ../state/playback
+import ./check { Check }
 import ./stage { Stage }
 import ./timeline { Timeline, TimingChoice }
 
@@ -13,8 +14,11 @@ pub view Replay() {
   <Reconstruction/>
   <TrueScene/>
   <div class="controls"><Transport/><TimingChoice/></div>
-  if notes.timing.is_mine and not playback.ghosts.is_empty() {
-    <div class="timing"><Timeline/></div>
+  if notes.timing.is_mine {
+    <div class="timing">
+      if not playback.ghosts.is_empty() { <Timeline/> }
+      <Check/>
+    </div>
   }
   <ul class="report" aria-label="How your ghosts did">
     if notes.has_seen_truth {

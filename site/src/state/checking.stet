@@ -1,0 +1,9 @@
+// What the rock says of her timing.
+import ../rules/overlap
+import ./field
+import ./notes
+import ./playback
+
+pub live overlaps = overlap.find(field.prints, playback.borrowed_ghosts)
+pub live clashes = overlap.clashes(@overlaps, notes.timing)
+pub live untied = overlap.untied(@overlaps, playback.borrowed_ghosts)

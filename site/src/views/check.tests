@@ -1,0 +1,76 @@
+import test_tabs { BrowserTab, wait }
+import ../rules/dig { Dig }
+import ../rules/notebook { Tag }
+import ../visitor { everyone, open_shelf, set_start, text_of, the_pair, watch_paused }
+
+with test_tabs
+
+const fits = " Your timing fits the rock, as many would."
+
+fn time(colors: [(Tag, List<Size>)], shelf: Int = 1, has_touch: Bool = false) -> BrowserTab {
+  tab = watch_paused(colors, shelf: shelf, has_touch: has_touch)
+  tab.click("Mine")
+  wait(1s)
+  tab
+}
+
+fn listed(tab: BrowserTab) -> Text { text_of(tab, ".clashes li") }
+
+test "the pair's clashes are counted and listed, and keep up with each move" {
+  set_time_limit(120s)
+  tab = time(the_pair())
+  expect text_of(tab, "#fit") == "4 of 4 overlaps clash." and text_of(tab, "#untied") == ""
+  expect listed(tab)
+    == "25 m: yellow on red | 28 m: yellow on red | 33 m: yellow on red | 44 m: yellow on red"
+  set_start(tab, :yellow, 13)
+  expect text_of(tab, "#fit") == "3 of 4 overlaps clash."
+  set_start(tab, :yellow, 29)
+  expect text_of(tab, "#fit") == "1 of 4 overlaps clashes." and listed(tab) == "44 m: yellow on red"
+  set_start(tab, :yellow, 30)
+  expect text_of(tab, "#fit") == "0 of 4 overlaps clash.{fits}" and listed(tab) == ""
+  tab.click("Borrowed")
+  expect text_of(tab, "#fit") == ""
+}
+
+test "with everyone tagged, violet is tied to no other color, and the rows never shift" {
+  set_time_limit(120s)
+  tab = time(everyone())
+  tab.resize(each(1140, 360), 800)
+  expect text_of(tab, "#fit") == "9 of 15 overlaps clash."
+  expect text_of(tab, "#untied") == "No overlap ties violet to another color."
+  tab.focus("White’s start")
+  row = tab.bounding_box("White’s start")
+  for (tag, start) in [(Tag.red, 27), (Tag.yellow, 57), (Tag.white, 52)] {
+    set_start(tab, tag, start)
+  }
+
+  expect text_of(tab, "#fit") == "0 of 15 overlaps clash.{fits}"
+  expect tab.bounding_box("White’s start") == row
+  set_start(tab, :white, 51)
+  expect listed(tab) == "23 m: white on yellow"
+}
+
+test "a print that covers too little leaves nothing to check" {
+  set_time_limit(120s)
+  slab = Dig(7).slab
+  expect [43, 44].map(print => slab.footfall_of(print).animal) == [3, 0]
+  expect 0.0 < slab.prints[43].share_within(slab.prints[44]) < 0.15
+  tab = time([(Tag.red, slab.prints_of(0)), (Tag.green, slab.prints_of(3))], shelf: 7)
+  expect text_of(tab, "#fit") == "No overlaps, so there’s nothing to check."
+  expect text_of(tab, "#untied") == "No overlap ties red or green to another color."
+}
+
+test "the check keeps up with tags that another tab rubs out and brings back" {
+  set_time_limit(120s)
+  (tab, other) = (time(the_pair()), open_shelf())
+  set_start(tab, :yellow, 30)
+  wait(100ms)
+  for button in ["Yellow chalk", "Rub out yellow"] { other.click(button) }
+  wait(100ms)
+  expect text_of(tab, "#fit") == "No overlaps, so there’s nothing to check."
+  set_start(tab, :red, 5)
+  wait(100ms)
+  other.click("Undo")
+  wait(100ms)
+  expect text_of(tab, "#fit") == "3 of 4 overlaps clash."
+}
