@@ -7,8 +7,11 @@ pub view Check() {
   <section class="check" aria-label="What the rock says" tabindex="-1">
     <p id="fit" role="status">
       <strong>{wording.tally(checking.overlaps.size, checking.clashes.size)}</strong>
-      if not checking.overlaps.is_empty() and checking.clashes.is_empty() {
+      if checking.verdict == :fits {
         <span class="success">" Your timing fits the rock, as many would."</span>
+      } else if checking.verdict == :none_fits {
+        <span class="danger">" No timing fits."</span>
+        " Check your {wording.colors(checking.suspects, "and")} tags, and any dotted steps between them."
       }
     </p>
     if not checking.untied.is_empty() {

@@ -1,7 +1,11 @@
 import test_tabs { BrowserTab, wait }
 import ../rules/dig { Dig }
 import ../rules/notebook { Tag }
-import ../visitor { everyone, open_shelf, set_start, text_of, the_pair, watch_paused }
+import ../rules/plane { Point }
+import ../rules/print { Print, topmost }
+import ../visitor {
+  everyone, go_to, open_shelf, point_to, set_start, text_of, the_pair, watch_paused,
+}
 
 with test_tabs
 
@@ -73,4 +77,38 @@ test "the check keeps up with tags that another tab rubs out and brings back" {
   other.click("Undo")
   wait(100ms)
   expect text_of(tab, "#fit") == "3 of 4 overlaps clash."
+}
+
+test "with two prints mixed up no timing fits, and once they're put right one does" {
+  set_time_limit(120s)
+  colors: List<(Tag, List<Size>)> = [(:red, [173]), (:yellow, [114])]
+  tab = time(colors + the_pair())
+  for start in [0, 180, 30] {
+    set_start(tab, :yellow, start)
+    expect text_of(tab, "#fit").ends_with(
+      ". No timing fits. Check your red and yellow tags, and any dotted steps between them."
+    )
+  }
+
+  expect text_of(tab, ".start") == "Red 0:00 | Yellow 0:30"
+  prints = Dig(1).slab.prints
+  tab.click("Study the rock")
+  for (chalk, print) in [("Red chalk", 114), ("Yellow chalk", 173)] {
+    tab.click(chalk)
+    click_visible_part(tab, prints, print)
+  }
+
+  tab.click("Watch the afternoon")
+  expect text_of(tab, "#fit") == "0 of 4 overlaps clash.{fits}"
+}
+
+fn click_visible_part(tab: BrowserTab, prints: [Print], print: Size) {
+  nudges = [Point(0.02, 0.02), Point(-0.02, 0.02), Point(0.02, -0.02), Point(-0.02, -0.02)]
+  place = List
+      .filled_by(400, i => prints[print].place() + Point(F64(i % 20 - 10), F64(i / 20 - 10)) / 40.0)
+      .first_where(point => nudges.all(nudge => topmost(prints, point + nudge) == print))
+    else panic("it shows")
+  point_to(tab, go_to(tab, place), place)
+  tab.pointer_down()
+  tab.pointer_up()
 }
