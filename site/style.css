@@ -235,8 +235,9 @@ body { background: var(--ink) }
 
 /* Its words don't set its height, or the rows would shift under her hand as clashes come and go. */
 .check { display: flex; flex-direction: column; gap: 0.35rem; min-height: 9.5rem; contain: size; outline: none; overflow-y: auto }
-.clashes { display: flex; flex-wrap: wrap; gap: 0.3rem; margin: 0; padding: 0; list-style: none }
-.clashes li { margin: 0 }
+.clashes { display: grid; gap: 0.25rem; margin: 0; padding: 0 0 4px 4px; list-style: none }
+.clashes li { display: flex; flex-wrap: wrap; align-items: center; gap: 0.25rem 0.75rem; margin: 0 }
+.clashes [aria-pressed="true"] { box-shadow: inset 0 0 0 2px #ff4f93 }
 
 .timeline {
   --thumb: 1rem;
@@ -262,27 +263,14 @@ body { background: var(--ink) }
   padding: 0;
   appearance: none;
   background: linear-gradient(#5a4d3e 0 0) center / calc(100% - var(--thumb)) 2px no-repeat;
-  color: inherit;
   cursor: pointer;
 }
 
 .lane input::-webkit-slider-runnable-track { height: var(--thumb); background: none }
 .lane input::-moz-range-track { background: none }
 .lane input::-moz-range-progress { background: none }
-
-.lane input::-webkit-slider-thumb {
-  width: var(--thumb);
-  height: var(--thumb);
-  margin: 0;
-  border: 0;
-  border-image: none;
-  border-radius: 50%;
-  appearance: none;
-  background: currentColor;
-  color: inherit;
-}
-
-.lane input::-moz-range-thumb { width: var(--thumb); height: var(--thumb); border: 0; background: currentColor }
+.lane input::-webkit-slider-thumb { width: var(--thumb); height: var(--thumb); margin: 0; border-image: none }
+.lane input::-moz-range-thumb { width: var(--thumb); height: var(--thumb) }
 
 .bar {
   position: absolute;
@@ -343,6 +331,7 @@ dialog.guide { width: min(42rem, 94vw); max-width: none; background: var(--slate
   .desk > .lens { order: 1; grid-column: 1 / -1; flex-direction: row; gap: 1.25rem; height: auto }
   #lens-note { width: 12rem; text-align: left }
   .timing { grid-template-columns: minmax(0, 1fr) }
+  .check { min-height: min(13rem, 50svh) }
   .transport { flex-wrap: wrap; gap: 0.5rem }
   .transport input { flex-basis: 40% }
   #caption, .welcome { font-size: 0.9rem }

@@ -36,9 +36,17 @@ fn counts(prints: [Print], upper: Footstep, lower: Footstep) -> Bool {
     and tracker.lies_on(prints, upper.print, lower.print)
 }
 
+pub fn Overlap.prints(self) -> (Size, Size) { (@upper.print, @lower.print) }
 pub fn Overlap.place(self, prints: [Print]) -> Point { prints[@upper.print].place() }
 
 pub fn Footstep.time(self, timing: Timing) -> F64 { @after + F64(timing.start_of(@tag)) }
+
+// When to look at the upper print's ghost, among those that she's watching. A ghost is gone as its
+// last step lands, so that one is shown an instant early.
+pub fn Overlap.moment(self, watched: [Ghost], timing: Timing) -> F64 {
+  upper = watched.first_where(it => it.tag == @upper.tag) else panic("an overlap joins two ghosts")
+  min(@upper.time(timing), upper.walker.end() - 0.001)
+}
 
 pub fn Overlap.clashes(self, timing: Timing) -> Bool {
   not (@lower.time(timing) < @upper.time(timing))

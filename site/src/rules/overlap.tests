@@ -1,5 +1,7 @@
 import random
+import ./camera { Camera }
 import ./dig { Dig, last_number }
+import ./lead { Lead }
 import ./notebook { Marks, Start }
 import ./slab { Slab }
 import ./trail
@@ -24,9 +26,7 @@ pub fn mine(starts: [(Tag, Start)]) -> Timing {
   Timing { is_mine: true, starts: Map.of(starts, it => it) }
 }
 
-fn prints_in(overlaps: [Overlap]) -> List<(Size, Size)> {
-  overlaps.map(it => (it.upper.print, it.lower.print))
-}
+fn prints_in(overlaps: [Overlap]) -> List<(Size, Size)> { overlaps.map(it => it.prints()) }
 
 test "the pair has four overlaps, which stop clashing as yellow comes later" {
   slab = Dig(1).slab
@@ -101,5 +101,24 @@ test "the clashes are the overlaps where the upper ghost is seen to step no late
     expect prints_in(clashes(found, timing)).sorted() == clashing
     meters = clashes(found, timing).map(it => slab.prints[it.upper.print].place().x)
     expect meters == meters.sorted()
+  }
+}
+
+test "at an overlap's moment the upper ghost has a foot on it, in the picture, even on its last step" {
+  set_time_limit(120s)
+  slab = Dig(each(1..=last_number)).slab
+  (borrowed, timing) = (ghosts_of(slab, tagged_rightly(slab, cast_of(slab))), mine([(:yellow, 7)]))
+  watched = ghost.with_timing(borrowed, timing)
+  for found in find(slab.prints, borrowed) {
+    (time, place) = (found.moment(watched, timing), found.place(slab.prints))
+    posture = watched[Int(found.upper.tag)].walker.posture_at(time) else panic("it's about")
+    expect [posture.left, posture.right].any(foot => foot.place.distance_to(place) < 0.001)
+    for size in [Point(320.0, 400.0), Point(2560.0, 208.0)] {
+      var frame = Camera { size }
+      frame.look_at(
+        Lead.ghost(found.upper.tag).place(watched, [], none, time) else panic("it's about")
+      )
+      expect frame.shows(place, margin: -0.3)
+    }
   }
 }

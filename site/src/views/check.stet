@@ -1,4 +1,5 @@
 // How her timing stands up to the rock.
+import ../rules/overlap { Overlap }
 import ../rules/wording
 import ../state/checking
 import ../state/field
@@ -20,9 +21,22 @@ pub view Check() {
       </p>
     }
     <ol class="clashes" aria-label="Clashes">
-      for clash in checking.clashes key (clash.upper.print, clash.lower.print) {
-        <li>{wording.clash(field.prints, clash)}</li>
-      }
+      for clash in checking.clashes key clash.prints() { <Clash clash={clash}/> }
     </ol>
   </section>
+}
+
+view Clash(clash: Overlap) {
+  is_marked = checking.marked == clash
+
+  <li>
+    <button class="small" aria-pressed={is_marked} on.click={checking.choose(clash)}>
+      {wording.clash(field.prints, clash)}
+    </button>
+    if is_marked {
+      <button class="link small" on.click={checking.show_on_rock(clash)}>
+        "See it on the rock"
+      </button>
+    }
+  </li>
 }

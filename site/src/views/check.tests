@@ -1,10 +1,16 @@
-import test_tabs { BrowserTab, wait }
+import test_tabs { BrowserTab, css, wait }
+import ../rules/camera { Camera }
 import ../rules/dig { Dig }
+import ../rules/edition { storage_key }
 import ../rules/notebook { Tag }
+import ../rules/overlap { ghosts_of, mine, tagged_rightly }
+import ../rules/ghost
 import ../rules/plane { Point }
 import ../rules/print { Print, topmost }
+import ../rules/wording
 import ../visitor {
-  everyone, go_to, open_shelf, point_to, set_start, text_of, the_pair, watch_paused,
+  color_in, color_of, rock, everyone, go_to, open_shelf, point_to, set_start, text_of, the_pair,
+  watch_paused,
 }
 
 with test_tabs
@@ -111,4 +117,96 @@ fn click_visible_part(tab: BrowserTab, prints: [Print], print: Size) {
   point_to(tab, go_to(tab, place), place)
   tab.pointer_down()
   tab.pointer_up()
+}
+
+// Chooses the one clash that's left with red at 0:10 and yellow at 0:39.
+fn choose_last_clash(tab: BrowserTab) {
+  for (tag, start) in [(Tag.red, 10), (Tag.yellow, 39)] { set_start(tab, tag, start) }
+  tab.click("44 m: yellow on red")
+}
+
+// Whether there's a ring round print 202, in a picture that follows yellow as it steps there.
+fn is_ringed(tab: BrowserTab) -> Bool {
+  slab = Dig(1).slab
+  print = slab.prints[202]
+  walker = ghost.with_timing(ghosts_of(slab, tagged_rightly(slab, [2])), mine([]))[0].walker
+  tread = walker.treads.first_where(it => it.pose == print.pose) else panic("it steps there")
+  hips = walker.posture_at(tread.time)?.hips else panic("it's about")
+  box = tab.bounding_box(css(".reconstruction"))
+  radius = 0.6 * print.length + 4.0 / Camera { size: Point(box.width, box.height) }.scale()
+  color = color_in(tab, "Your ghosts", hips.place, print.place() + Point(radius, 0.0))
+  color.r > 200 and color.r > color.g + 100
+}
+
+test "choosing a clash pauses as the upper ghost steps there, and marks it until it's cleared" {
+  set_time_limit(120s)
+  tab = time(the_pair())
+  tab.resize(each(1140, 360), 800)
+  tab.click("Play")
+  choose_last_clash(tab)
+  expect is_ringed(tab) and tab.is_visible("Play")
+  expect text_of(tab, "#clock") == "0:56" and tab.value("Follow") == "Yellow"
+
+  for start in [40, 39] { set_start(tab, :yellow, start) }
+  expect not is_ringed(tab) and not tab.is_visible("See it on the rock")
+}
+
+test "going on to the rock shows both prints, with the lens on them, and tags nothing" {
+  set_time_limit(120s)
+  (tab, prints) = (time(the_pair()), Dig(1).slab.prints)
+  (width, height) = each((1140, 800), (360, 640), (740, 360))
+  tab.resize(width, height)
+  choose_last_clash(tab)
+  saved = tab.stored(:local, storage_key)
+  tab.focus("See it on the rock")
+  for _ in 0..2 { tab.press("enter") }
+  wait(1s)
+  (name, remark) = wording.description(prints[202])
+  expect text_of(tab, "#lens-note > *") == "{name} | {remark}"
+  expect tab.stored(:local, storage_key) == saved
+
+  box = tab.bounding_box(rock)
+  var camera = Camera { size: Point(box.width.round(), box.height.round()) }
+  camera.look_at(prints[202].place().toward(prints[187].place(), 0.5))
+  expect [187, 202].all(
+    print => 0.0 < box.y + camera.pixel_of(prints[print].place()).y < F64(height)
+  )
+  chalk = color_of(tab, camera, prints[202].pose.offset(-0.05, 0.0))
+  expect chalk.r > chalk.b + 60 and chalk.g > chalk.b + 60
+}
+
+fn middle_of(tab: BrowserTab, target: Str) -> Point {
+  box = tab.bounding_box(target)
+  Point(box.x + box.width / 2.0, box.y + box.height / 2.0)
+}
+
+// Presses a point of the window.
+fn press_at(tab: BrowserTab, pixel: Point, has_touch: Bool) {
+  page = tab.bounding_box(css(".dig"))
+  if has_touch {
+    tab.finger_down(css(".dig"), pixel.x - page.x, pixel.y - page.y)
+    tab.finger_up()
+  } else {
+    tab.point_at(css(".dig"), pixel.x - page.x, pixel.y - page.y)
+    tab.pointer_down()
+    tab.pointer_up()
+  }
+}
+
+test "a double press on the way to the rock doesn't tag the print that comes up under it" {
+  set_time_limit(120s)
+  has_touch = each(false, true)
+  tab = time(the_pair(), has_touch: has_touch)
+  tab.resize(740, 360)
+
+  // The button is scrolled to where the two tracks will be, just past the middle of the rock.
+  tracks = tab.bounding_box(css(".masthead")).height + 137.0
+  choose_last_clash(tab)
+  tab.scroll_by(css("html"), 0.0, middle_of(tab, "See it on the rock").y - tracks)
+  (saved, button) = (tab.stored(:local, storage_key), middle_of(tab, "See it on the rock"))
+  for (pause, is_tagged) in [(1s, false), (150ms, false), (1s, true)] {
+    wait(pause)
+    press_at(tab, button, has_touch)
+    expect tab.is_visible(rock) and (tab.stored(:local, storage_key) != saved) == is_tagged
+  }
 }

@@ -1,10 +1,12 @@
 // One of the replay's pictures.
 import browser
 import ../paint/dusk { paint_dusk, paint_ghosts }
+import ../paint/labels { paint_ring }
 import ../paint/lakeside { paint_afternoon, paint_lakeside }
 import ../paint/pen { fresh, on_shelf, size_of }
 import ../rules/camera { Camera, extent, top_left }
 import ../rules/plane { Point }
+import ../state/checking
 import ../state/field
 import ../state/notes
 import ../state/playback
@@ -36,7 +38,7 @@ pub view Stage(era: Era, label: Str) {
   }
 
   task follow_clock {
-    restart on playback.time, playback.focus, playback.ghosts
+    restart on playback.time, playback.focus, playback.ghosts, checking.marked
 
     paint_frame()
   }
@@ -52,6 +54,10 @@ pub view Stage(era: Era, label: Str) {
         :long_ago => paint_afternoon(pen, frame, field.slab.scene, playback.animals, playback.time)
       }
     })
+
+    if era == :today and checking.marked is some(clash) {
+      paint_ring(pen, frame, field.prints[clash.upper.print], color: "#ff4f93")
+    }
   }
 
   <canvas

@@ -130,10 +130,12 @@ test "a finger that scrolls the page from a bar doesn't move it" {
   tab = time_the_pair(has_touch: true)
   tab.resize(360, 740)
   tab.focus("Yellow’s start")
+  before = tab.bounding_box(yellow_bar)
   tab.finger_down(yellow_bar, 12.0, 10.0)
-  tab.finger_move(css(".dig"), 130.0, 200.0)
+  tab.finger_move(yellow_bar, 50.0, 130.0)
   tab.finger_up()
-  expect starts(tab) == "Red 0:00 | Yellow 0:00"
+  wait(500ms)
+  expect tab.bounding_box(yellow_bar).y > before.y and starts(tab) == "Red 0:00 | Yellow 0:00"
 }
 
 test "her reconstruction stays in the window, and clear of whichever start she's moving" {
