@@ -37,6 +37,13 @@ pub view Guide(on.close) {
         "A stride of more than 8 foot lengths is a run."
       </li>
       <li><strong>"The print on top came later. "</strong>"The hand lens shows which that is."</li>
+      <li>
+        <strong>"Overlaps test your timing. "</strong>
+        "In the replay, set Timing to Mine, and slide each ghost’s start. "
+        "Where clear prints of two colors overlap, the ghost underneath has to step there first, or they clash. "
+        "Choose a clash to see it. Many timings fit, and if none does, check your tags. "
+        "Dotted steps are guesses, and can cause a clash too."
+      </li>
     </ul>
     <details>
       <summary>"Keys"</summary>
