@@ -1,5 +1,5 @@
 // Whether her timing fits the rock, and whether any timing could.
-import ./notebook { Tag, Timing, latest_start }
+import ./notebook { Start, Tag, Timing, latest_start }
 import ./overlap { Overlap }
 
 pub type Verdict = nothing_to_check | fits | clashes | none_fits
@@ -30,12 +30,40 @@ fn earliest_fit(overlaps: [Overlap]) -> Timing? {
 
   var timing = Timing { is_mine: true }
   while overlaps.first_where(it => it.clashes(timing)) is some(clash) {
+    invariant every other: Timing { not clears(other, overlaps) or is_no_later(timing, other) }
+
+    prove every other: Timing {
+      not clears(other, overlaps)
+        or other.start_of(clash.upper.tag) > timing.start_of(clash.upper.tag)
+    } by {
+      if clears(other, overlaps) { upper_has_to_wait(clash, timing, other) }
+    }
+
     start = timing.start_of(clash.upper.tag)
     if start == latest_start { return none }
     timing.starts[clash.upper.tag] = start + 1
   }
 
   timing
+}
+
+spec fn is_no_later(timing: Timing, other: Timing) -> Bool {
+  every tag: Tag { timing.start_of(tag) <= other.start_of(tag) }
+}
+
+// Putting off the ghost underneath never clears a clash.
+proof fn upper_has_to_wait(clash: Overlap, timing: Timing, other: Timing) {
+  require clash.clashes(timing) and not clash.clashes(other) and is_no_later(timing, other)
+  claim other.start_of(clash.upper.tag) > timing.start_of(clash.upper.tag)
+
+  (upper, lower) = (clash.upper, clash.lower)
+  stays_first(lower.after, timing.start_of(lower.tag), other.start_of(lower.tag), upper.time(other))
+}
+
+// Rounding can't make a sooner start come out later.
+proof fn stays_first(after: F64, sooner: Start, start: Start, time: F64) {
+  require sooner <= start and after + F64(start) < time
+  claim after + F64(sooner) < time
 }
 
 // The colors whose tags she should check. Each is in a group that no timing fits, and that would

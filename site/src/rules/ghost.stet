@@ -26,6 +26,9 @@ pub fn raise(slab: Slab, trail: Trail, tag: Tag) -> Ghost? {
 
 // The ghosts that she watches.
 pub fn with_timing(borrowed: [Ghost], timing: Timing) -> List<Ghost> {
+  claim result.size == borrowed.size
+  claim if not timing.is_mine { identical(result, borrowed.list()) }
+
   if not timing.is_mine { return borrowed.list() }
   borrowed.map(it => it.starting_at(timing.start_of(it.tag)))
 }

@@ -18,8 +18,12 @@ pub live suspects = fit.suspects(@overlaps)
 
 // The prints of the clash that she has chosen. It's marked for as long as it still clashes.
 var chosen: (Size, Size)? = none
-pub live marked: Overlap? =
-  if notes.timing.is_mine { @clashes.first_where(it => it.prints() == @chosen) } else { none }
+
+pub live marked: Overlap? = if notes.timing.is_mine {
+  @clashes.first_where(it => it.prints() == @chosen)
+} else {
+  none
+}
 
 task drop_cleared_clash {
   run while @chosen is not none and @marked is none
