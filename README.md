@@ -25,13 +25,17 @@ It's written in Stet, whose pages are experimental, and has been tried only in C
   A ghost's path and pace come from your tags, and from the strides between them. Rock has no clock,
   so it borrows its pauses from the true scene, and its start too until you set "Timing" to "Mine".
 - **Time it yourself** under "Mine". Each ghost has a row, where you set its first step in whole
-  seconds from 0:00 to 3:00. Its pauses are still borrowed. Once the true scene is shown, the row
-  marks the borrowed start too, and you aren't scored on it. Undo doesn't take back a move.
+  seconds from 0:00 to 3:00, by its bar, the arrow keys, or − and +. Its pauses are still borrowed.
+  Once the true scene is shown, the row marks the borrowed start too, and you aren't scored on it.
+  Undo doesn't take back a move. Changing "Timing" winds the clock back to the first ghost, since a
+  borrowed time on it would give a start away.
 - **Let the rock check your timing.** An overlap is two clear prints, in two colors that have ghosts,
   where one covers enough of the other to settle "Which came by first". It clashes unless the ghost
-  of the print underneath steps there strictly first. Choose a clash to see that moment, and go on
-  from there to the rock. A clash can come from guessed steps, and not only from a wrong start or
-  tag, since the dotted steps set a ghost's pace. Many timings fit, so none is called right.
+  of the print underneath steps there strictly first. Choose a clash to see that moment. It's ringed
+  until it's cleared, and "See it on the rock" takes you there. A clash can come from guessed steps,
+  and not only from a wrong start or tag, since the dotted steps set a ghost's pace. Many timings
+  fit, so none is called right. If none does, the page names the colors of each group that can't be
+  timed, and that could be without any one of its members.
 - **Follow** one color, or "The story", which is the animal in the caption. "Next event" chooses that
   too, and an entrance's caption waits until its animal is on the shelf. "Automatic" follows a ghost
   whenever one is about, and stands in while your choice isn't. The choice isn't saved.
@@ -82,7 +86,7 @@ in a window of 1140 by 800. A smaller one may need zooming in.
 
 **Your first answer stands.** It's proved that an answer is recorded if its question has none, that
 it answers no other question, and that no method of the notebooks changes or removes one. The
-compiler checks that the page saves by just three functions. It's only tested that they call those
+compiler checks that the page saves by just five functions. It's only tested that they call those
 methods rightly, through a reload, Undo and a second tab. Saves have no lock, so two tabs that save
 within some 50 milliseconds of each other can lose a change, even on different shelves.
 
@@ -107,6 +111,24 @@ also proved that a color gives the camera the very place of its ghost whenever t
 only tested that the pictures show that place, on a phone too, and that "The story" shows an animal
 that its caption names, on all sixty shelves.
 
+**The clashes are the ones that you watch.** It's proved that an overlap is a clash just when, among
+the ghosts as you've timed them, the upper print's steps there no later than the lower one's. Which
+pairs of prints overlap enough, that a ghost steps on every print of its color, and the list's order
+are only tested, on four drawn choices of tags and starts for each of the sixty shelves. So is the
+moment that a chosen clash shows, with every print tagged rightly.
+
+**"No timing fits" is said just when none does.** It's proved that this is the verdict just when no
+whole seconds from 0:00 to 3:00 would clear every overlap, and that "fits" is the verdict just when
+there are overlaps and none clashes. It's only tested that the page words those verdicts rightly,
+which colors it names, and that some timing fits on all sixty shelves when every print is tagged
+rightly.
+
+**Setting a timing never changes a tag, a tape or an answer.** That's proved of the notebooks'
+methods, and so are the facts that a move changes no other start, and that choosing a timing, saving
+marks or recording an answer changes none. It's only tested that a ghost keeps its path, its pace
+and its pauses, that no borrowed start shows under "Mine" before the true scene does, and that going
+from a clash to the rock tags nothing. For that, the rock ignores the pointer for a moment.
+
 **Saved work keeps its meaning.** It's tested that all sixty shelves match the record for the
 storage key. It's proved that carrying work over from the earlier edition keeps every tag, tape and
 answer, but for answers to the questions that are listed as replaced. That list of seven is tested
@@ -123,7 +145,7 @@ timing, the gestures and everything that's drawn are only tested.
 
 | Folder in site/src | What's in it |
 |-|-|
-| rules | Plain functions, and all the claims but those in app.stet. `cast`, `actor` and `scene` act out the afternoon in `mud`, and `wear` makes that a `slab`. `tracker`, `truth`, `poles` and `quiz` choose the questions. `trail` and `ghost` make the reconstruction, and `show` and `lead` aim its camera. |
+| rules | Plain functions, and all the claims but those in app.stet. `cast`, `actor` and `scene` act out the afternoon in `mud`, and `wear` makes that a `slab`. `tracker`, `truth`, `poles` and `quiz` choose the questions. `trail` and `ghost` make the reconstruction, `show` and `lead` aim its camera, and `overlap` and `fit` check its timing. |
 | state | The page's vars, and what changes them |
 | views | The markup |
 | paint | The drawing on the canvases |
@@ -143,4 +165,6 @@ out these parts:
 - extra/panes would let the replay's two pictures differ in size, and they have to keep one scale.
 - The menus' select is for options that need markup. Those of "Follow" are plain words, so it's the
   browser's own.
+- The range slider has two thumbs, and a ghost's bar has a fixed length, so a start is the browser's
+  own slider. The rows and the clashes have a fixed order and no columns, so neither is a data table.
 - Tooltips and toasts would hide or take away words that are wanted beside the tools.
