@@ -39,6 +39,12 @@ It's written in Stet, whose pages are experimental, and has been tried only in C
 - **Follow** one color, or "The story", which is the animal in the caption. "Next event" chooses that
   too, and an entrance's caption waits until its animal is on the shelf. "Automatic" follows a ghost
   whenever one is about, and stands in while your choice isn't. The choice isn't saved.
+- **See your mistakes** once the true scene is shown. A line of the report that has a missed print or
+  a stray has "Show me", which opens the rock with Tag and that chalk, at the mistake that's nearest
+  the 0 m end. A print that you missed glows, in the lens too, a stray has a cross, and the strip
+  shows both. The marks keep up with the report as you work with any chalk. So they go while the
+  color has no ghost, and come back with it, and they change animals if the ghost does. They last
+  until "Hide mistakes", or until you leave the rock or the shelf, and aren't saved.
 
 There are sixty shelves, at addresses such as `?shelf=12`. They vary one plot, in its cast, its
 paths and its wear. Your work on each is kept in the browser. The field guide lists the keys.
@@ -128,6 +134,12 @@ methods, and so are the facts that a move changes no other start, and that choos
 marks or recording an answer changes none. It's only tested that a ghost keeps its path, its pace
 and its pauses, that no borrowed start shows under "Mine" before the true scene does, and that going
 from a clash to the rock tags nothing. For that, the rock ignores the pointer for a moment.
+
+**The mistakes that are marked are just those that the report counts for that color.**
+
+**Nothing is marked on a shelf whose true scene you haven't asked to see.**
+
+**Showing or hiding your mistakes never changes a tag, a tape, an answer or a start.**
 
 **Saved work keeps its meaning.** It's tested that all sixty shelves match the record for the
 storage key. It's proved that carrying work over from the earlier edition keeps every tag, tape and
