@@ -7,9 +7,8 @@ import ./slab { Slab }
 import ./trail { Trail }
 import ./walker { Tread, Walker }
 
-// `original` is the animal that made most of the trail's prints. It made `found` of them, and other
-// animals made the `strays`.
-pub data Ghost { tag: Tag, walker: Walker, original: Size, found: Size, strays: Size }
+// `original` is the animal that made most of the trail's prints.
+pub data Ghost { tag: Tag, walker: Walker, original: Size }
 
 // Returns none for a trail of one print, which goes nowhere.
 pub fn raise(slab: Slab, trail: Trail, tag: Tag) -> Ghost? {
@@ -17,11 +16,10 @@ pub fn raise(slab: Slab, trail: Trail, tag: Tag) -> Ghost? {
   truths = trail.steps.map(step => step.print.map(print => slab.footfall_of(print)))
   makers = truths.filter_map(truth => truth?.animal)
   original = try makers.max_by(animal => makers.count(maker => maker == animal))
-  found = makers.count(maker => maker == original)
 
   anchors = truths.map(truth => if truth?.animal == original { truth } else { none })
   walker = Walker { animal: trail.animal, treads: try timed(slab, trail, anchors) }
-  Ghost { tag, walker, original, found, strays: makers.size - found }
+  Ghost { tag, walker, original }
 }
 
 // The ghosts that she watches.

@@ -5,13 +5,17 @@ fn ghost_of(slab: Slab, tagged: [Size]) -> Ghost? {
   raise(slab, try trail.follow(slab.prints, tagged), :red)
 }
 
+fn trodden_by(ghost: Ghost) -> List<Size> {
+  ghost.walker.treads.filter_map(tread => tread.print).sorted()
+}
+
 test "a faithful ghost reaches each print within a few seconds of its animal" {
   set_time_limit(120s)
   slab = Dig(each(1..=last_number)).slab
   for animal in 0..slab.scene.cast.size {
     own = slab.prints_of(animal)
     ghost = ghost_of(slab, own) else panic("it has a trail")
-    expect (ghost.original, ghost.found, ghost.strays) == (animal, own.size, 0)
+    expect (ghost.original, trodden_by(ghost)) == (animal, own)
     for truth in own.map(print => slab.footfall_of(print)) {
       tread =
         ghost.walker.treads.first_where(it => it.pose == truth.pose) else panic("it treads there")
@@ -32,11 +36,12 @@ test "a ghost that's given the ends of a running stride goes at the speed that t
   }
 }
 
-test "a stray print is counted, and takes the ghost out of its way" {
+test "a stray print takes the ghost out of its way, and leaves it the same animal" {
   slab = Dig(1).slab
   stray = slab.prints_of(3)[5]
-  ghost = ghost_of(slab, slab.prints_of(2)[..10].list() + [stray]) else panic("it has a trail")
-  expect (ghost.original, ghost.found, ghost.strays) == (2, 10, 1)
+  tagged = slab.prints_of(2)[..10].list() + [stray]
+  ghost = ghost_of(slab, tagged) else panic("it has a trail")
+  expect (ghost.original, trodden_by(ghost)) == (2, tagged.sorted())
   expect ghost.walker.treads.any(tread => tread.pose == slab.prints[stray].pose)
   expect ghost_of(slab, [stray]) is none
 }

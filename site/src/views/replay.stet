@@ -1,11 +1,12 @@
 // Plays the visitor's reconstruction beside the true scene.
 import icons { Icon }
-import ../rules/ghost { Ghost }
+import ../rules/report { Line }
 import ../rules/story
 import ../rules/wording { clock_face }
 import ../state/field
 import ../state/notes
 import ../state/playback
+import ../state/review
 import ./check { Check }
 import ./stage { Stage }
 import ./timeline { Timeline, TimingChoice }
@@ -22,8 +23,8 @@ pub view Replay() {
   }
   <ul class="report" aria-label="How your ghosts did">
     if notes.has_seen_truth {
-      for each_ghost in playback.ghosts key each_ghost.tag {
-        <li style.border-color={each_ghost.tag.color}>{report(each_ghost)}</li>
+      for line in review.lines key line.tag {
+        <li style.border-color={line.tag.color}>{in_words(line)}</li>
       }
     } else {
       <li class="muted">
@@ -38,16 +39,11 @@ pub view Replay() {
   </ul>
 }
 
-fn report(judged: Ghost) -> Text {
-  name = story.name_of(field.slab.scene, judged.original)
-  surviving = field.slab.prints_of(judged.original).size
-  strays = if judged.strays == 0 {
-    ""
-  } else {
-    ", and {judged.strays.with_noun("stray", "strays")}"
-  }
-
-  "{judged.tag.title} is the {name}: {judged.found} of its {surviving} prints{strays}"
+fn in_words(line: Line) -> Text {
+  name = story.name_of(field.slab.scene, line.animal)
+  count = line.mistakes.strays.size
+  strays = if count == 0 { "" } else { ", and {count.with_noun("stray", "strays")}" }
+  "{line.tag.title} is the {name}: {line.found} of its {line.surviving()} prints{strays}"
 }
 
 view Reconstruction() {

@@ -1,6 +1,7 @@
 import test_tabs { BrowserTab, css, role, wait }
 import ../rules/dig { Dig }
 import ../rules/edition { storage_key }
+import ../rules/ghost
 import ../rules/notebook { Tag }
 import ../rules/plane { Point }
 import ../rules/trail

@@ -1,0 +1,40 @@
+import random
+import ./dig { Dig, last_number }
+import ./overlap { ghosts_of, tagged_rightly }
+
+fn report_on(slab: Slab, marks: Marks) -> List<Line> {
+  lines(slab, marks, ghosts_of(slab, marks), true)
+}
+
+test "a print in the wrong color is one color's stray, and is missed by the other" {
+  slab = Dig(1).slab
+  var marks = tagged_rightly(slab, [0, 4])
+  marks.toggle(190, :red)
+  expect report_on(slab, marks) == [
+    Line { tag: :red, animal: 0, found: 36, mistakes: Mistakes { strays: [190] } },
+    Line { tag: :violet, animal: 4, found: 40, mistakes: Mistakes { missed: [190] } },
+  ]
+
+  expect lines(slab, marks, ghosts_of(slab, marks), false).is_empty()
+}
+
+test "on every shelf, a line counts the prints that its ghost steps on, however they're muddled" {
+  set_time_limit(120s)
+  number = each(1..=last_number)
+  slab = Dig(number).slab
+  var rng = random.new(u64(number)), marks = Marks {}
+  for print in 0..slab.prints.size {
+    color = if rng.below(3) == 0 { rng.below(8) } else { slab.footfall_of(print).animal }
+    if Tag.all.get(color) is some(tag) { marks.toggle(print, tag) }
+  }
+
+  (ghosts, report) = (ghosts_of(slab, marks), report_on(slab, marks))
+  expect report.size == ghosts.size >= slab.scene.cast.size
+  for at, line in report {
+    trodden = ghosts[at].walker.treads.filter_map(tread => tread.print).sorted()
+    own = slab.prints_of(ghosts[at].original)
+    expect (line.found, line.surviving()) == (trodden.count(it => own.has(it)), own.size)
+    expect line.mistakes.missed == own.filter(it => not trodden.has(it))
+    expect line.mistakes.strays == trodden.filter(it => not own.has(it))
+  }
+}
