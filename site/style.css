@@ -38,6 +38,23 @@ body { background: var(--ink) }
 
 .room { display: flex; flex: 1; flex-direction: column; gap: 0; min-height: 0; margin: 0; padding: 0 }
 
+/* It has room for its longest words, so that the rock doesn't jump as she puts a mistake right. */
+.legend {
+  display: flex;
+  flex: none;
+  align-items: center;
+  justify-content: space-between;
+  gap: 0.75rem;
+  min-height: 2.6rem;
+  padding: 0 1.25rem 0 calc(1.25rem - 6px);
+  border-left: 6px solid;
+  background: var(--slate);
+  font-size: 0.92rem;
+  line-height: 1.25;
+}
+
+.legend button { flex: none }
+
 .rock { position: relative; flex: 1; min-height: 16rem }
 
 .rock canvas {
@@ -299,6 +316,7 @@ body { background: var(--ink) }
 }
 
 .report li { margin: 0; padding-left: 0.5rem; border-left: 4px solid var(--rule) }
+.report button { margin-left: 0.3rem }
 
 dialog.guide { width: min(42rem, 94vw); max-width: none; background: var(--slate); color: var(--bone) }
 
@@ -338,6 +356,7 @@ dialog.guide { width: min(42rem, 94vw); max-width: none; background: var(--slate
 }
 
 @media (max-width: 40rem) {
+  .legend { min-height: 4.6rem; padding-inline: calc(0.9rem - 6px) 0.9rem; font-size: 0.85rem }
   .rock { flex-grow: 0 }
   .timing { padding-inline: 0.9rem 0.4rem }
   .start { flex-direction: column; padding-block: 0.2rem }

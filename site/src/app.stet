@@ -3,9 +3,11 @@ import ./state/asking
 import ./state/hand
 import ./state/keys
 import ./state/notes
+import ./state/review
 import ./state/room
 import ./state/viewport
 import ./views/kit { Kit }
+import ./views/legend { Legend }
 import ./views/lens { Lens }
 import ./views/masthead { Masthead }
 import ./views/overview { Overview }
@@ -51,6 +53,7 @@ view Page() {
 }
 
 view Study() {
+  if review.shown is some(tag) { <Legend tag={tag}/> }
   <Rock/>
   <Overview/>
   <div class="desk"><Kit/><Lens/><Questions/></div>

@@ -127,3 +127,30 @@ pub fn set_start(tab: BrowserTab, tag: Tag, seconds: Int) {
 }
 
 pub fn timing_of(tab: BrowserTab) -> Text { text_of(tab, ".timing-choice [aria-pressed=true]") }
+
+// Shelf 1's grown Spadebill in red but for two of its prints, with one of the Sicklejaw's.
+pub fn the_slips() -> List<(Tag, List<Size>)> {
+  [(Tag.red, Dig(1).slab.prints_of(0).filter(print => print != 77 and print != 112) + [138])]
+}
+
+// Opens the replay with these tags, and asks for the true scene.
+pub fn read_report(
+  colors: [(Tag, List<Size>)],
+  shelf: Int = 1,
+  has_touch: Bool = false,
+) -> BrowserTab {
+  tab = watch_paused(colors, shelf: shelf, has_touch: has_touch)
+  tab.click("Show the true scene")
+  tab.click("Pause")
+  tab
+}
+
+// Presses a color's "Show me", and returns a camera on the print that the view should go to.
+pub fn show_mistakes(tab: BrowserTab, tag: Tag, first: Print) -> Camera {
+  tab.click("Show me {tag.name}’s mistakes")
+  wait(1s)
+  box = tab.bounding_box(rock)
+  var camera = Camera { size: Point(box.width.round(), box.height.round()) }
+  camera.look_at(first.place())
+  camera
+}

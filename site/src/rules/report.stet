@@ -2,11 +2,19 @@
 // from here, so that they can't disagree.
 import ./ghost { Ghost }
 import ./notebook { Marks, Tag }
+import ./print { Print }
 import ./slab { Slab }
 
 // `missed` are an animal's prints that are untagged or in another color. `strays` are in its color,
 // and were made by other animals.
 pub data Mistakes { missed: List<Size> = [], strays: List<Size> = [] }
+
+pub fn Mistakes.is_empty(self) -> Bool { @missed.is_empty() and @strays.is_empty() }
+
+// The one that's nearest the 0 m end.
+pub fn Mistakes.first_along(self, prints: [Print]) -> Size? {
+  (@missed + @strays).min_by(print => prints[print].place().x)
+}
 
 // The color's ghost is taken for `animal`, and has `found` of its prints.
 pub data Line { tag: Tag, animal: Size, found: Size, mistakes: Mistakes }
@@ -22,6 +30,10 @@ pub fn lines(slab: Slab, marks: Marks, ghosts: [Ghost], has_seen_truth: Bool) ->
 
   if not has_seen_truth { return [] }
   ghosts.map(it => judge(slab, marks, it.tag, it.original))
+}
+
+pub fn line_for(report: [Line], shown: Tag?) -> Line? {
+  report.first_where(line => line.tag == shown)
 }
 
 fn judge(slab: Slab, marks: Marks, tag: Tag, animal: Size) -> Line {

@@ -1,8 +1,46 @@
-// The report on her tags.
-import ../rules/report
+// The report on her tags, and whose mistakes are marked on the rock.
+import browser
+import ../rules/notebook { Tag }
+import ../rules/report { Line, Mistakes }
 import ./field
+import ./hand
 import ./notes
 import ./playback
+import ./pointer
+import ./room
 
 pub live lines =
   report.lines(field.slab, notes.marks, playback.borrowed_ghosts, notes.has_seen_truth)
+
+// This outlasts the color's ghost, so that Undo brings its marks back.
+pub var shown: Tag? = none
+
+pub live line: Line? = report.line_for(@lines, @shown)
+pub live mistakes = @line?.mistakes else Mistakes {}
+
+pub fn show(tag: Tag) {
+  room.enter(:rock)
+  pointer.hold_off()
+  hand.choose_chalk(tag)
+  @shown = tag
+}
+
+// The rock moves up to where the button was.
+pub fn hide() {
+  pointer.hold_off()
+  @shown = none
+}
+
+task drop_on_leaving_rock {
+  run while room.current != :rock
+
+  @shown = none
+}
+
+// The browser may keep the page as it is, for when she comes back from another shelf.
+task drop_on_leaving_shelf {
+  loop {
+    _ = await window.next_pagehide()
+    @shown = none
+  }
+}

@@ -23,9 +23,7 @@ pub view Replay() {
   }
   <ul class="report" aria-label="How your ghosts did">
     if notes.has_seen_truth {
-      for line in review.lines key line.tag {
-        <li style.border-color={line.tag.color}>{in_words(line)}</li>
-      }
+      for line in review.lines key line.tag { <ReportLine line={line}/> }
     } else {
       <li class="muted">
         "A ghost takes its path and its pace from your tags. "
@@ -37,6 +35,22 @@ pub view Replay() {
       </li>
     }
   </ul>
+}
+
+view ReportLine(line: Line) {
+  <li style.border-color={line.tag.color}>
+    <span>{in_words(line)}</span>
+    if not line.mistakes.is_empty() {
+      " "
+      <button
+        class="link small"
+        aria-label="Show me {line.tag.name}’s mistakes"
+        on.click={review.show(line.tag)}
+      >
+        "Show me"
+      </button>
+    }
+  </li>
 }
 
 fn in_words(line: Line) -> Text {

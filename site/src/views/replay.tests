@@ -123,7 +123,7 @@ test "the report counts a ghost's own prints and its strays" {
   tab = watch(own[..7].list() + slab.prints_of(0)[..2].list())
   expect not text_of(tab, ".report li").contains("Sicklejaw")
   tab.click("Show the true scene")
-  expect text_of(tab, ".report li")
+  expect text_of(tab, ".report span")
     == "Green is the Sicklejaw: 7 of its {own.size} prints, and 2 strays"
 }
 

@@ -1,0 +1,40 @@
+// Says whose mistakes are marked on the rock, and what the marks mean.
+import browser
+import ../paint/pen { size_of }
+import ../rules/notebook { Tag }
+import ../rules/story
+import ../state/field
+import ../state/hand
+import ../state/review
+import ../state/viewport
+
+pub view Legend(tag: Tag) {
+  // The rock has only just come up, so this waits until it has its size and its place.
+  task go_to_first_mistake {
+    await next_draw()
+    print = review.mistakes.first_along(field.prints) else return
+    rock = document.element("canvas#rock")
+    window.scroll_to(0.0, 0.0)
+    rock.scroll_into_view(block: :nearest)
+    viewport.resize(size_of(rock))
+    viewport.bring_back(print)
+    hand.inspect(print)
+  }
+
+  <div class="legend" style.border-color={tag.color}>
+    <p id="legend" role="status">
+      if review.line is some(line) {
+        name = story.name_of(field.slab.scene, line.animal)
+        <strong>"{tag.title} is the {name}. "</strong>
+        if line.mistakes.is_empty() {
+          "You have no mistakes left in it."
+        } else {
+          "Its prints that you missed glow, and each stray has a cross."
+        }
+      } else {
+        <strong>"{tag.title} has no ghost, "</strong>"so it has no mistakes to mark."
+      }
+    </p>
+    <button class="small" on.click={review.hide()}>"Hide mistakes"</button>
+  </div>
+}
