@@ -9,7 +9,7 @@ import ../rules/shelf
 import ../rules/tape { read_tape }
 import ./pen { Pen, circle, fill, line, polygon, stroke }
 
-const ink = "#1b1713"
+pub const ink = "#1b1713"
 const bone = "#fff6e4"
 
 table gait_color(gait: Gait) -> Str {
@@ -48,6 +48,13 @@ pub fn paint_pick(pen: Pen, camera: Camera, print: Print) {
   diamond = polygon(corners.map(way => camera.pixel_of(print.place()) + way * reach))
   stroke(pen, diamond, ink, 6.0)
   stroke(pen, diamond, "#3ee6ff", 3.0)
+}
+
+// It's dark with a pale edge, so that it shows on any chalk.
+pub fn paint_cross(pen: Pen, middle: Point) {
+  arms = [Point(3.5, 3.5), Point(3.5, -3.5)].map(way => line([middle - way, middle + way]))
+  for arm in arms { stroke(pen, arm, bone, 4.6) }
+  for arm in arms { stroke(pen, arm, ink, 2.6) }
 }
 
 pub fn paint_flag(pen: Pen, foot: Point, letter: Str, height: F64 = 44.0) {

@@ -4,8 +4,10 @@ import ../rules/camera { Camera, extent, top_left }
 import ../rules/notebook { Marks }
 import ../rules/plane { Point }
 import ../rules/print { Print }
-import ./labels { paint_flag }
+import ../rules/report { Mistakes }
+import ./labels { ink, paint_cross, paint_flag }
 import ./pen { Pen, circle, fill }
+import ./prints { glow }
 
 pub fn paint_overview(pen: Pen, size: Point, camera: Camera, prints: [Print], marks: Marks) {
   pen.fill_style = "#c2a981"
@@ -32,6 +34,13 @@ pub fn paint_overview(pen: Pen, size: Point, camera: Camera, prints: [Print], ma
 
 pub fn paint_overview_flag(pen: Pen, size: Point, letter: Str, place: Point) {
   paint_flag(pen, Point(pixel_of(place, size).x, size.y - 5.0), letter, height: size.y - 10.0)
+}
+
+pub fn paint_overview_mistakes(pen: Pen, size: Point, prints: [Print], mistakes: Mistakes) {
+  dots = mistakes.missed.map(print => pixel_of(prints[print].place(), size))
+  for dot in dots { fill(pen, circle(dot, 4.6), ink) }
+  for dot in dots { fill(pen, circle(dot, 3.4), glow) }
+  for print in mistakes.strays { paint_cross(pen, pixel_of(prints[print].place(), size)) }
 }
 
 fn pixel_of(place: Point, size: Point) -> Point {

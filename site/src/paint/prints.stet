@@ -5,14 +5,27 @@ import ../rules/print { Print }
 import ../rules/notebook { Marks, Tag }
 import ./pen { Pen, fill, polygon, stroke }
 
+// No chalk is near this color.
+pub const glow = "#00fff0"
+
 // Prints are painted in their order, and each has a solid floor, so a later one hides whatever it
-// landed on. That goes for the chalk in the earlier one too.
-pub fn paint_prints(pen: Pen, camera: Camera, prints: [Print], marks: Marks) {
+// landed on. That goes for the chalk in the earlier one too, and for its glow.
+pub fn paint_prints(pen: Pen, camera: Camera, prints: [Print], marks: Marks, glowing: [Size] = []) {
   for index, print in prints {
     if camera.shows(print.place(), margin: print.length) {
-      paint_print(pen, print, marks.tags.get(index))
+      tag = marks.tags.get(index)
+      if glowing.has(index) { paint_glowing(pen, print, tag) } else { paint_print(pen, print, tag) }
     }
   }
+}
+
+// The glow fills the print, so any chalk that she has given it goes round the rim.
+fn paint_glowing(pen: Pen, print: Print, tag: Tag?) {
+  edge = polygon(print.edge())
+  for width in [0.55, 0.4] { stroke(pen, edge, "{glow}38", width * print.length) }
+  if tag is some(chalk) { stroke(pen, edge, chalk.color, 0.32 * print.length) }
+  stroke(pen, edge, "#0b2b2b", 0.1 * print.length)
+  fill(pen, edge, glow)
 }
 
 fn paint_print(pen: Pen, print: Print, tag: Tag?) {

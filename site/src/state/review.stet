@@ -31,8 +31,9 @@ pub fn hide() {
   @shown = none
 }
 
+// Another tab may have cleared the notebook.
 task drop_on_leaving_rock {
-  run while room.current != :rock
+  run while room.current != :rock or not notes.has_seen_truth
 
   @shown = none
 }

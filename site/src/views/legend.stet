@@ -23,16 +23,16 @@ pub view Legend(tag: Tag) {
 
   <div class="legend" style.border-color={tag.color}>
     <p id="legend" role="status">
-      if review.line is some(line) {
-        name = story.name_of(field.slab.scene, line.animal)
-        <strong>"{tag.title} is the {name}. "</strong>
-        if line.mistakes.is_empty() {
-          "You have no mistakes left in it."
-        } else {
-          "Its prints that you missed glow, and each stray has a cross."
+      match review.line {
+        none => <strong>"{tag.title} has no ghost, so nothing is marked."</strong>
+        some(line) if line.mistakes.is_empty() => <strong>
+          "{tag.title} has no mistakes left."
+        </strong>
+        some(line) => {
+          name = story.name_of(field.slab.scene, line.animal)
+          <strong>"{tag.title}’s mistakes. "</strong>
+          "The {name}’s prints that you missed glow, and each stray has a cross."
         }
-      } else {
-        <strong>"{tag.title} has no ghost, "</strong>"so it has no mistakes to mark."
       }
     </p>
     <button class="small" on.click={review.hide()}>"Hide mistakes"</button>

@@ -1,12 +1,13 @@
 import test_tabs { BrowserTab, css, wait }
 import ../rules/dig { Dig }
 import ../rules/edition { storage_key }
+import ../state/review { is_cross }
 import ../visitor { color_of, read_report, rock, show_mistakes, text_of, the_slips, watch_paused }
 
 with test_tabs
 
 const words =
-  "Red is the grown Spadebill. Its prints that you missed glow, and each stray has a cross."
+  "Red’s mistakes. The grown Spadebill’s prints that you missed glow, and each stray has a cross."
 
 fn is_hidden(tab: BrowserTab) -> Bool {
   text_of(tab, "#legend") == "" and not tab.is_visible("Hide mistakes")
@@ -38,8 +39,7 @@ test "Show me puts the mistake that's nearest the 0 m end on the screen, in any 
   (width, height) = each((1140, 800), (360, 640), (740, 360))
   tab.resize(width, height)
   camera = show_mistakes(tab, :red, stray)
-  chalk = color_of(tab, camera, stray.pose.offset(-0.2 * stray.length, 0.0))
-  expect chalk.r > chalk.g + 60
+  expect is_cross(color_of(tab, camera, stray.place()))
   expect 0.0 < tab.bounding_box(rock).y + camera.pixel_of(stray.place()).y < F64(height)
   expect text_of(tab, "#legend") == words and tab.bounding_box(css("#legend")).y >= 0.0
   expect text_of(tab, "#lens-note h2") == "Sicklejaw"
@@ -53,7 +53,7 @@ test "the rock stays where it is as the line of words changes" {
   _ = show_mistakes(tab, :red, Dig(1).slab.prints[138])
   box = tab.bounding_box(rock)
   tab.click("Rub out red")
-  expect text_of(tab, "#legend") == "Red has no ghost, so it has no mistakes to mark."
+  expect text_of(tab, "#legend") == "Red has no ghost, so nothing is marked."
   expect tab.bounding_box(rock) == box
 }
 

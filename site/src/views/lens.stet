@@ -7,13 +7,14 @@ import ../rules/wording
 import ../state/field
 import ../state/hand
 import ../state/notes
+import ../state/review
 
 // The lens is this many meters wider than the print.
 const surround = 0.3
 
 pub view Lens() {
   task repaint {
-    restart on hand.inspected, notes.marks
+    restart on hand.inspected, notes.marks, review.mistakes
 
     await next_draw()
     paint()
@@ -43,7 +44,7 @@ fn paint() {
   close_up = Camera { center: print.place(), zoom, size: size_of(canvas) }
   on_shelf(pen, close_up, () => {
     field.ground.paint(pen, close_up, field.slab.pools)
-    paint_prints(pen, close_up, field.prints, notes.marks)
+    paint_prints(pen, close_up, field.prints, notes.marks, glowing: review.mistakes.missed)
     field.ground.paint_grain(pen, 1.0 / close_up.scale())
   })
 }

@@ -7,12 +7,13 @@ import ../paint/prints { paint_prints }
 import ../paint/chalk { paint_trail }
 import ../rules/camera { Camera, most_zoom }
 import ../rules/notebook { Tape }
-import ../paint/labels { paint_distances, paint_flag, paint_pick, paint_ring, paint_tape }
+import ../paint/labels { paint_cross, paint_distances, paint_flag, paint_pick, paint_ring, paint_tape }
 import ../state/asking
 import ../state/field
 import ../state/hand
 import ../state/notes
 import ../state/pointer
+import ../state/review
 import ../state/viewport
 
 pub view Rock() {
@@ -26,7 +27,8 @@ pub view Rock() {
       hand.tape_start,
       hand.last_tape,
       asking.flags,
-      asking.evidence
+      asking.evidence,
+      review.mistakes
 
     await next_draw()
     paint()
@@ -69,12 +71,15 @@ fn paint() {
   on_shelf(pen, viewport.frame, () => {
     field.ground.paint(pen, viewport.frame, field.slab.pools)
     for (tag, trail) in notes.trails { paint_trail(pen, trail, tag, pixel) }
-    paint_prints(pen, viewport.frame, field.prints, marks)
+    paint_prints(pen, viewport.frame, field.prints, marks, glowing: review.mistakes.missed)
     field.ground.paint_grain(pen, pixel)
   })
 
   paint_tools(pen, viewport.frame)
   paint_question(pen, viewport.frame)
+  for print in review.mistakes.strays {
+    paint_cross(pen, viewport.frame.pixel_of(field.prints[print].place()))
+  }
 }
 
 fn paint_question(pen: Pen, frame: Camera) {

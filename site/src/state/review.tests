@@ -1,0 +1,151 @@
+import test_tabs { BrowserTab, TestColor, css, wait }
+import ../rules/camera { Camera, extent, top_left }
+import ../rules/dig { Dig }
+import ../rules/plane { Point }
+import ../rules/print { Print }
+import ../visitor {
+  ball_of, click_print, color_of, go_to, open_shelf, overview, point_to, read_report, show_mistakes,
+  store_tags, text_of, the_slips,
+}
+
+with test_tabs
+
+fn numbered(print: Size) -> Print { Dig(1).slab.prints[print] }
+
+fn is_glow(color: TestColor) -> Bool { color.r < 70 and color.g > 200 and color.b > 200 }
+pub fn is_cross(color: TestColor) -> Bool { color.r < 40 and color.g < 35 }
+fn is_red(color: TestColor) -> Bool { color.r > color.g + 60 }
+
+fn mark_in(color: TestColor) -> Text {
+  if is_glow(color) { "glow" } else if is_cross(color) { "cross" } else { "none" }
+}
+
+// The mark on each of these prints, with the view where it is.
+fn marks_in_view(tab: BrowserTab, camera: Camera, chosen: [Size]) -> Text {
+  chosen.map(print => mark_in(color_of(tab, camera, numbered(print).place()))).join(" ")
+}
+
+// The same, going to each print in turn.
+fn marks_on(tab: BrowserTab, chosen: [Size]) -> Text {
+  chosen.map(print => marks_in_view(tab, go_to(tab, numbered(print).place()), [print])).join(" ")
+}
+
+fn marks_on_strip(tab: BrowserTab, chosen: [Size]) -> Text {
+  wait(50ms)
+  box = tab.bounding_box(overview)
+  chosen
+    .map(print => {
+      at = numbered(print).place() - top_left
+      mark_in(tab.color_at(overview, at.x / extent.x * box.width, at.y / extent.y * box.height))
+    })
+    .join(" ")
+}
+
+fn chalk_in_hand(tab: BrowserTab) -> Text {
+  tab.attribute(css(".chalk[aria-pressed=true]"), "aria-label") else ""
+}
+
+test "the slips' two missed prints glow and their stray has a cross, and nothing else is marked" {
+  set_time_limit(120s)
+  tab = read_report(the_slips())
+  camera = show_mistakes(tab, :red, numbered(138))
+  expect chalk_in_hand(tab) == "Red chalk" and marks_in_view(tab, camera, [138, 77]) == "cross glow"
+  expect marks_on_strip(tab, [138, 77, 112]) == "cross glow glow"
+  expect mark_in(tab.color_at(css("#lens"), 64.0, 64.0)) == "none"
+  point_to(tab, camera, ball_of(numbered(77)))
+  wait(50ms)
+  expect is_glow(tab.color_at(css("#lens"), 64.0, 64.0))
+
+  // The last question has no flags, whose poles are as dark as a cross.
+  tab.click("Question {Dig(1).puzzles.size}")
+  prints = Dig(1).slab.prints
+  var marked = Map<Size, Text>()
+  for x in [9.0, 28.0, 47.0] {
+    frame = go_to(tab, Point(x, 0.0))
+    for index, print in prints {
+      if not frame.shows(print.place(), margin: -0.1) { continue }
+      pixel = frame.pixel_of(print.place())
+      marked[index] = mark_in(tab.color_at(visitor.rock, pixel.x, pixel.y))
+    }
+  }
+
+  expect marked.size == prints.size
+  expect marked.keys().filter(print => marked.get(print) != "none").sorted() == [77, 112, 138]
+}
+
+test "a mistake that's put right loses its mark, and Undo brings it back" {
+  set_time_limit(120s)
+  tab = read_report(the_slips())
+  _ = show_mistakes(tab, :red, numbered(138))
+  click_print(tab, numbered(77))
+  expect is_red(color_of(tab, go_to(tab, numbered(77).place()), numbered(77).place()))
+  expect marks_on_strip(tab, [138, 77, 112]) == "cross none glow"
+  tab.click("Undo")
+  expect marks_on(tab, [77]) == "glow"
+
+  for print in [77, 112, 138] { click_print(tab, numbered(print)) }
+  expect marks_on(tab, [77, 112, 138]) == "none none none"
+  expect marks_on_strip(tab, [77, 112, 138]) == "none none none"
+  expect text_of(tab, "#legend") == "Red has no mistakes left."
+  tab.click("Watch the afternoon")
+  expect text_of(tab, ".report li") == "Red is the grown Spadebill: 36 of its 36 prints"
+}
+
+test "a print in the wrong color glows for its own color, and has a cross for the other" {
+  set_time_limit(120s)
+  slab = Dig(1).slab
+  tab = read_report([(Tag.red, slab.prints_of(0) + [190]), (Tag.violet, slab.prints_of(4))])
+  expect tab.texts(css(".report span")) == [
+    "Red is the grown Spadebill: 36 of its 36 prints, and 1 stray",
+    "Violet is the young Spadebill: 40 of its 41 prints",
+  ]
+
+  expect marks_in_view(tab, show_mistakes(tab, :violet, numbered(190)), [190]) == "glow"
+  _ = go_to(tab, Point(0.0, 0.0))
+  tab.click("Watch the afternoon")
+  expect marks_in_view(tab, show_mistakes(tab, :red, numbered(190)), [190]) == "cross"
+  expect is_red(tab.color_at(css("#lens"), 64.0, 64.0))
+}
+
+test "a missed hollow glows whatever is in her hand, for as long as its color has a ghost" {
+  set_time_limit(120s)
+  tab = read_report([(Tag.violet, Dig(1).slab.prints_of(4).filter(print => print != 154))])
+  for button in ["Study the rock", "Measure", "Watch the afternoon"] { tab.click(button) }
+  camera = show_mistakes(tab, :violet, numbered(154))
+  expect tab.attribute("Tag", "aria-pressed") == "true" and chalk_in_hand(tab) == "Violet chalk"
+  expect marks_in_view(tab, camera, [154]) == "glow"
+  for (button, mark) in [
+    ("Measure", "glow"),
+    ("Tag", "glow"),
+    ("Blue chalk", "glow"),
+    ("Violet chalk", "glow"),
+    ("Rub out violet", "none"),
+    ("Undo", "glow"),
+  ] {
+    tab.click(button)
+    expect marks_in_view(tab, camera, [154]) == mark and marks_on_strip(tab, [154]) == mark
+  }
+}
+
+test "hiding the mistakes, or leaving, takes the marks off the rock, the strip and the lens" {
+  set_time_limit(120s)
+  tab = read_report(the_slips())
+  point_to(tab, show_mistakes(tab, :red, numbered(138)), ball_of(numbered(77)))
+  expect marks_on_strip(tab, [77, 138]) == "glow cross"
+  buttons: List<Text> = each(["Hide mistakes"], ["Watch the afternoon", "Study the rock"])
+  for button in buttons { tab.click(button) }
+  expect marks_on_strip(tab, [77, 112, 138]) == "none none none"
+  expect not is_glow(tab.color_at(css("#lens"), 64.0, 64.0))
+  expect marks_on(tab, [77, 112, 138]) == "none none none"
+}
+
+test "nothing is marked before the true scene, or once another tab's notebook hasn't seen it" {
+  set_time_limit(120s)
+  tab = if each(false, true) { read_report(the_slips()) } else { open_shelf() }
+  if not tab.is_visible(overview) { _ = show_mistakes(tab, :red, numbered(138)) }
+  store_tags(tab, the_slips())
+  wait(100ms)
+  expect tab.texts("Red chalk") == ["35"] and text_of(tab, "#legend") == ""
+  expect marks_on(tab, [77, 112, 138]) == "none none none"
+  expect marks_on_strip(tab, [77, 112, 138]) == "none none none"
+}
