@@ -7,6 +7,7 @@ import ./pen { Pen, fill, polygon, stroke }
 
 // No chalk is near this color.
 pub const glow = "#00fff0"
+const glow_edge = "#0b2b2b"
 
 // Prints are painted in their order, and each has a solid floor, so a later one hides whatever it
 // landed on. That goes for the chalk in the earlier one too, and for its glow.
@@ -15,8 +16,24 @@ pub fn paint_prints(pen: Pen, camera: Camera, prints: [Print], marks: Marks, glo
     if camera.shows(print.place(), margin: print.length) {
       tag = marks.tags.get(index)
       if glowing.has(index) { paint_glowing(pen, print, tag) } else { paint_print(pen, print, tag) }
+      for under in glowing {
+        if under < index { trace_through(pen, print, prints[under], 1.0 / camera.scale()) }
+      }
     }
   }
+}
+
+// Some hollows are wholly hidden, so a glowing print's outline is drawn across any that lies on it.
+// `pixel` is the width of one in meters.
+fn trace_through(pen: Pen, over: Print, under: Print, pixel: F64) {
+  if not over.is_near(under) { return }
+
+  edge = polygon(under.edge())
+  pen.save()
+  pen.clip(polygon(over.edge()))
+  stroke(pen, edge, glow_edge, 3.5 * pixel)
+  stroke(pen, edge, glow, 2.0 * pixel)
+  pen.restore()
 }
 
 // The glow fills the print, so any chalk that she has given it goes round the rim.
@@ -24,7 +41,7 @@ fn paint_glowing(pen: Pen, print: Print, tag: Tag?) {
   edge = polygon(print.edge())
   for width in [0.55, 0.4] { stroke(pen, edge, "{glow}38", width * print.length) }
   if tag is some(chalk) { stroke(pen, edge, chalk.color, 0.32 * print.length) }
-  stroke(pen, edge, "#0b2b2b", 0.1 * print.length)
+  stroke(pen, edge, glow_edge, 0.1 * print.length)
   fill(pen, edge, glow)
 }
 

@@ -38,9 +38,14 @@ pub fn Print.covers(self, point: Point) -> Bool {
   @place().distance_to(point) < @length and outline.encloses(@edge(), point)
 }
 
+// Whether the two are close enough that they might overlap.
+pub fn Print.is_near(self, other: Print) -> Bool {
+  @place().distance_to(other.place()) <= 0.6 * (@length + other.length)
+}
+
 // How much of this print lies within the other, from 0 to 1.
 pub fn Print.share_within(self, other: Print) -> F64 {
-  if @place().distance_to(other.place()) > 0.6 * (@length + other.length) { return 0.0 }
+  if not @is_near(other) { return 0.0 }
 
   (own_edge, other_edge) = (@edge(), other.edge())
   var samples = List<Point>()

@@ -1,6 +1,7 @@
 // The report on her tags, and whose mistakes are marked on the rock.
 import browser
 import ../rules/notebook { Tag }
+import ../rules/poles
 import ../rules/report { Line, Mistakes }
 import ./field
 import ./hand
@@ -17,6 +18,7 @@ pub var shown: Tag? = none
 
 pub live line: Line? = report.line_for(@lines, @shown)
 pub live mistakes = @line?.mistakes else Mistakes {}
+pub live crosses = @mistakes.strays.map(print => poles.spot_on(field.prints, print))
 
 pub fn show(tag: Tag) {
   room.enter(:rock)

@@ -1,8 +1,10 @@
 import test_tabs { BrowserTab, TestColor, css, wait }
 import ../rules/camera { Camera, extent, top_left }
 import ../rules/dig { Dig }
+import ../rules/patches { patch_in }
 import ../rules/plane { Point }
-import ../rules/print { Print }
+import ../rules/poles
+import ../rules/print { Print, topmost }
 import ../visitor {
   ball_of, click_print, color_of, go_to, open_shelf, overview, point_to, read_report, show_mistakes,
   store_tags, text_of, the_slips,
@@ -148,4 +150,34 @@ test "nothing is marked before the true scene, or once another tab's notebook ha
   expect tab.texts("Red chalk") == ["35"] and text_of(tab, "#legend") == ""
   expect marks_on(tab, [77, 112, 138]) == "none none none"
   expect marks_on_strip(tab, [77, 112, 138]) == "none none none"
+}
+
+test "a covered stray's cross is on the part that shows, so a click on the cross puts it right" {
+  set_time_limit(120s)
+  slab = Dig(1).slab
+  stray: Size = each(19, 111)
+  expect topmost(slab.prints, numbered(stray).place()) != stray
+  tab = read_report([(Tag.red, slab.prints_of(0) + [stray])])
+  (camera, spot) = (show_mistakes(tab, :red, numbered(stray)), poles.spot_on(slab.prints, stray))
+  expect is_cross(color_of(tab, camera, spot))
+  point_to(tab, camera, spot)
+  tab.pointer_down()
+  tab.pointer_up()
+  expect text_of(tab, "#legend") == "Red has no mistakes left."
+}
+
+test "a missed hollow that's wholly hidden is outlined on the print above, and Enter tags it" {
+  set_time_limit(120s)
+  slab = Dig(32).slab
+  (hollow, own) = (slab.prints[157], slab.prints_of(slab.footfall_of(157).animal))
+  expect patch_in(slab, [157], 0.001) is none
+  tab = read_report([(Tag.red, own.filter(print => print != 157))], shelf: 32)
+
+  // The large window has enough pixels to look at a line.
+  tab.resize(1140, 1800)
+  camera = show_mistakes(tab, :red, hollow)
+  expect hollow.edge().all(corner => color_of(tab, camera, corner).b > 150)
+  expect color_of(tab, camera, hollow.place()).b < 100
+  tab.press_in(visitor.rock, "enter")
+  expect text_of(tab, "#legend") == "Red has no mistakes left."
 }

@@ -77,9 +77,7 @@ fn paint() {
 
   paint_tools(pen, viewport.frame)
   paint_question(pen, viewport.frame)
-  for print in review.mistakes.strays {
-    paint_cross(pen, viewport.frame.pixel_of(field.prints[print].place()))
-  }
+  for place in review.crosses { paint_cross(pen, viewport.frame.pixel_of(place)) }
 }
 
 fn paint_question(pen: Pen, frame: Camera) {
