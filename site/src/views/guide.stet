@@ -44,6 +44,12 @@ pub view Guide(on.close) {
         "Choose a clash to see it. Many timings fit, and if none does, check your tags. "
         "Dotted steps are guesses, and can cause a clash too."
       </li>
+      <li>
+        <strong>"Learn from your mistakes. "</strong>
+        "Once you’ve seen the true scene, Show me in the report marks a color’s mistakes on the rock. "
+        "A print that you missed glows, and a stray has a cross. "
+        "A glowing outline is one that lies under another. If none of it shows, ring it with N or P, and press Enter."
+      </li>
     </ul>
     <details>
       <summary>"Keys"</summary>

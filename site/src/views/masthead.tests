@@ -28,11 +28,12 @@ test "an address that names no shelf opens the first, and saved marks on no prin
   expect text_of(tab, "#shelf") == "Shelf 1" and tab.texts("Red chalk") == ["1"]
 }
 
-test "the field guide names the four species, explains timing, and closes again" {
+test "the field guide names the four species, explains timing and mistakes, and closes again" {
   tab = open_shelf()
   tab.click("Field guide")
   expect text_of(tab, ".species strong") == "Sicklejaw | Spadebill | Reedrunner | Mudthumper"
   expect text_of(tab, ".lore").contains("set Timing to Mine")
+  expect text_of(tab, ".lore").contains("A print that you missed glows")
   tab.press("escape")
   expect text_of(tab, ".species strong") == ""
 }
