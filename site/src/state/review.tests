@@ -1,13 +1,14 @@
 import test_tabs { BrowserTab, TestColor, css, wait }
 import ../rules/camera { Camera, extent, top_left }
 import ../rules/dig { Dig }
+import ../rules/edition { storage_key }
 import ../rules/patches { patch_in }
 import ../rules/plane { Point }
 import ../rules/poles
 import ../rules/print { Print, topmost }
 import ../visitor {
-  ball_of, click_print, color_of, go_to, open_shelf, overview, point_to, read_report, show_mistakes,
-  store_tags, text_of, the_slips,
+  ball_of, click_print, color_of, go_to, hunter, open_shelf, overview, point_to, read_report,
+  show_mistakes, steps_in_a_row, store_tags, text_of, the_slips,
 }
 
 with test_tabs
@@ -180,4 +181,59 @@ test "a missed hollow that's wholly hidden is outlined on the print above, and E
   expect color_of(tab, camera, hollow.place()).b < 100
   tab.press_in(visitor.rock, "enter")
   expect text_of(tab, "#legend") == "Red has no mistakes left."
+}
+
+test "she can sweep, measure and use another chalk while the marks show" {
+  set_time_limit(120s)
+  tab = read_report(the_slips())
+  camera = show_mistakes(tab, :red, numbered(138))
+  for button in ["Blue chalk", "Measure"] { tab.click(button) }
+  for print in [77, 138] { click_print(tab, numbered(print)) }
+  expect text_of(tab, "#tape-note").starts_with("Those prints differ")
+
+  tab.click("Tag")
+  point_to(tab, go_to(tab, numbered(77).place()), ball_of(numbered(77)))
+  tab.pointer_down()
+  point_to(tab, camera, numbered(77).place() - Point(0.0, 1.0))
+  tab.pointer_up()
+  click_print(tab, numbered(138))
+  expect tab.texts("Blue chalk") == ["2"] and marks_on(tab, [77, 112, 138]) == "glow glow none"
+}
+
+test "the marks keep up with another tab, and go over to the animal that has most of the tags" {
+  set_time_limit(120s)
+  (tab, other) = (read_report(the_slips()), open_shelf())
+  _ = show_mistakes(tab, :red, numbered(138))
+  click_print(other, numbered(112))
+  expect marks_on(tab, [77, 112, 138]) == "glow none cross"
+
+  other.click("Rub out red")
+  slab = Dig(1).slab
+  for print in steps_in_a_row(slab, hunter, :stalking, 2) + [numbered(77)] {
+    click_print(other, print)
+  }
+
+  wait(100ms)
+  expect text_of(tab, "#legend").starts_with("Red’s mistakes. The Sicklejaw’s prints")
+  expect marks_on(tab, [77, 112, 138]) == "cross none glow"
+}
+
+test "the second half of a double press on Show me, or on Hide mistakes, tags nothing" {
+  set_time_limit(120s)
+  tab = read_report(the_slips())
+  camera = show_mistakes(tab, :red, numbered(138))
+  is_hiding = each(false, true)
+  if not is_hiding { tab.click("Watch the afternoon") }
+  saved = tab.stored(:local, storage_key)
+  tab.focus(if is_hiding { "Hide mistakes" } else { "Show me red’s mistakes" })
+  for _ in 0..2 { tab.press("enter") }
+  expect tab.is_visible("Hide mistakes") != is_hiding
+  for (pause, is_tagged) in [(150ms, false), (1s, true)] {
+    wait(pause)
+    box = tab.bounding_box(visitor.rock)
+    point_to(tab, Camera { ..camera, size: Point(box.width, box.height) }, ball_of(numbered(77)))
+    tab.pointer_down()
+    tab.pointer_up()
+    expect (tab.stored(:local, storage_key) != saved) == is_tagged
+  }
 }
