@@ -45,6 +45,9 @@ It's written in Stet, whose pages are experimental, and has been tried only in C
   shows both. The marks keep up with the report as you work with any chalk. So they go while the
   color has no ghost, and come back with it, and they change animals if the ghost does. They last
   until "Hide mistakes", or until you leave the rock or the shelf, and aren't saved.
+  A glowing print has any chalk that you gave it round its rim. Later prints still lie on top, so
+  its outline is drawn across them, and a cross goes on the part of a stray that shows. A few hollows
+  are wholly buried. No click reaches those, so ring one with N or P, and press Enter.
 
 There are sixty shelves, at addresses such as `?shelf=12`. They vary one plot, in its cast, its
 paths and its wear. Your work on each is kept in the browser. The field guide lists the keys.
@@ -135,11 +138,21 @@ marks or recording an answer changes none. It's only tested that a ghost keeps i
 and its pauses, that no borrowed start shows under "Mine" before the true scene does, and that going
 from a clash to the rock tags nothing. For that, the rock ignores the pointer for a moment.
 
-**The mistakes that are marked are just those that the report counts for that color.**
+**The mistakes that are marked are just those that the report counts for that color.** Both
+are read from one line of the report. It's proved that a line's numbers are the true ones, that it
+lists as missed just the animal's prints that aren't in its color, and as strays just the other prints
+that are, and that a color has a line only while it has a ghost. It's only tested which animal a ghost
+is taken for, how the line is worded, where the view goes, and that the rock, the lens and the strip
+draw those lists.
 
-**Nothing is marked on a shelf whose true scene you haven't asked to see.**
+**Nothing is marked on a shelf whose true scene you haven't asked to see.** It's proved that the
+report has no lines to mark from, unless it's told that you have asked. It's only tested that the page
+tells it so from the open shelf's notebook, and that the marks go when you leave.
 
-**Showing or hiding your mistakes never changes a tag, a tape, an answer or a start.**
+**Showing or hiding your mistakes never changes a tag, a tape, an answer or a start.** The compiler
+checks that the code for "Show me" and "Hide mistakes" can't save anything. It's only tested that the
+rock ignores the pointer for a moment after each, so that a double click tags nothing. Over another
+button, Stet drops the second click if it comes within half a second.
 
 **Saved work keeps its meaning.** It's tested that all sixty shelves match the record for the
 storage key. It's proved that carrying work over from the earlier edition keeps every tag, tape and
@@ -157,7 +170,7 @@ timing, the gestures and everything that's drawn are only tested.
 
 | Folder in site/src | What's in it |
 |-|-|
-| rules | Plain functions, and all the claims but those in app.stet. `cast`, `actor` and `scene` act out the afternoon in `mud`, and `wear` makes that a `slab`. `tracker`, `truth`, `poles` and `quiz` choose the questions. `trail` and `ghost` make the reconstruction, `show` and `lead` aim its camera, and `overlap` and `fit` check its timing. |
+| rules | Plain functions, and all the claims but those in app.stet. `cast`, `actor` and `scene` act out the afternoon in `mud`, and `wear` makes that a `slab`. `tracker`, `truth`, `poles` and `quiz` choose the questions. `trail` and `ghost` make the reconstruction, `show` and `lead` aim its camera, `overlap` and `fit` check its timing, and `report` finds its mistakes. |
 | state | The page's vars, and what changes them |
 | views | The markup |
 | paint | The drawing on the canvases |

@@ -17,7 +17,9 @@ pub fn paint_prints(pen: Pen, camera: Camera, prints: [Print], marks: Marks, glo
       tag = marks.tags.get(index)
       if glowing.has(index) { paint_glowing(pen, print, tag) } else { paint_print(pen, print, tag) }
       for under in glowing {
-        if under < index { trace_through(pen, print, prints[under], 1.0 / camera.scale()) }
+        if under < index {
+          trace_through(pen, print, prints[under], 1.0 / camera.scale())
+        }
       }
     }
   }

@@ -33,14 +33,22 @@ pub fn lines(slab: Slab, marks: Marks, ghosts: [Ghost], has_seen_truth: Bool) ->
 }
 
 pub fn line_for(report: [Line], shown: Tag?) -> Line? {
+  claim match result {
+    some(line) => line.tag == shown and report.has(line)
+    none => every line in report { line.tag != shown }
+  }
+
   report.first_where(line => line.tag == shown)
 }
 
 fn judge(slab: Slab, marks: Marks, tag: Tag, animal: Size) -> Line {
   claim (result.tag, result.animal) == (tag, animal) and is_true(result, slab, marks)
+  claim marks_just_the_wrong(result, slab, marks, slab.prints.size)
 
   var line = Line { tag, animal, found: 0, mistakes: Mistakes {} }
   for print in 0..slab.prints.size {
+    invariant marks_just_the_wrong(line, slab, marks, print)
+
     match (slab.footfall_of(print).animal == animal, marks.tags.get(print) == tag) {
       (true, true) => line.found += 1
       (true, false) => line.mistakes.missed.push(print)
@@ -50,6 +58,28 @@ fn judge(slab: Slab, marks: Marks, tag: Tag, animal: Size) -> Line {
   }
 
   line
+}
+
+// She's never shown a mistake that she didn't make, or given the answers unasked.
+pub proof fn marks_are_fair(
+  slab: Slab,
+  marks: Marks,
+  ghosts: [Ghost],
+  has_seen_truth: Bool,
+  tag: Tag,
+) {
+  spec marked = line_for(lines(slab, marks, ghosts, has_seen_truth), tag)
+  claim (marked is not none) == (has_seen_truth and ghosts.any(it => it.tag == tag))
+  claim if marked is some(line) { marks_just_the_wrong(line, slab, marks, slab.prints.size) }
+}
+
+// Among the first `count` prints, one is marked just when its tag and its maker disagree.
+spec fn marks_just_the_wrong(line: Line, slab: Slab, marks: Marks, count: Size) -> Bool {
+  every print: Size {
+    (line.mistakes.missed.has(print) or line.mistakes.strays.has(print))
+      == (print < count
+        and (marks.tags.get(print) == line.tag) != (slab.footfall_of(print).animal == line.animal))
+  }
 }
 
 spec fn is_true(line: Line, slab: Slab, marks: Marks) -> Bool {

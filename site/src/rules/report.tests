@@ -36,5 +36,8 @@ test "on every shelf, a line counts the prints that its ghost steps on, however 
     expect (line.found, line.surviving()) == (trodden.count(it => own.has(it)), own.size)
     expect line.mistakes.missed == own.filter(it => not trodden.has(it))
     expect line.mistakes.strays == trodden.filter(it => not own.has(it))
+    wrong = line.mistakes.missed + line.mistakes.strays
+    expect line.mistakes.first_along(slab.prints)
+      == wrong.sorted_by(it => slab.prints[it].place().x).first()
   }
 }

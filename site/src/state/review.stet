@@ -21,6 +21,8 @@ pub live mistakes = @line?.mistakes else Mistakes {}
 pub live crosses = @mistakes.strays.map(print => poles.spot_on(field.prints, print))
 
 pub fn show(tag: Tag) {
+  claim never uses Storage.set
+
   room.enter(:rock)
   pointer.hold_off()
   hand.choose_chalk(tag)
@@ -29,6 +31,8 @@ pub fn show(tag: Tag) {
 
 // The rock moves up to where the button was.
 pub fn hide() {
+  claim never uses Storage.set
+
   pointer.hold_off()
   @shown = none
 }

@@ -10,15 +10,9 @@ import ../state/viewport
 
 pub view Legend(tag: Tag) {
   // The rock has only just come up, so this waits until it has its size and its place.
-  task go_to_first_mistake {
+  task arrive {
     await next_draw()
-    print = review.mistakes.first_along(field.prints) else return
-    rock = document.element("canvas#rock")
-    window.scroll_to(0.0, 0.0)
-    rock.scroll_into_view(block: :nearest)
-    viewport.resize(size_of(rock))
-    viewport.bring_back(print)
-    hand.inspect(print)
+    go_to_first_mistake()
   }
 
   <div class="legend" style.border-color={tag.color}>
@@ -37,4 +31,16 @@ pub view Legend(tag: Tag) {
     </p>
     <button class="small" on.click={review.hide()}>"Hide mistakes"</button>
   </div>
+}
+
+fn go_to_first_mistake() {
+  claim never uses Storage.set
+
+  print = review.mistakes.first_along(field.prints) else return
+  rock = document.element("canvas#rock")
+  window.scroll_to(0.0, 0.0)
+  rock.scroll_into_view(block: :nearest)
+  viewport.resize(size_of(rock))
+  viewport.bring_back(print)
+  hand.inspect(print)
 }

@@ -7,7 +7,9 @@ import ../paint/prints { paint_prints }
 import ../paint/chalk { paint_trail }
 import ../rules/camera { Camera, most_zoom }
 import ../rules/notebook { Tape }
-import ../paint/labels { paint_cross, paint_distances, paint_flag, paint_pick, paint_ring, paint_tape }
+import ../paint/labels {
+  paint_cross, paint_distances, paint_flag, paint_pick, paint_ring, paint_tape,
+}
 import ../state/asking
 import ../state/field
 import ../state/hand
