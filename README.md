@@ -54,117 +54,133 @@ paths and its wear. Your work on each is kept in the browser. The field guide li
 
 ## The rules, and how they're kept
 
+One gap is common to all of these. Most proofs are about the functions that work things out or
+change a notebook. Which of them a press or a gesture calls, and what it hands them, is only tested,
+except where a rule says otherwise. So are the scene, the ghosts' pace, all wording and all that's
+drawn. REVIEWS.md has the cases where the page is known to break a rule.
+
+### The rock
+
 **Each print belongs to one foot of one animal.** It's proved that every print comes from just one
-footfall, that no footfall leaves two, and that a print lies where that foot fell and shows no other
-side or species. It's only tested that shape and size tell the animals apart, on all sixty shelves.
+footfall, that no footfall leaves two, and that a print lies where that foot fell and never shows
+the wrong side or species. That shape and size tell the animals apart is tested on all sixty
+shelves.
 
-**Left and right alternate, even where prints are missing.** It's proved that an animal's steps are
-numbered with none skipped, and that two of its clear prints show the same foot just when they're an
-even number of steps apart. It's also proved that the steps of your own trails alternate whatever you
-tag, and never put the wrong foot on a print. It's only tested that a trail takes in every tagged
-print, that one animal's prints come in their true order, and that it has the true steps wherever the
-tape can read each stride. The order of a trail that mixes animals is an estimate.
+**Left and right alternate, even where prints are missing.** It's proved that two clear prints of
+one animal show the same foot just when they're an even number of steps apart, with no step left out
+of the count. It's also proved that your own trails alternate whatever you tag, and never put the
+wrong foot on a print. It's only tested that a trail takes in every tagged print, and that one
+animal's prints come in their true order. The order of a trail that mixes animals is an estimate.
 
-**A number of filled-in steps that isn't called a guess is the true one.** The page gives it as fact
-only when the tape reads every stride from the trail's first print to its last, and every tagged
-print is one of those steps. Where prints are lost or worn, the rock doesn't settle how many steps
-there were, so the page says "about", and the number and the ghost's timing can be well out. This is
-only tested, on 400 drawn choices of tags for each of the sixty shelves.
+**A number of filled-in steps is the true one, unless the page says "about".** This is only tested,
+on 400 random choices of tags for each shelf. The page gives the number as fact only when the tape
+reads every stride of the trail, and every tagged print is one of those steps. Where prints are lost
+or worn, the number and the ghost's timing can be well out.
 
-**Later prints overlie earlier ones.** It's proved that the layers are in order of time, that the
-print on top at any point was made no earlier than any other there, and that pointing there finds it.
-The proofs stop at the prints' outlines, in meters. Painting, and turning a click into a place, are
-only tested. On all sixty shelves, a test zooms in on the overlap that settles who came first, and
-reads the pixels of the rock and of the lens, with and without chalk.
+**Later prints overlie earlier ones.** It's proved that the print on top at any point was made no
+earlier than any other there, and that pointing there finds it. That's proved of the prints'
+outlines, and not of the pixels. On every shelf, a test reads the pixels of the overlap that settles
+who came first, on the rock and in the lens, with and without chalk.
 
-**Only questions that the prints can answer are asked.** A tracker tries each candidate, knowing
-only the surviving prints and the old shoreline. It's proved that a question is kept only if:
+**The tape gives a speed only for a real stride.** It's proved to give none between prints that
+differ in side or shape, or by a tenth in size. The rest is tested, for every pair of prints on
+every shelf.
+
+### The questions
+
+**Only questions that the prints can answer are asked.** Each question is checked as the shelf is
+made, by a tracker: code that knows only the surviving prints and the old shoreline. It's proved
+that a question is kept only if:
 
 - the print on top under each flag's pole is the one that the tracker was given;
 - no print lies under the "?" for a missing one;
 - the tracker finds an answer, and the same answer is read from the true scene.
 
-That holds because every question is checked as the shelf is made. That check also looks for other
-prints at eight points round each pole, which is only tested. So are the tracker's reasoning, the
-reading of the true scene, the wording, and the fact that every shelf has questions at all.
+It's only tested that the tracker reasons soundly, that the true scene is read rightly, that no
+other print crowds a pole, and that every shelf has questions at all.
 
 The tracker reads a clear print whole, even if it's partly covered, and so does the lens's caption.
-It's only tested, on all sixty shelves, that every clear print shows a patch 4 cm across to point
-at, and that flagged prints and evidence can be clicked where they overlap others. Those clicks are
-in a window of 1140 by 800. A smaller one may need zooming in.
+It's tested on every shelf that each clear print shows a patch 4 cm across to point at, and that the
+prints that an answer rests on can be clicked in a window of 1140 by 800. A smaller window may need
+zooming in.
+
+**Only a right answer scores.** It's proved that the tracker's answer counts as right, and that no
+other does, except that a place can be answered with another of the prints that settle it.
 
 **Your first answer stands.** It's proved that an answer is recorded if its question has none, that
-it answers no other question, and that no method of the notebooks changes or removes one. The
-compiler checks that the page saves by just five functions. It's only tested that they call those
-methods rightly, through a reload, Undo and a second tab. Saves have no lock, so two tabs that save
-within some 50 milliseconds of each other can lose a change, even on different shelves.
+it answers no other question, and that no change to a notebook alters or removes one. The compiler
+checks that the page saves by just five functions. That they keep your answer through a reload, Undo
+and a second tab is only tested. Saves have no lock, so two tabs that save within some 50
+milliseconds of each other can lose a change, even on different shelves.
 
-**A double click doesn't answer the next question.** It's proved that an answer is recorded only
-after a check that its click was a first one. That check is tested, and so are a double click and a
-double tap where two buttons share a place.
+**A double click doesn't answer the next question.** It's proved that the page records an answer
+only after checking that its click was a first one. The check itself is only tested, by mouse and
+finger.
 
 **A pointed answer is the print that you picked, confirmed while you can see it.** It's proved that
-the page records a print only if that's the pick, and only after a check that its middle is on the
-screen with nothing in front of it. That check is only tested. So are the facts that the pick is the
-last print you touched, that picking saves nothing, and that whatever ends pointing drops the pick,
-which includes an answer from another tab. The button brings back a pick that's out of sight. While
-you point, the rock stays in the window as the page scrolls, and shrinks if the window is very low.
+the page records a print only if it's your pick, and only after checking that its middle is on the
+screen with nothing in front of it. The check itself is only tested. Tests also show that the pick
+is the last print you touched, that picking saves nothing, and that the pick is dropped when
+pointing ends, even by an answer from another tab. The button brings back a pick that's out of
+sight. While you point, the rock stays in the window as the page scrolls, and shrinks if the window
+is very low.
 
-**You can't tag, measure or pick a print that's out of sight.** It's proved that the page first
-checks that the print is in the picture, or at its edge. That check is only tested. Enter on a ringed
-print that's out of sight brings it back.
+### Your tags
+
+**You can't tag, measure or pick a print that's out of sight.** Only part of this is proved: the two
+functions that act on a print run only after a check that it's in the rock's picture, or at its
+edge. It's only tested that the check is right, and that every gesture goes through them. Enter
+brings back a ringed print that you've panned away from. But nothing checks that the picture is in
+the window, so Enter still acts on a print that you've scrolled away from (REVIEWS.md, bug 3).
+
+**A drag or an answer never changes a tag that's there.** It's proved that dragging chalk along a
+track tags only prints that had no tag, and that recording an answer or a look at the true scene
+changes no tag or tape.
+
+**Saved work keeps its meaning.** It's tested that no shelf has changed since its edition was
+recorded. It's proved that work from the earlier edition keeps every tag, tape and answer, but for
+answers to the questions that are listed as replaced. That list of seven is only tested.
+
+### The replay
 
 **Whoever you follow is in the picture while it's on the shelf.** It's proved that the choices are
-"Automatic", just the colors that have ghosts, and "The story" just when the true scene is shown. It's
-also proved that a color gives the camera the very place of its ghost whenever that's about. It's
-only tested that the pictures show that place, on a phone too, and that "The story" shows an animal
-that its caption names, on all sixty shelves.
+"Automatic", just the colors that have ghosts, and "The story" just when the true scene is shown.
+It's also proved that following a color aims the camera right at its ghost, whenever that's about.
+That "The story" shows an animal that its caption names is only tested, on all sixty shelves.
 
-**The clashes are the ones that you watch.** It's proved that an overlap is a clash just when, among
-the ghosts as you've timed them, the upper print's steps there no later than the lower one's. Which
-pairs of prints overlap enough, that a ghost steps on every print of its color, and the list's order
-are only tested, on four drawn choices of tags and starts for each of the sixty shelves. So is the
-moment that a chosen clash shows, with every print tagged rightly.
+**The clashes are the ones that you watch.** It's proved that an overlap is a clash just when, in
+the replay as you've timed it, the ghost of the print underneath doesn't step there first. It's only
+tested which prints overlap enough to count, that a ghost steps on every print of its color, the
+order of the list, and the moment that a chosen clash shows.
 
 **"No timing fits" is said just when none does.** It's proved that this is the verdict just when no
-whole seconds from 0:00 to 3:00 would clear every overlap, and that "fits" is the verdict just when
-there are overlaps and none clashes. It's only tested that the page words those verdicts rightly,
-which colors it names, and that some timing fits on all sixty shelves when every print is tagged
-rightly.
+starts in whole seconds from 0:00 to 3:00 would be free of clashes, and that your timing "fits" just
+when there are overlaps and none clashes. It's only tested which colors the page then names, and
+that some timing fits on every shelf when all prints are tagged rightly.
 
-**Setting a timing never changes a tag, a tape or an answer.** That's proved of the notebooks'
-methods, and so are the facts that a move changes no other start, and that choosing a timing, saving
-marks or recording an answer changes none. It's only tested that a ghost keeps its path, its pace
-and its pauses, that no borrowed start shows under "Mine" before the true scene does, and that going
-from a clash to the rock tags nothing. For that, the rock ignores the pointer for a moment.
+**Setting a timing never changes a tag, a tape or an answer.** That's proved of the notebook. It's
+also proved that saving one start changes no other, and that saving a choice of timing, a tag, a
+tape or an answer changes none. It isn't proved that a start moves only when you mean it to, and
+today a finger that scrolls the page, or a double press on "Mine", can move one (REVIEWS.md, bugs 1
+and 2). It's only tested that a ghost keeps its path, pace and pauses, that "Mine" gives away no
+borrowed start before the true scene, and that going from a clash to the rock tags nothing.
 
-**The mistakes that are marked are just those that the report counts for that color.** Both
-are read from one line of the report. It's proved that a line's numbers are the true ones, that it
-lists as missed just the animal's prints that aren't in its color, and as strays just the other prints
-that are, and that a color has a line only while it has a ghost. It's only tested which animal a ghost
-is taken for, how the line is worded, where the view goes, and that the rock, the lens and the strip
-draw those lists.
+### Your mistakes
+
+**The mistakes that are marked are just those that the report counts for that color.** Both come
+from one line of the report. It's proved that a line's numbers are true, that its missed prints are
+just the animal's prints that aren't in the color, and that its strays are just the other prints
+that are. It's also proved that a color has a line only while it has a ghost. It's only tested which
+animal a ghost is taken for, and where the view goes.
 
 **Nothing is marked on a shelf whose true scene you haven't asked to see.** It's proved that the
-report has no lines to mark from, unless it's told that you have asked. It's only tested that the page
-tells it so from the open shelf's notebook, and that the marks go when you leave.
+report is empty unless it's told that you have asked. It's only tested that the page tells it the
+truth about the open shelf, and that the marks go when you leave.
 
 **Showing or hiding your mistakes never changes a tag, a tape, an answer or a start.** The compiler
-checks that the code for "Show me" and "Hide mistakes" can't save anything. It's only tested that the
-rock ignores the pointer for a moment after each, so that a double click tags nothing. Over another
-button, Stet drops the second click if it comes within half a second.
-
-**Saved work keeps its meaning.** It's tested that all sixty shelves match the record for the
-storage key. It's proved that carrying work over from the earlier edition keeps every tag, tape and
-answer, but for answers to the questions that are listed as replaced. That list of seven is tested
-against the two records.
-
-It's also proved that a guess is scored right only if it's the answer or, for a place, a print of
-its evidence; that the tape gives no speed between prints that differ in side or shape, or by a
-tenth in size; that sweeping chalk over prints changes no tag that's already there; and that
-recording an answer or a look at the true scene changes no tag or tape. It's tested, for every pair
-of prints on every shelf, that what the tape calls a stride really was one. The scene, the ghosts'
-timing, the gestures and everything that's drawn are only tested.
+checks that the functions that show and hide them can't save anything. It's only tested that the
+buttons do nothing else, and that the rock ignores the second half of a double click. If that lands
+on another button, such as Undo, it's ignored only if it comes within half a second.
 
 ## The code
 
