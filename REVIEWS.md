@@ -66,3 +66,85 @@ and no real phone was tried. Prints are numbered by their position in the slab, 
 - The largest shelf, 45, with 268 prints in one color, and muddled among six. A tag took about 0.2 s.
 - Planted slips, in a copy. `stet prove` refuses a save inside `review.show`. It accepts one in the
   handler of "Hide mistakes", and a new way to tag that skips the check that a print is in view.
+
+## 2027-01-08, a second look, at 98c7d35
+
+Four more bugs, none of which loses work for good. All were seen in Chromium on the page that
+`stet run` serves, and touch was again its emulation. The code hasn't changed since the review above,
+and its three bugs weren't tried again.
+
+### Bugs, worst first
+
+**4. A flag, or a tape's label, hides the missed print that "Show me" goes to.**
+
+- Input: a window of 1140 by 800, on shelf 25, with question 1 open. All of the half-grown Spadebill's
+  prints are red except 92, a clear one at about 43 meters. Show the true scene, and press "Show me".
+- Right answer: 92 glows on the rock. TICKET.md says that each missed print glows, "so that its shape
+  stands out in a crowd". One that's behind a flag is just the kind that she'd miss.
+- What it did: the print is wholly behind flag A's cloth, and no pixel of the rock has the glow's
+  color. She sees a ring round the flag. The lens and the strip do glow, and zooming in uncovers it.
+- It's the same on a touch screen of 390 by 800, on shelf 38, with the Reedrunner's print 30.
+- It's the same under a tape. On shelf 1 at 1140 by 800, measure from 149 to 156, and make all of the
+  half-grown Spadebill's prints red except 124. That one stays behind "2.4 m, walking" until she lifts
+  the tapes.
+
+**5. A double press that closes the field guide tags the print behind it.**
+
+- Input: a window of 1140 by 800, on shelf 1 as it opens, with the Mudthumper's prints white and red
+  chalk in hand. Open the field guide, and double-click beside it at (1063, 377), 150 ms apart.
+- Right answer: the guide closes and no tag changes, as with one click there, and as with a double
+  press on "Show me", "Hide mistakes" or "See it on the rock".
+- What it did: the guide closed, and print 228 went from white to red, which was saved. Undo takes it
+  back, if she notices.
+- "Close" does it too. At 1920 by 1000, on shelf 2 with question 2 open, a double click on its middle
+  tagged print 64. So did a double tap at (113, 349) on a touch screen of 1024 by 768, to shelf 1's 236.
+
+**6. On a phone that's on its side, or has been turned, the view misses the prints it should go to.**
+
+- Input: a touch screen of 667 by 375, on shelf 10. Open question 3, press "Point to the place", pick
+  print 58, and press "Answer with this print".
+- Right answer: the ringed prints that settle it, 56 and 58 at about 5 meters, are in the rock's
+  picture, as they are at 360 by 640.
+- What it did: it said "Right", and the picture ran from 7 to 32 meters, with no ring and no flag in it.
+  Question 3 does the same on shelves 13, 19, 23, 40, 44 and 52.
+- Another input: a touch screen of 844 by 390, on shelf 1, with each animal tagged rightly in the order
+  of the cast, and every start at 0:00 under "Mine". Open the replay, turn the phone to 390 by 844,
+  choose "7 m: white on green", and press "See it on the rock".
+- Right answer: the clash is in the picture. README.md says that the button "takes you there".
+- What it did: the picture ran from 10 to 20 meters. A second try, with no turn between, was right.
+
+**7. With every tag right, a trail puts the wrong foot on a hollow.**
+
+- Input: shelf 23, with all 26 of the Sicklejaw's prints red. Show the true scene, and stop the clock
+  at 1:21. Its first three prints are the hollows 115, 116 and 117, from 55 to 52.5 meters.
+- Right answer: left, right and left, and then a filled-in right before the clear left print 119.
+  README.md says it's proved that trails "never put the wrong foot on a print", and it counts hollows
+  as prints elsewhere.
+- What it did: the ghost lit up right, left and right, and crossed the 2.5 meters to 119 in one step.
+  By `stet eval`, 67 hollows on 32 shelves get the wrong foot when each animal is tagged in full. No
+  clear print does. If a hollow's foot is meant to be a guess, it's README.md that's wrong.
+
+### For the owner to decide
+
+- **Should a caption stay long enough to be read?** On shelf 32, "The Spadebills meet." shows for one
+  frame, even at 1×, and so does a drink on shelves 16 and 18. At the usual 2×, 39 captions on 30
+  shelves get less than a quarter of a second. "Next event" did stop at each of shelf 32's.
+- **May a perfect reconstruction clash?** README.md names this gap. On shelf 33, with every print
+  tagged rightly and each start set to its ▼ (0:57, 1:06, 1:28 and 0:04), the page says "1 of 6
+  overlaps clashes", at 22 meters. It's the only shelf that does.
+- **Should it work in a high-contrast theme?** With forced colors on, the five chalks that aren't in
+  her hand all look alike, and the timeline's bars, lines and knobs can't be seen at all.
+
+### What else was tried, with no bug found
+
+- Every question of all sixty shelves, answered on the page by mouse at 1366 by 650, and by touch at
+  360 by 640 and 667 by 375. Each right answer scored, the first flag was in view, and the tape agreed
+  with each "walking or running".
+- Every pair of one animal's prints on every shelf, as a trail. The order was always true, and so was
+  each number of steps that's given as fact. Every caption of every shelf, for who and where.
+- Storage that's full, or refused: the page says that it couldn't save, and goes on working. All sixty
+  notebooks filled with tags and tapes, after which a tag took 0.32 s, against 0.27 s with one.
+- Undo by key after "Rub out", after a drag that changed nothing, and after a visit to the replay. A
+  held Enter on an answer, a two-finger tap, the wheel after zooming in and out, and a start moved by
+  its bar, its keys and its buttons in turn.
+- `stet release`, which passes. Bugs 4 and 6, and bug 5 by "Close" and by touch, are the same in it.
