@@ -154,3 +154,31 @@ pub fn show_mistakes(tab: BrowserTab, tag: Tag, first: Print) -> Camera {
   camera.look_at(first.place())
   camera
 }
+
+pub fn middle_of(tab: BrowserTab, target: Str) -> Point {
+  box = tab.bounding_box(target)
+  Point(box.x + box.width / 2.0, box.y + box.height / 2.0)
+}
+
+// Presses a point of the window.
+pub fn press_at(tab: BrowserTab, pixel: Point, has_touch: Bool) {
+  page = tab.bounding_box(css(".dig"))
+  if has_touch {
+    tab.finger_down(css(".dig"), pixel.x - page.x, pixel.y - page.y)
+    tab.finger_up()
+  } else {
+    tab.point_at(css(".dig"), pixel.x - page.x, pixel.y - page.y)
+    tab.pointer_down()
+    tab.pointer_up()
+  }
+}
+
+// Slides a finger from a point of the window, and lifts it.
+pub fn swipe(tab: BrowserTab, from: Point, way: Point) {
+  page = tab.bounding_box(css(".dig"))
+  at = from - Point(page.x, page.y)
+  tab.finger_down(css(".dig"), at.x, at.y)
+  tab.finger_move(css(".dig"), at.x + way.x, at.y + way.y)
+  tab.finger_up()
+  wait(1s)
+}

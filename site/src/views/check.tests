@@ -9,7 +9,7 @@ import ../rules/plane { Point }
 import ../rules/print { Print, topmost }
 import ../rules/wording
 import ../visitor {
-  color_in, color_of, rock, everyone, go_to, open_shelf, point_to, set_start, text_of, the_pair,
+  color_in, color_of, rock, everyone, go_to, middle_of, open_shelf, point_to, press_at, set_start, text_of, the_pair,
   watch_paused,
 }
 
@@ -173,24 +173,6 @@ test "going on to the rock shows both prints, with the lens on them, and tags no
   )
   chalk = color_of(tab, camera, prints[202].pose.offset(-0.05, 0.0))
   expect chalk.r > chalk.b + 60 and chalk.g > chalk.b + 60
-}
-
-fn middle_of(tab: BrowserTab, target: Str) -> Point {
-  box = tab.bounding_box(target)
-  Point(box.x + box.width / 2.0, box.y + box.height / 2.0)
-}
-
-// Presses a point of the window.
-fn press_at(tab: BrowserTab, pixel: Point, has_touch: Bool) {
-  page = tab.bounding_box(css(".dig"))
-  if has_touch {
-    tab.finger_down(css(".dig"), pixel.x - page.x, pixel.y - page.y)
-    tab.finger_up()
-  } else {
-    tab.point_at(css(".dig"), pixel.x - page.x, pixel.y - page.y)
-    tab.pointer_down()
-    tab.pointer_up()
-  }
 }
 
 test "a double press on the way to the rock doesn't tag the print that comes up under it" {

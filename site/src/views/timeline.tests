@@ -1,8 +1,9 @@
 import test_tabs { BrowserTab, css, role, wait }
 import ../rules/dig { Dig }
+import ../rules/plane { Point }
 import ../rules/walker { Walker }
 import ../visitor {
-  color_in, everyone, open_shelf, set_start, text_of, the_pair, timing_of, watch_paused,
+  color_in, everyone, open_shelf, set_start, swipe, text_of, the_pair, timing_of, watch_paused,
 }
 
 with test_tabs
@@ -136,6 +137,40 @@ test "a finger that scrolls the page from a bar doesn't move it" {
   tab.finger_up()
   wait(500ms)
   expect tab.bounding_box(yellow_bar).y > before.y and starts(tab) == "Red 0:00 | Yellow 0:00"
+}
+
+// All six on a phone, with a timing that fits.
+fn time_everyone() -> BrowserTab {
+  tab = watch_paused(everyone(), has_touch: true)
+  tab.resize(390, 800)
+  tab.click("Mine")
+  for index, start in [46, 55, 78, 1, 50, 110] { set_start(tab, Tag.all[index], start) }
+  scroll_to_top(tab)
+  tab
+}
+
+fn scroll_to_top(tab: BrowserTab) {
+  tab.scroll_by(css("html"), 0.0, -5000.0)
+  wait(1s)
+}
+
+test "a finger that scrolls the page from a line, beside its bar, moves no start" {
+  set_time_limit(120s)
+  tab = time_everyone()
+  bar = tab.bounding_box(css("#start-blue + .bar"))
+  x = each(bar.x + bar.width + 30.0, bar.x - 30.0)
+  swipe(tab, Point(x, bar.y + bar.height / 2.0), Point(0.0, -120.0))
+  expect tab.bounding_box(css("#start-blue + .bar")).y < bar.y - 60.0
+  for is_reloaded in [false, true] {
+    if is_reloaded {
+      tab.reload()
+      for button in ["Watch the afternoon", "Pause"] { tab.click(button) }
+    }
+
+    expect starts(tab)
+      == "Red 0:46 | Blue 0:55 | Yellow 1:18 | Green 0:01 | Violet 0:50 | White 1:50"
+    expect text_of(tab, "#fit").starts_with("0 of 15 overlaps clash.")
+  }
 }
 
 test "her reconstruction stays in the window, and clear of whichever start she's moving" {
