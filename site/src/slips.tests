@@ -1,0 +1,47 @@
+// Slips of the hand, tried all over the page. None of them may change her work.
+import test_tabs { BrowserTab, css, wait }
+import ./rules/edition { storage_key }
+import ./rules/notebook { Tag }
+import ./visitor { everyone, set_start, watch_paused }
+
+with test_tabs
+
+fn work_in(tab: BrowserTab) -> Text? { tab.stored(:local, storage_key) }
+
+// All six are tagged, and have starts of their own.
+fn open_timed(width: Int, height: Int, has_touch: Bool) -> BrowserTab {
+  tab = watch_paused(everyone(), has_touch: has_touch)
+  tab.click("Mine")
+  for index, start in [46, 55, 78, 1, 50, 110] { set_start(tab, Tag.all[index], start) }
+  tab.resize(width, height)
+  wait(1s)
+  tab
+}
+
+test "wherever a finger scrolls the page from, her work is the same at every moment" {
+  set_time_limit(180s)
+  tab = open_timed(390, 600, true)
+  part = css(each(".controls", ".timeline", ".check", ".kit", ".questions"))
+  if not tab.is_visible(part) { tab.click("Study the rock") }
+  (work, whole) = (work_in(tab), tab.bounding_box(part))
+  for spot in 0..14 {
+    (x, y) =
+      (whole.width * (F64(spot) + 0.5) / 14.0, whole.height * (F64(3 * spot % 7) + 0.5) / 7.0)
+    tab.scroll_by(css("html"), 0.0, tab.bounding_box(part).y + y - 450.0)
+    wait(1s)
+
+    // It wobbles before it sets off, and leans toward the middle as it goes.
+    top = tab.bounding_box(css(".dig")).y
+    lean = F64(spot % 3) * (if spot < 7 { 0.5 } else { -0.5 })
+    way = if top < 0.0 { 1.0 } else { -1.0 }
+    tab.finger_down(part, x, y)
+    for (across, along) in [(5.0, 2.0), (40.0, 120.0)] {
+      expect work_in(tab) == work
+      tab.finger_move(part, x + lean * across, y + way * along)
+    }
+
+    tab.finger_up()
+    wait(1s)
+    expect tab.bounding_box(css(".dig")).y != top and work_in(tab) == work
+  }
+}
