@@ -25,7 +25,8 @@ It's written in Stet, whose pages are experimental, and has been tried only in C
   A ghost's path and pace come from your tags, and from the strides between them. Rock has no clock,
   so it borrows its pauses from the true scene, and its start too until you set "Timing" to "Mine".
 - **Time it yourself** under "Mine". Each ghost has a row, where you set its first step in whole
-  seconds from 0:00 to 3:00, by its bar, the arrow keys, or − and +. Its pauses are still borrowed.
+  seconds from 0:00 to 3:00, by its bar, a click or a tap on its line, the arrow keys, or − and +.
+  A finger that swipes up or down there only scrolls. The pauses are still borrowed.
   Once the true scene is shown, the row marks the borrowed start too, and you aren't scored on it.
   Undo doesn't take back a move. Changing "Timing" winds the clock back to the first ghost, since a
   borrowed time on it would give a start away.
@@ -207,5 +208,6 @@ out these parts:
 - The menus' select is for options that need markup. Those of "Follow" are plain words, so it's the
   browser's own.
 - The range slider has two thumbs, and a ghost's bar has a fixed length, so a start is the browser's
-  own slider. The rows and the clashes have a fixed order and no columns, so neither is a data table.
+  own slider. That takes only the keys, since it would jump to a finger that's scrolling.
+- The rows and the clashes have a fixed order and no columns, so neither is a data table.
 - Tooltips and toasts would hide or take away words that are wanted beside the tools.

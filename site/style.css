@@ -280,7 +280,7 @@ body { background: var(--ink) }
   padding: 0;
   appearance: none;
   background: linear-gradient(#5a4d3e 0 0) center / calc(100% - var(--thumb)) 2px no-repeat;
-  cursor: pointer;
+  pointer-events: none;
 }
 
 .lane input::-webkit-slider-runnable-track { height: var(--thumb); background: none }
@@ -289,14 +289,13 @@ body { background: var(--ink) }
 .lane input::-webkit-slider-thumb { width: var(--thumb); height: var(--thumb); margin: 0; border-image: none }
 .lane input::-moz-range-thumb { width: var(--thumb); height: var(--thumb) }
 
-.bar {
-  position: absolute;
-  height: 100%;
-  background: linear-gradient(currentColor 0 0) center / 100% 0.5rem no-repeat;
-  cursor: grab;
-  touch-action: pan-y;
-  user-select: none;
-}
+.line, .bar { position: absolute; height: 100%; touch-action: pan-y; user-select: none }
+.line { cursor: pointer }
+.bar { background: linear-gradient(currentColor 0 0) center / 100% 0.5rem no-repeat; cursor: grab }
+
+/* The slider's knob sticks out past the start of a bar, and past either end of the line. */
+.line::before, .bar::before { content: ""; position: absolute; inset: 0 calc(var(--thumb) / -2) }
+.bar::before { right: 0 }
 
 .now { position: absolute; height: 100%; border-left: 1px solid #f1e6d270; pointer-events: none }
 .borrowed { position: absolute; top: -1px; color: var(--bone); font-size: 0.7rem; line-height: 1; white-space: nowrap; pointer-events: none }

@@ -35,7 +35,7 @@ test "wherever a finger scrolls the page from, her work is the same at every mom
     lean = F64(spot % 3) * (if spot < 7 { 0.5 } else { -0.5 })
     way = if top < 0.0 { 1.0 } else { -1.0 }
     tab.finger_down(part, x, y)
-    for (across, along) in [(5.0, 2.0), (40.0, 120.0)] {
+    for (across, along) in [(5.0, 2.0), (20.0, 45.0)] {
       expect work_in(tab) == work
       tab.finger_move(part, x + lean * across, y + way * along)
     }

@@ -2,6 +2,7 @@
 import icons { Icon }
 import ../rules/ghost { Ghost }
 import ../rules/notebook { Start, Tag, latest_start }
+import ../rules/plane { Point }
 import ../rules/wording { clock_face }
 import ../state/notes
 import ../state/playback
@@ -55,6 +56,7 @@ view Row(borrowed: Ghost) {
   <div class="ghost-row" style.color={@tag.color}>
     <span class="start">"{@tag.title} "<b>{clock_face(F64(@start))}</b></span>
     <div class="lane">
+      <Grip part={:line} tag={@tag} start={@start} duration={F64(latest_start)}/>
       <input
         type="range"
         id="start-{@tag.name}"
@@ -66,7 +68,7 @@ view Row(borrowed: Ghost) {
         value={@start}
         on.input={notes.set_start(@tag, value)}
       />
-      <Bar tag={@tag} start={@start} duration={borrowed.walker.duration()}/>
+      <Grip part={:bar} tag={@tag} start={@start} duration={borrowed.walker.duration()}/>
       if notes.has_seen_truth {
         <span class="borrowed" style.left="{percent(borrowed.walker.start())}%">
           <span class="sr-only">"Borrowed start: "</span>
@@ -84,32 +86,66 @@ view Row(borrowed: Ghost) {
   </div>
 }
 
-// Where the pointer took hold of a bar, and the start that the bar had then.
-data Hold { x: F64, start: Start }
+// A bar is dragged from wherever it's held, and a press on the line brings the start there.
+type Part = line | bar
 
-// The slider under it would jump to the pointer, so the bar is dragged by itself.
-view Bar(tag: Tag, start: Start, duration: F64) {
+// Where a pointer took hold, the second that it took hold of, and the start that the row had then.
+data Hold { id: Int, at: Point, second: F64, start: Start, is_dragging: Bool }
+
+// A finger that has gone this many pixels sideways isn't scrolling the page.
+const drag_slack = 8.0
+
+// The browser's slider jumps to a finger that only means to scroll, so it takes just the keys.
+view Grip(part: Part, tag: Tag, start: Start, duration: F64) {
   var hold: Hold? = none
 
+  // Where the start goes, once it's clear that she means to move it.
+  var aim: Start? = none
+
+  fn press(event: PointerEvent) {
+    if event.button != 0 { return }
+    @hold = Hold {
+      id: event.id,
+      at: Point(event.client_x, event.client_y),
+      second: if part == :bar { F64(start) } else { event.x * duration / event.width },
+      start,
+      is_dragging: not (event.touch or event.pen),
+    }
+
+    drag(event)
+  }
+
   fn drag(event: PointerEvent) {
-    from = @hold else return
-    seconds = F64(from.start) + (event.client_x - from.x) * duration / event.width
-    moved = seconds.round().to_int_clamped(0, latest_start)
-    if moved != start { notes.set_start(tag, moved) }
+    edit held = @hold else return
+    if event.id != held.id { return }
+    way = Point(event.client_x, event.client_y) - held.at
+    @aim = (held.second + way.x * duration / event.width).round().to_int_clamped(0, latest_start)
+    if way.x.abs() > max(drag_slack, way.y.abs()) { held.is_dragging = true }
+    if held.is_dragging { move_to(@aim.take()) }
+  }
+
+  fn move_to(second: Start?) {
+    if second is some(moved) and moved != start { notes.set_start(tag, moved) }
   }
 
   <div
-    class="bar"
-    style.left="{percent(F64(start))}%"
+    class={part.name}
+    role="presentation"
+    style.left="{if part == :bar { percent(F64(start)) } else { 0.0 }}%"
     style.width="{percent(duration)}%"
-    on.pointerdown={if event.button == 0 { @hold = Hold { x: event.client_x, start } }}
+    on.pointerdown={press(event)}
     on.pointermove={drag(event)}
     on.pointerup={
       @hold = none
       Window.focus("start-{tag.name}")
     }
-    // The finger was scrolling the page.
-    on.pointercancel={if @hold.take() is some(from) { notes.set_start(tag, from.start) }}
+    // A touch that only stops the page from coasting makes no click.
+    on.click={move_to(@aim.take())}
+    // The finger was scrolling the page, even if it set off sideways.
+    on.pointercancel={
+      @aim = none
+      if @hold.take() is some(held) and held.is_dragging { move_to(held.start) }
+    }
   ></div>
 }
 

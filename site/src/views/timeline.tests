@@ -3,7 +3,8 @@ import ../rules/dig { Dig }
 import ../rules/plane { Point }
 import ../rules/walker { Walker }
 import ../visitor {
-  color_in, everyone, open_shelf, set_start, swipe, text_of, the_pair, timing_of, watch_paused,
+  color_in, everyone, open_shelf, press_at, set_start, swipe, text_of, the_pair, timing_of,
+  watch_paused,
 }
 
 with test_tabs
@@ -171,6 +172,39 @@ test "a finger that scrolls the page from a line, beside its bar, moves no start
       == "Red 0:46 | Blue 0:55 | Yellow 1:18 | Green 0:01 | Violet 0:50 | White 1:50"
     expect text_of(tab, "#fit").starts_with("0 of 15 overlaps clash.")
   }
+}
+
+test "a finger that sets off sideways, and then scrolls, leaves the start where it was" {
+  set_time_limit(120s)
+  tab = time_everyone()
+  (lanes, before) = (css(".timeline"), starts(tab))
+  (bar, box) = (tab.bounding_box(css("#start-blue + .bar")), tab.bounding_box(lanes))
+  (x, y) = (bar.x - box.x + each(10.0, bar.width + 30.0), bar.y - box.y + bar.height / 2.0)
+  tab.finger_down(lanes, x, y)
+  for (across, up) in [(10.0, 0.0), (10.0, 120.0)] { tab.finger_move(lanes, x + across, y - up) }
+  tab.finger_up()
+  wait(1s)
+  expect tab.bounding_box(lanes).y < box.y and starts(tab) == before
+}
+
+test "a click or a tap on a line brings the start there, and a drag goes on from there" {
+  set_time_limit(120s)
+  has_touch = each(false, true)
+  tab = time_the_pair(has_touch: has_touch)
+  bar = tab.bounding_box(yellow_bar)
+  second = Point(1.0 / seconds_at(tab, bar.x + 1.0), 0.0)
+  zero = Point(bar.x, bar.y + bar.height / 2.0)
+
+  // The second press is on the bar, and the third is past the end of the line.
+  for (seconds, shown) in [(100.0, "1:40"), (110.0, "1:40"), (200.0, "1:40"), (20.0, "0:20")] {
+    press_at(tab, zero + second * seconds, has_touch)
+    expect starts(tab) == "Red 0:00 | Yellow {shown}"
+    wait(1s)
+  }
+
+  swipe(tab, zero + second * 150.0, second * -30.0)
+  tab.press("right")
+  expect starts(tab) == "Red 0:00 | Yellow 2:01"
 }
 
 test "her reconstruction stays in the window, and clear of whichever start she's moving" {
