@@ -162,15 +162,22 @@ pub fn middle_of(tab: BrowserTab, target: Str) -> Point {
 
 // Presses a point of the window.
 pub fn press_at(tab: BrowserTab, pixel: Point, has_touch: Bool) {
-  page = tab.bounding_box(css(".dig"))
+  front = css(if tab.count(css("dialog")) > 0 { "dialog" } else { ".dig" })
+  box = tab.bounding_box(front)
   if has_touch {
-    tab.finger_down(css(".dig"), pixel.x - page.x, pixel.y - page.y)
+    tab.finger_down(front, pixel.x - box.x, pixel.y - box.y)
     tab.finger_up()
   } else {
-    tab.point_at(css(".dig"), pixel.x - page.x, pixel.y - page.y)
+    tab.point_at(front, pixel.x - box.x, pixel.y - box.y)
     tab.pointer_down()
     tab.pointer_up()
   }
+}
+
+pub fn press_twice(tab: BrowserTab, pixel: Point, has_touch: Bool) {
+  press_at(tab, pixel, has_touch)
+  wait(150ms)
+  press_at(tab, pixel, has_touch)
 }
 
 // Slides a finger from a point of the window, and lifts it.

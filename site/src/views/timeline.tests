@@ -3,8 +3,8 @@ import ../rules/dig { Dig }
 import ../rules/plane { Point }
 import ../rules/walker { Walker }
 import ../visitor {
-  color_in, everyone, open_shelf, press_at, set_start, swipe, text_of, the_pair, timing_of,
-  watch_paused,
+  color_in, everyone, middle_of, open_shelf, press_at, press_twice, set_start, swipe, text_of,
+  the_pair, timing_of, watch_paused,
 }
 
 with test_tabs
@@ -205,6 +205,21 @@ test "a click or a tap on a line brings the start there, and a drag goes on from
   swipe(tab, zero + second * 150.0, second * -30.0)
   tab.press("right")
   expect starts(tab) == "Red 0:00 | Yellow 2:01"
+}
+
+test "a double press on Mine chooses it, and moves no start" {
+  set_time_limit(120s)
+  (has_touch, slab) = (each(true, false), Dig(1).slab)
+  pair = [(Tag.red, slab.prints_of(0)), (Tag.blue, slab.prints_of(1))]
+  tab = watch_paused(pair, has_touch: has_touch)
+  tab.click("Mine")
+  for (tag, start) in [(Tag.red, 46), (Tag.blue, 55)] { set_start(tab, tag, start) }
+  wait(1s)
+  tab.click("Borrowed")
+  tab.resize(390, 800)
+  wait(1s)
+  press_twice(tab, middle_of(tab, "Mine"), has_touch)
+  expect timing_of(tab) == "Mine" and starts(tab) == "Red 0:46 | Blue 0:55"
 }
 
 test "her reconstruction stays in the window, and clear of whichever start she's moving" {
