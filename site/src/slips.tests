@@ -2,7 +2,8 @@
 import test_tabs { BrowserTab, css, wait }
 import ./rules/edition { storage_key }
 import ./rules/notebook { Tag }
-import ./visitor { everyone, set_start, watch_paused }
+import ./rules/plane { Point }
+import ./visitor { everyone, middle_of, press_at, set_start, text_of, watch_paused }
 
 with test_tabs
 
@@ -43,5 +44,74 @@ test "wherever a finger scrolls the page from, her work is the same at every mom
     tab.finger_up()
     wait(1s)
     expect tab.bounding_box(css(".dig")).y != top and work_in(tab) == work
+  }
+}
+
+// Presses again, a moment later and a little off, and expects nothing to come of it.
+fn expect_no_second_half(tab: BrowserTab, pixel: Point, has_touch: Bool, pause: Duration) {
+  words = ".kit, .questions, .legend, .timing, .follow, [aria-pressed=true], dialog"
+  wait(pause)
+  before = (work_in(tab), text_of(tab, words))
+  press_at(tab, pixel + Point(3.0, -2.0), has_touch)
+  expect (work_in(tab), text_of(tab, words)) == before
+}
+
+// This takes in each kind of button that changes what's on the page.
+const tour: List<Text> = [
+  "Borrowed", "Mine", "Show the true scene", "Borrowed", "Mine", "Study the rock", "Field guide",
+  "Close", "Question 7", "7", "Next question", "Walking", "Question 3", "Point to the place",
+  "Cancel", "Measure", "Tag", "Watch the afternoon",
+]
+
+test "whichever button moves or goes as it's pressed, the second half of the press does nothing" {
+  set_time_limit(180s)
+  (width, height, has_touch) = each(
+    (390, 800, true),
+    (768, 900, true),
+    (740, 360, true),
+    (390, 800, false),
+    (1140, 800, false),
+  )
+  tab = open_timed(width, height, has_touch)
+  var moved = 0
+  for label in tour {
+    tab.focus(label)
+    wait(1s)
+    (box, pixel) = (tab.bounding_box(label), middle_of(tab, label))
+    press_at(tab, pixel, has_touch)
+    if not tab.is_visible(label) or (tab.bounding_box(label).y - box.y).abs() > 4.0 {
+      moved += 1
+      expect_no_second_half(tab, pixel, has_touch, 150ms)
+    }
+  }
+
+  expect moved >= 7
+}
+
+test "wherever a press closes the field guide, its second half does nothing for half a second" {
+  set_time_limit(180s)
+  has_touch = each(false, true)
+  tab = open_timed(1140, 800, has_touch)
+  places: List<Point> = if each(false, true) {
+    tab.click("Study the rock")
+    [
+      Point(1063.0, 377.0),
+      Point(150.0, 330.0),
+      middle_of(tab, "Measure"),
+      middle_of(tab, "Blue chalk"),
+    ]
+  } else {
+    [middle_of(tab, "Red’s start") - Point(200.0, 0.0), middle_of(tab, "Play")]
+  }
+
+  for pixel in places {
+    for pause in [50ms, 450ms] {
+      tab.click("Field guide")
+      wait(1s)
+      press_at(tab, pixel, has_touch)
+      expect not tab.is_visible("Close")
+      expect_no_second_half(tab, pixel, has_touch, pause)
+      wait(1s)
+    }
   }
 }
