@@ -126,6 +126,18 @@ pointing ends, even by an answer from another tab. The button brings back a pick
 sight. While you point, the rock stays in the window as the page scrolls, and shrinks if the window
 is very low.
 
+### Slips
+
+**Scrolling the page never changes a tag, a tape, an answer or a start.** This is only tested, by
+swipes from all over the controls. A finger that goes more than 8 pixels sideways on a line is
+dragging, so if it then scrolls after all, the start moves for a moment and is put back.
+
+**Nor does the second half of a double press on a control that then moves or goes.** For half a
+second, the page drops a press in the same place, whatever has come up there. After a choice under
+"Follow" it drops one anywhere else, since it isn't told where the list was pressed. Quick presses on
+a button that stays put all count. This is only tested, by mouse and finger, on a tour of the
+buttons in five windows.
+
 ### Your tags
 
 **You can't tag, measure or pick a print that's out of sight.** Only part of this is proved: the two
@@ -161,10 +173,9 @@ that some timing fits on every shelf when all prints are tagged rightly.
 
 **Setting a timing never changes a tag, a tape or an answer.** That's proved of the notebook. It's
 also proved that saving one start changes no other, and that saving a choice of timing, a tag, a
-tape or an answer changes none. It isn't proved that a start moves only when you mean it to, and
-today a finger that scrolls the page, or a double press on "Mine", can move one (REVIEWS.md, bugs 1
-and 2). It's only tested that a ghost keeps its path, pace and pauses, that "Mine" gives away no
-borrowed start before the true scene, and that going from a clash to the rock tags nothing.
+tape or an answer changes none. It's only tested that a start moves only when you mean it to, that a
+ghost keeps its path, pace and pauses, that "Mine" gives away no borrowed start before the true
+scene, and that going from a clash to the rock tags nothing.
 
 ### Your mistakes
 
@@ -180,8 +191,7 @@ truth about the open shelf, and that the marks go when you leave.
 
 **Showing or hiding your mistakes never changes a tag, a tape, an answer or a start.** The compiler
 checks that the functions that show and hide them can't save anything. It's only tested that the
-buttons do nothing else, and that the rock ignores the second half of a double click. If that lands
-on another button, such as Undo, it's ignored only if it comes within half a second.
+buttons do nothing else.
 
 ## The code
 

@@ -3,6 +3,7 @@ import ./state/asking
 import ./state/hand
 import ./state/keys
 import ./state/notes
+import ./state/presses
 import ./state/review
 import ./state/room
 import ./state/viewport
@@ -41,7 +42,7 @@ claim before hand.sweep_over(print) { viewport.has_in_view(print) returned true 
 task begin { asking.open(0) }
 
 view Page() {
-  <main class="dig dark" on.keydown={keys.press(event)}>
+  <main class="dig dark" on.mount={presses.guard()} on.keydown={keys.press(event)}>
     <Masthead/>
     <tabs.Panel id="rooms" class="room">
       match room.current {

@@ -3,7 +3,7 @@ import test_tabs { BrowserTab, css, wait }
 import ./rules/edition { storage_key }
 import ./rules/notebook { Tag }
 import ./rules/plane { Point }
-import ./visitor { everyone, middle_of, press_at, set_start, text_of, watch_paused }
+import ./visitor { everyone, middle_of, press_at, press_twice, set_start, text_of, watch_paused }
 
 with test_tabs
 
@@ -56,11 +56,14 @@ fn expect_no_second_half(tab: BrowserTab, pixel: Point, has_touch: Bool, pause: 
   expect (work_in(tab), text_of(tab, words)) == before
 }
 
+// "Point to the place" and "Cancel" are one button, which may stay where it is.
+const pointing = css(".choices [aria-pressed]")
+
 // This takes in each kind of button that changes what's on the page.
 const tour: List<Text> = [
   "Borrowed", "Mine", "Show the true scene", "Borrowed", "Mine", "Study the rock", "Field guide",
-  "Close", "Question 7", "7", "Next question", "Walking", "Question 3", "Point to the place",
-  "Cancel", "Measure", "Tag", "Watch the afternoon",
+  "Close", "Question 7", "7", "Next question", "Walking", "Question 3", pointing,
+  pointing, "Measure", "Tag", "Watch the afternoon",
 ]
 
 test "whichever button moves or goes as it's pressed, the second half of the press does nothing" {
@@ -114,4 +117,33 @@ test "wherever a press closes the field guide, its second half does nothing for 
       wait(1s)
     }
   }
+}
+
+test "the second half of a press on the list under Follow moves no start" {
+  set_time_limit(120s)
+  tab = open_timed(1140, 800, false)
+  (work, line) = (work_in(tab), middle_of(tab, "Red’s start") + Point(150.0, 0.0))
+  tab.click("Follow")
+  wait(2s)
+  tab.type("Follow", "Blue")
+  for (pause, is_moved) in [(150ms, false), (1s, true)] {
+    wait(pause)
+    press_at(tab, line, false)
+    expect (work_in(tab) != work) == is_moved
+  }
+}
+
+test "quick presses on buttons that stay put all count, and so do keys" {
+  set_time_limit(120s)
+  has_touch = each(false, true)
+  tab = open_timed(390, 800, has_touch)
+  for way in ["later", "later", "later", "earlier"] {
+    press_at(tab, middle_of(tab, "Red a second {way}"), has_touch)
+    wait(150ms)
+  }
+
+  expect tab.value("Red’s start") == "48"
+  press_twice(tab, middle_of(tab, "Borrowed"), has_touch)
+  tab.press_in("Mine", "enter")
+  expect tab.value("Red’s start") == "48"
 }

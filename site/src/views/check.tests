@@ -9,8 +9,8 @@ import ../rules/plane { Point }
 import ../rules/print { Print, topmost }
 import ../rules/wording
 import ../visitor {
-  color_in, color_of, rock, everyone, go_to, middle_of, open_shelf, point_to, press_at, set_start, text_of, the_pair,
-  watch_paused,
+  color_in, color_of, rock, everyone, go_to, middle_of, open_shelf, point_to, press_at, set_start,
+  text_of, the_pair, watch_paused,
 }
 
 with test_tabs

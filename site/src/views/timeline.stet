@@ -135,10 +135,7 @@ view Grip(part: Part, tag: Tag, start: Start, duration: F64) {
     style.width="{percent(duration)}%"
     on.pointerdown={press(event)}
     on.pointermove={drag(event)}
-    on.pointerup={
-      @hold = none
-      Window.focus("start-{tag.name}")
-    }
+    on.pointerup={if @hold.take() is not none { Window.focus("start-{tag.name}") }}
     // A touch that only stops the page from coasting makes no click.
     on.click={move_to(@aim.take())}
     // The finger was scrolling the page, even if it set off sideways.
