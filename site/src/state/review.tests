@@ -2,7 +2,8 @@ import test_tabs { BrowserTab, TestColor, css, wait }
 import ../rules/camera { Camera, extent, top_left }
 import ../rules/dig { Dig }
 import ../rules/edition { storage_key }
-import ../rules/patches { patch_in }
+import ../rules/notebook { Tag }
+import ../rules/patches { patch_in, widest_patch_in }
 import ../rules/plane { Point }
 import ../rules/poles
 import ../rules/print { Print, topmost }
@@ -180,6 +181,50 @@ test "a missed hollow that's wholly hidden is outlined on the print above, and E
   expect hollow.edge().all(corner => color_of(tab, camera, corner).b > 150)
   expect color_of(tab, camera, hollow.place()).b < 100
   tab.press_in(visitor.rock, "enter")
+  expect text_of(tab, "#legend") == "Red has no mistakes left."
+}
+
+test "the report leaves out a buried hollow, tagged or not, unless it's a stray" {
+  set_time_limit(120s)
+  slab = Dig(1).slab
+  colors = [
+    (Tag.red, slab.prints_of(0)),
+    (Tag.yellow, slab.prints_of(hunter).filter(print => print != 201)),
+  ]
+
+  tag: Tag? = each(none, some(Tag.yellow), some(Tag.red))
+  tab = read_report(
+    colors.map(((color, own)) => (color, if color == tag { own + [201] } else { own }))
+  )
+  expect tab.texts(css(".report li")) == [
+    "Red is the grown Spadebill: 36 of its 36 prints{if tag == :red { ", and 1 stray Show me" } else { "" }}",
+    "Yellow is the Sicklejaw: 35 of its 35 prints",
+  ]
+}
+
+test "two buried hollows are all that's untagged, so there's nothing to show" {
+  set_time_limit(120s)
+  slab = Dig(30).slab
+  own = slab.prints_of(slab.footfall_of(17).animal)
+  expect own.has(32)
+  tab = read_report([(Tag.red, own.filter(print => print != 17 and print != 32))], shelf: 30)
+  expect text_of(tab, ".report li")
+    == "Red is the Reedrunner: {own.size - 2} of its {own.size - 2} prints"
+}
+
+test "a hollow that partly shows is still missed, and a click on that part puts it right" {
+  set_time_limit(120s)
+  slab = Dig(1).slab
+  tab = read_report([(Tag.red, slab.prints_of(0).filter(print => print != 110))])
+  expect text_of(tab, ".report span") == "Red is the grown Spadebill: 35 of its 36 prints"
+  (camera, patch) = (show_mistakes(tab, :red, numbered(110)), widest_patch_in(slab, [110]))
+
+  // The glow is a little dimmer in the shadow of the later print's rim.
+  lit = color_of(tab, camera, patch)
+  expect lit.r < 70 and lit.b > 150
+  point_to(tab, camera, patch)
+  tab.pointer_down()
+  tab.pointer_up()
   expect text_of(tab, "#legend") == "Red has no mistakes left."
 }
 
