@@ -11,15 +11,25 @@ const grid: List<Point> = List
   .sorted_by(step => step.length())
 
 // The middle of a patch that's within all of these prints, and that no foot trod on after the last.
-pub fn patch_in(slab: Slab, within: [Size], radius: F64) -> Point? {
+pub fn patch_in(slab: Slab, within: [Size], radius: F64, shift: Point = Point(0.0, 0.0)) -> Point? {
   print = slab.prints[within[0]]
   edges = within.map(index => slab.prints[index].edge())
   later_edges = edges_after(slab, within[within.size - 1], print)
   for step in grid {
-    middle = print.place() + step * print.length
+    middle = print.place() + (step + shift) * print.length
     if not edges.all(it => encloses(it, middle)) { continue }
     if later_edges.any(it => encloses(it, middle)) { continue }
     if (edges + later_edges).all(it => keeps_away(it, middle, radius)) { return middle }
+  }
+
+  none
+}
+
+// A patch 4 cm across may only just fit, so this tries between the points of the grid too.
+pub fn snug_patch_in(slab: Slab, print: Size) -> Point? {
+  for at in 0..9 {
+    shift = Point(F64(at % 3), F64(at / 3)) / 180.0
+    if patch_in(slab, [print], 0.02, shift: shift) is some(middle) { return middle }
   }
 
   none

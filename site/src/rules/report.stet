@@ -2,7 +2,8 @@
 // from here, so that they can't disagree.
 import ./ghost { Ghost }
 import ./notebook { Marks, Tag }
-import ./print { Print }
+import ./plane { Point }
+import ./print { Print, pointed_at }
 import ./slab { Slab }
 
 // `missed` are an animal's prints that are untagged or in another color. `strays` are in its color,
@@ -71,6 +72,21 @@ pub proof fn marks_are_fair(
   spec marked = line_for(lines(slab, marks, ghosts, has_seen_truth), tag)
   claim (marked is not none) == (has_seen_truth and ghosts.any(it => it.tag == tag))
   claim if marked is some(line) { marks_just_the_wrong(line, slab, marks, slab.prints.size) }
+}
+
+// She's never told that she missed a print unless there's somewhere to point that gets it.
+pub proof fn missed_prints_can_be_tagged(
+  slab: Slab,
+  marks: Marks,
+  ghosts: [Ghost],
+  has_seen_truth: Bool,
+  slack: F64,
+) {
+  claim every line in lines(slab, marks, ghosts, has_seen_truth) {
+    every print in line.mistakes.missed {
+      any point: Point { pointed_at(slab.prints, point, slack) == print }
+    }
+  }
 }
 
 // Among the first `count` prints, one is marked just when its tag and its maker disagree.

@@ -1,6 +1,8 @@
 import random
+import ./camera { Camera, most_zoom }
 import ./dig { Dig, last_number }
 import ./overlap { ghosts_of, tagged_rightly }
+import ./patches { snug_patch_in }
 
 fn report_on(slab: Slab, marks: Marks) -> List<Line> {
   lines(slab, marks, ghosts_of(slab, marks), true)
@@ -39,5 +41,24 @@ test "on every shelf, a line counts the prints that its ghost steps on, however 
     wrong = line.mistakes.missed + line.mistakes.strays
     expect line.mistakes.first_along(slab.prints)
       == wrong.sorted_by(it => slab.prints[it].place().x).first()
+  }
+}
+
+test "on every shelf, each print that's missed has a patch that a phone can zoom in on and tap" {
+  set_time_limit(120s)
+  slab = Dig(each(1..=last_number)).slab
+  everyone = tagged_rightly(slab, List.filled_by(slab.scene.cast.size, animal => animal))
+  report = lines(slab, Marks {}, ghosts_of(slab, everyone), true)
+  missed = report.flat_map(line => line.mistakes.missed)
+  expect slab.prints.count(print => print.foot is not none) < missed.size
+  for print in missed {
+    patch = snug_patch_in(slab, print) else panic("print {print} has no patch")
+    var camera = Camera { zoom: most_zoom, size: Point(360.0, 256.0) }
+    camera.look_at(patch)
+    pixel = Point(camera.pixel_of(patch).x.round(), camera.pixel_of(patch).y.round())
+    expect pointed_at(slab.prints, camera.place_at(pixel), 0.1) == print
+
+    // It's in the picture, and clear of the zoom buttons at the right.
+    expect camera.shows(patch, margin: -0.02) and pixel.x < camera.size.x - 60.0
   }
 }
