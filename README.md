@@ -47,8 +47,12 @@ It's written in Stet, whose pages are experimental, and has been tried only in C
   color has no ghost, and come back with it, and they change animals if the ghost does. They last
   until "Hide mistakes", or until you leave the rock or the shelf, and aren't saved.
   A glowing print has any chalk that you gave it round its rim. Later prints still lie on top, so
-  its outline is drawn across them, and a cross goes on the part of a stray that shows. A few hollows
-  are wholly buried. No click reaches those, so ring one with N or P, and press Enter.
+  its outline is drawn across them, and a cross goes on the part of a stray that shows.
+- **Buried hollows don't count.** Every clear print shows a patch 4 cm across to point at, and a
+  hollow that doesn't is buried. The report leaves an animal's buried hollows out of both of its
+  numbers, tagged or not, so they're never missed and never glow. One that's in another animal's
+  color is still a stray there. Their tags stay, and the ghosts still step on them. A click may not
+  reach one, so to change its tag, ring it with N or P and press Enter, or rub out its color.
 
 There are sixty shelves, at addresses such as `?shelf=12`. They vary one plot, in its cast, its
 paths and its wear. Your work on each is kept in the browser. The field guide lists the keys.
@@ -180,10 +184,16 @@ scene, and that going from a clash to the rock tags nothing.
 ### Your mistakes
 
 **The mistakes that are marked are just those that the report counts for that color.** Both come
-from one line of the report. It's proved that a line's numbers are true, that its missed prints are
-just the animal's prints that aren't in the color, and that its strays are just the other prints
-that are. It's also proved that a color has a line only while it has a ghost. It's only tested which
-animal a ghost is taken for, and where the view goes.
+from one line of the report. It's proved that a line's numbers are true of the animal's prints that
+aren't buried, that its missed prints are just those of them that aren't in the color, and that its
+strays are just the other animals' prints that are. It's also proved that a color has a line only
+while it has a ghost. It's only tested which prints are buried, which animal a ghost is taken for,
+and where the view goes.
+
+**Every print that you missed is one that a click or a tap can tag.** It's proved that each has a
+point where pointing gets it, since the search for a patch checks that of every one that it finds.
+It's only tested, on all sixty shelves, that the patch is 4 cm across, that a phone can zoom in and
+tap it, and that no print which has one is left out as buried.
 
 **Nothing is marked on a shelf whose true scene you haven't asked to see.** It's proved that the
 report is empty unless it's told that you have asked. It's only tested that the page tells it the
@@ -197,7 +207,7 @@ buttons do nothing else.
 
 | Folder in site/src | What's in it |
 |-|-|
-| rules | Plain functions, and all the claims but those in app.stet. `cast`, `actor` and `scene` act out the afternoon in `mud`, and `wear` makes that a `slab`. `tracker`, `truth`, `poles` and `quiz` choose the questions. `trail` and `ghost` make the reconstruction, `show` and `lead` aim its camera, `overlap` and `fit` check its timing, and `report` finds its mistakes. |
+| rules | Plain functions, and all the claims but those in app.stet. `cast`, `actor` and `scene` act out the afternoon in `mud`, and `wear` makes that a `slab`. `tracker`, `truth`, `poles` and `quiz` choose the questions. `trail` and `ghost` make the reconstruction, `show` and `lead` aim its camera, `overlap` and `fit` check its timing, and `report` finds its mistakes, leaving out what `burial` finds. |
 | state | The page's vars, and what changes them |
 | views | The markup |
 | paint | The drawing on the canvases |

@@ -25,7 +25,7 @@ pub fn paint_prints(pen: Pen, camera: Camera, prints: [Print], marks: Marks, glo
   }
 }
 
-// Some hollows are wholly hidden, so a glowing print's outline is drawn across any that lies on it.
+// Little may show of a glowing print, so its outline is drawn across any that lies on it.
 // `pixel` is the width of one in meters.
 fn trace_through(pen: Pen, over: Print, under: Print, pixel: F64) {
   if not over.is_near(under) { return }

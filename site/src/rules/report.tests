@@ -3,9 +3,11 @@ import ./camera { Camera, most_zoom }
 import ./dig { Dig, last_number }
 import ./overlap { ghosts_of, tagged_rightly }
 import ./patches { snug_patch_in }
+import ./plane { Point }
+import ./plane
 
 fn report_on(slab: Slab, marks: Marks) -> List<Line> {
-  lines(slab, marks, ghosts_of(slab, marks), true)
+  lines(slab, burial.find(slab.prints), marks, ghosts_of(slab, marks), true)
 }
 
 test "a print in the wrong color is one color's stray, and is missed by the other" {
@@ -17,7 +19,7 @@ test "a print in the wrong color is one color's stray, and is missed by the othe
     Line { tag: :violet, animal: 4, found: 40, mistakes: Mistakes { missed: [190] } },
   ]
 
-  expect lines(slab, marks, ghosts_of(slab, marks), false).is_empty()
+  expect lines(slab, burial.find(slab.prints), marks, ghosts_of(slab, marks), false).is_empty()
 }
 
 test "on every shelf, a line counts the prints that its ghost steps on, however they're muddled" {
@@ -35,8 +37,9 @@ test "on every shelf, a line counts the prints that its ghost steps on, however 
   for at, line in report {
     trodden = ghosts[at].walker.treads.filter_map(tread => tread.print).sorted()
     own = slab.prints_of(ghosts[at].original)
-    expect (line.found, line.surviving()) == (trodden.count(it => own.has(it)), own.size)
-    expect line.mistakes.missed == own.filter(it => not trodden.has(it))
+    showing = own.filter(it => snug_patch_in(slab, it) is not none)
+    expect (line.found, line.showing()) == (trodden.count(it => showing.has(it)), showing.size)
+    expect line.mistakes.missed == showing.filter(it => not trodden.has(it))
     expect line.mistakes.strays == trodden.filter(it => not own.has(it))
     wrong = line.mistakes.missed + line.mistakes.strays
     expect line.mistakes.first_along(slab.prints)
@@ -48,7 +51,7 @@ test "on every shelf, each print that's missed has a patch that a phone can zoom
   set_time_limit(120s)
   slab = Dig(each(1..=last_number)).slab
   everyone = tagged_rightly(slab, List.filled_by(slab.scene.cast.size, animal => animal))
-  report = lines(slab, Marks {}, ghosts_of(slab, everyone), true)
+  report = lines(slab, burial.find(slab.prints), Marks {}, ghosts_of(slab, everyone), true)
   missed = report.flat_map(line => line.mistakes.missed)
   expect slab.prints.count(print => print.foot is not none) < missed.size
   for print in missed {

@@ -1,5 +1,6 @@
 // The report on her tags, and whose mistakes are marked on the rock.
 import browser
+import ../rules/burial
 import ../rules/notebook { Tag }
 import ../rules/poles
 import ../rules/report { Line, Mistakes }
@@ -10,8 +11,11 @@ import ./playback
 import ./pointer
 import ./room
 
+// This is a search, so it's made just once, and only when there's a report.
+live buried: List<Size> = if notes.has_seen_truth { burial.find(field.prints) } else { [] }
+
 pub live lines =
-  report.lines(field.slab, notes.marks, playback.borrowed_ghosts, notes.has_seen_truth)
+  report.lines(field.slab, @buried, notes.marks, playback.borrowed_ghosts, notes.has_seen_truth)
 
 // This outlasts the color's ghost, so that Undo brings its marks back.
 pub var shown: Tag? = none

@@ -168,20 +168,40 @@ test "a covered stray's cross is on the part that shows, so a click on the cross
   expect text_of(tab, "#legend") == "Red has no mistakes left."
 }
 
-test "a missed hollow that's wholly hidden is outlined on the print above, and Enter tags it" {
+test "a missed hollow that's partly hidden is outlined on the print above" {
   set_time_limit(120s)
-  slab = Dig(32).slab
-  (hollow, own) = (slab.prints[157], slab.prints_of(slab.footfall_of(157).animal))
-  expect patch_in(slab, [157], 0.001) is none
-  tab = read_report([(Tag.red, own.filter(print => print != 157))], shelf: 32)
+  (slab, hollow) = (Dig(1).slab, numbered(110))
+  tab = read_report([(Tag.red, slab.prints_of(0).filter(print => print != 110))])
 
   // The large window has enough pixels to look at a line.
   tab.resize(1140, 1800)
   camera = show_mistakes(tab, :red, hollow)
-  expect hollow.edge().all(corner => color_of(tab, camera, corner).b > 150)
-  expect color_of(tab, camera, hollow.place()).b < 100
+  hidden = hollow.edge().filter(corner => topmost(slab.prints, corner) is some(top) and top > 110)
+  expect hidden.size > 8 and hidden.all(corner => color_of(tab, camera, corner).b > 150)
+}
+
+test "a buried hollow never glows, and Enter takes a stray's tag off one" {
+  set_time_limit(120s)
+  slab = Dig(32).slab
+  (hollow, animal) = (slab.prints[157], slab.footfall_of(157).animal)
+  expect patch_in(slab, [157], 0.001) is none
+  own = slab.prints_of(animal).filter(print => print != 157)
+  missed = own
+      .filter(it => slab.prints[it].foot is not none)
+      .min_by(it => slab.prints[it].place().distance_to(hollow.place()))
+    else panic("it has others")
+  other = slab.prints_of(if animal == 0 { 1 } else { 0 }) + [157]
+  tab = read_report([(Tag.red, own.filter(it => it != missed)), (Tag.blue, other)], shelf: 32)
+  tab.resize(1140, 1800)
+  camera = show_mistakes(tab, :red, slab.prints[missed])
+  expect is_glow(color_of(tab, camera, widest_patch_in(slab, [missed])))
+  expect hollow.edge()
+    .all(corner => color_of(tab, camera, corner).r > 70 or color_of(tab, camera, corner).b < 150)
+
+  tab.click("Watch the afternoon")
+  expect is_cross(color_of(tab, show_mistakes(tab, :blue, hollow), hollow.place()))
   tab.press_in(visitor.rock, "enter")
-  expect text_of(tab, "#legend") == "Red has no mistakes left."
+  expect text_of(tab, "#legend") == "Blue has no mistakes left."
 }
 
 test "the report leaves out a buried hollow, tagged or not, unless it's a stray" {

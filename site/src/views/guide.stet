@@ -48,7 +48,13 @@ pub view Guide(on.close) {
         <strong>"Learn from your mistakes. "</strong>
         "Once you’ve seen the true scene, Show me in the report marks a color’s mistakes on the rock. "
         "A print that you missed glows, and a stray has a cross. "
-        "A glowing outline is one that lies under another. If none of it shows, ring it with N or P, and press Enter."
+        "A glowing outline is one that lies under another, so click the part that shows."
+      </li>
+      <li>
+        <strong>"Buried hollows don’t count. "</strong>
+        "A hollow is buried if later prints leave no patch of it 4 cm across to point at. "
+        "The report leaves it out of both of its animal’s numbers, tagged or not, so it’s never missed and never glows. "
+        "In another animal’s color it’s still a stray. To change its tag, ring it with N or P, and press Enter."
       </li>
     </ul>
     <details>

@@ -27,7 +27,7 @@ test "Show me is offered once the true scene is shown, and only where there's a 
   tab.click("Show the true scene")
   expect tab.texts(css(".report li")) == [
     "Red is the grown Spadebill: 34 of its 36 prints, and 1 stray Show me",
-    "Blue is the half-grown Spadebill: 48 of its 48 prints",
+    "Blue is the half-grown Spadebill: 46 of its 46 prints",
     "Green is the Reedrunner: 49 of its 50 prints Show me",
     "Violet is the young Spadebill: 41 of its 41 prints, and 1 stray Show me",
   ]

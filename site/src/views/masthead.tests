@@ -36,6 +36,7 @@ test "the field guide names the four species, explains timing and mistakes, and 
   expect text_of(tab, ".species strong") == "Sicklejaw | Spadebill | Reedrunner | Mudthumper"
   expect text_of(tab, ".lore").contains("set Timing to Mine")
   expect text_of(tab, ".lore").contains("A print that you missed glows")
+  expect text_of(tab, ".lore").contains("no patch of it 4 cm across")
   tab.press("escape")
   expect text_of(tab, ".species strong") == ""
 }

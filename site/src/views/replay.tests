@@ -123,8 +123,10 @@ test "the report counts a ghost's own prints and its strays" {
   tab = watch(own[..7].list() + slab.prints_of(0)[..2].list())
   expect not text_of(tab, ".report li").contains("Sicklejaw")
   tab.click("Show the true scene")
+
+  // One of its prints, 201, is buried.
   expect text_of(tab, ".report span")
-    == "Green is the Sicklejaw: 7 of its {own.size} prints, and 2 strays"
+    == "Green is the Sicklejaw: 7 of its {own.size - 1} prints, and 2 strays"
 }
 
 // On shelf 1, these are the grown Spadebill and the half-grown one.
