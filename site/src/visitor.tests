@@ -1,7 +1,7 @@
 // What the page tests do over and over.
 import json
 import test_tabs { BrowserTab, TestColor, css, open_blank_tab, role, wait }
-import ./rules/camera { Camera }
+import ./rules/camera { Camera, extent, top_left }
 import ./rules/dig { Dig }
 import ./rules/edition { storage_key }
 import ./rules/notebook { Marks, Tag }
@@ -46,6 +46,12 @@ pub fn go_to(tab: BrowserTab, place: Point) -> Camera {
   var camera = Camera { size: Point(box.width.round(), box.height.round()) }
   camera.look_at(Point(x, 0.0))
   camera
+}
+
+// Whether the rock's picture takes in this print, going by the pale frame on the strip.
+pub fn is_in_picture(tab: BrowserTab, print: Print) -> Bool {
+  x = (print.place().x - top_left.x) / extent.x * tab.bounding_box(overview).width
+  tab.color_at(overview, x, 0.5).r > 200
 }
 
 pub fn point_to(tab: BrowserTab, camera: Camera, place: Point) {
