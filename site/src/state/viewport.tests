@@ -1,11 +1,15 @@
-import test_tabs { BrowserTab, wait }
+import json
+import test_tabs { BrowserTab, css, wait }
 import ../rules/camera { extent, top_left }
 import ../rules/dig { Dig }
-import ../rules/overlap { ghosts_of, tagged_rightly }
+import ../rules/edition { storage_key }
+import ../rules/notebooks { Notebooks }
+import ../rules/overlap { ghosts_of, mine, tagged_rightly }
 import ../rules/print { Print }
 import ../rules/wording
 import ../visitor {
-  ball_of, everyone, is_in_picture, open_shelf, overview, rock, store_tags, text_of,
+  ball_of, everyone, go_to, is_in_picture, open_shelf, overview, rock, store_tags, text_of,
+  watch_paused,
 }
 
 with test_tabs
@@ -58,4 +62,71 @@ test "See it on the rock shows the clash, though the phone was turned during the
       .first_where(it => wording.clash(slab.prints, it) == "7 m: white on green")
     else panic("they overlap")
   expect [clash.upper, clash.lower].all(step => is_in_picture(tab, slab.prints[step.print]))
+}
+
+const phones = [(844, 390), (390, 844)]
+
+fn turn(tab: BrowserTab, turns: Int) { tab.resize(phones[turns % 2].0, phones[turns % 2].1) }
+
+// The first is always in the picture, and so are the rest if there's room on an upright phone.
+fn expect_in_picture(tab: BrowserTab, prints: [Print], wanted: [Size]) {
+  wait(2s)
+  first = prints[wanted.first() else return]
+  fits = wanted.all(it => (prints[it].place().x - first.place().x).abs() < 4.0)
+  expect is_in_picture(tab, first)
+  expect not fits or wanted.all(it => is_in_picture(tab, prints[it]))
+}
+
+test "whenever the phone is turned, each question's flags and ringed prints are in the picture" {
+  set_time_limit(180s)
+  (number, delay) = each((10, 0ms), (19, 300ms), (1, 1s))
+  (tab, dig) = (open_shelf("/?shelf={number}"), Dig(number))
+  tab.set_reduced_motion(delay == 0ms)
+  tab.set_frame_rate(5)
+  for is_answered in [false, true] {
+    for index, puzzle in dig.puzzles {
+      turn(tab, 0)
+      wait(1s)
+      tab.click("Question {index + 1}")
+      wait(delay)
+      turn(tab, 1)
+      wanted = if is_answered { puzzle.finding.evidence } else { puzzle.question.flags() }
+      expect_in_picture(tab, dig.slab.prints, wanted)
+    }
+
+    var all = Notebooks()
+    for index, puzzle in dig.puzzles { all.record_guess(number, index, puzzle.finding.answer) }
+    tab.store(:local, storage_key, json.encode(all))
+  }
+}
+
+test "each clash is in the picture, whichever way the phone was turned during the replay" {
+  set_time_limit(180s)
+  (tab, slab, turns) = (watch_paused(everyone()), Dig(1).slab, each(0, 1))
+  for button in ["Mine", "Study the rock"] { tap_slowly(tab, button) }
+  ghosts = ghosts_of(slab, tagged_rightly(slab, [0, 1, 2, 3, 4, 5]))
+  for index, clash in overlap.clashes(overlap.find(slab.prints, ghosts), mine([])) {
+    turn(tab, turns)
+    wait(1s)
+    for button in ["Watch the afternoon", "Pause"] { tab.press_in(button, "enter") }
+    turn(tab, turns + 1)
+    tab.press_in(css(".clashes li:nth-child({index + 1}) button"), "enter")
+    tab.press_in("See it on the rock", "enter")
+    expect_in_picture(tab, slab.prints, [clash.upper.print, clash.lower.print])
+  }
+}
+
+test "once she has moved the view herself, turning the phone doesn't take it back" {
+  set_time_limit(120s)
+  (tab, prints) = (open_shelf(), Dig(1).slab.prints)
+  tab.click("Question 3")
+  expect_in_picture(tab, prints, [56])
+  match each("strip", "wheel") {
+    "strip" => _ = go_to(tab, Point(50.0, 0.0))
+    else => tab.scroll_by(rock, 2000.0, 0.0)
+  }
+
+  turn(tab, 1)
+  wait(1s)
+  expect not is_in_picture(tab, prints[56])
 }
