@@ -60,7 +60,7 @@ test "a double press beside the field guide closes it, and only a later press ta
 test "a double press on Close tags nothing" {
   set_time_limit(120s)
   tab = open_shelf("/?shelf=2")
-  tab.resize(1920, 1000)
+  tab.resize(1920, 1070)
   for button in ["Question 2", "Field guide"] { tab.click(button) }
   wait(1s)
   close = middle_of(tab, "Close")
