@@ -158,6 +158,10 @@ changes no tag or tape.
 recorded. It's proved that work from the earlier edition keeps every tag, tape and answer, but for
 answers to the questions that are listed as replaced. That list of seven is only tested.
 
+**The view shows the prints that it's sent to.** A question, an answer, a clash or "Show me" sends it,
+and it keeps them in the picture as the rock changes size, until you move it. If they don't all fit,
+it shows the first. This is only tested.
+
 ### The replay
 
 **Whoever you follow is in the picture while it's on the shelf.** It's proved that the choices are

@@ -9,10 +9,22 @@ const glide_ms = 600.0
 
 pub var frame = Camera {}
 
-pub fn resize(size: Point) { @frame.resize(size) }
+// The places that the view was last sent to, until she moves it. Where it has to be to show them
+// depends on the rock's size, which may change on the way there, or afterward.
+var goal: List<Point> = []
+
+pub fn resize(size: Point) {
+  @frame.resize(size)
+  if not glide.running and aim() is some(center) { @frame.look_at(center) }
+}
+
+fn drop_goal() {
+  glide.stop()
+  @goal = []
+}
 
 pub fn follow(motion: Motion) {
-  glide_to.stop()
+  drop_goal()
   to = Point(motion.x, motion.y)
   @frame.drag(to - Point(motion.dx, motion.dy), to, motion.scale)
 }
@@ -22,7 +34,7 @@ pub fn zoom_by(growth: F64) {
 }
 
 pub fn slide_to(x: F64) {
-  glide_to.stop()
+  drop_goal()
   place = Point(x, @frame.center.y)
   @frame.look_at(place)
 }
@@ -41,7 +53,8 @@ pub fn shows_plainly(index: Size) -> Bool {
 }
 
 pub fn bring_back(index: Size) {
-  glide_to.stop()
+  glide.stop()
+  @goal = [field.prints[index].place()]
   @frame.look_at(field.prints[index].place())
 
   // In the shelf's last corner, only zooming in gets a print out from behind the zoom buttons.
@@ -52,19 +65,25 @@ pub fn bring_back(index: Size) {
 }
 
 pub fn keep_in_view(place: Point) {
-  glide_to.stop()
+  drop_goal()
   if not @frame.shows(place, margin: -0.5) { @frame.look_at(place) }
 }
 
 // Brings the places into view, or just the first if they don't all fit.
 pub fn show(places: [Point]) {
-  first = places.first() else return
-  var aim = copy @frame
-  aim.look_at(middle_of(places))
-  glide_to(if places.all(place => aim.shows(place, margin: -0.5)) { aim.center } else { first })
+  if places.is_empty() { return }
+  @goal = places.list()
+  glide()
 }
 
-action glide_to(place: Point) {
+fn aim() -> Point? {
+  first = try @goal.first()
+  var there = copy @frame
+  there.look_at(middle_of(@goal))
+  if @goal.all(place => there.shows(place, margin: -0.5)) { there.center } else { first }
+}
+
+action glide() {
   restart if running
 
   if not Window.matches_media("(prefers-reduced-motion: reduce)") {
@@ -72,10 +91,10 @@ action glide_to(place: Point) {
     start = await Window.next_frame()
     var progress = 0.0
     while progress < 1.0 {
-      @frame.look_at(from.toward(place, 1.0 - (1.0 - progress).powi(3)))
+      @frame.look_at(from.toward(aim() else return, 1.0 - (1.0 - progress).powi(3)))
       progress = (await Window.next_frame() - start) / glide_ms
     }
   }
 
-  @frame.look_at(place)
+  @frame.look_at(aim() else return)
 }
