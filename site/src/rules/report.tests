@@ -61,7 +61,7 @@ test "on every shelf, each print that's missed has a patch that a phone can zoom
     pixel = Point(camera.pixel_of(patch).x.round(), camera.pixel_of(patch).y.round())
     expect pointed_at(slab.prints, camera.place_at(pixel), 0.1) == print
 
-    // It's in the picture, and clear of the zoom buttons at the right.
-    expect camera.shows(patch, margin: -0.02) and pixel.x < camera.size.x - 60.0
+    // It's in the picture, and clear of the zoom buttons in the last corner.
+    expect camera.shows(patch, margin: -0.02) and (pixel.x < 200.0 or pixel.y < 190.0)
   }
 }
