@@ -1,4 +1,5 @@
-import test_tabs
+import test_tabs { css, wait }
+import ../rules/edition { storage_key }
 import ../visitor { open_shelf, rock, text_of }
 
 with test_tabs
@@ -28,4 +29,19 @@ test "Enter brings a ringed print back into view before it picks it" {
   expect text_of(tab, ".pip") == "1 | 2 | 3 | 4 | 5 | 6 | 7"
   tab.press_in("Answer with this print", "enter")
   expect text_of(tab, ".pip") == "1 | 2 | 3 | 4 | ✗ | 6 | 7"
+}
+
+test "Enter brings back a ringed print that she has scrolled away from, and only then tags it" {
+  set_time_limit(120s)
+  tab = open_shelf()
+  tab.resize(600, 500)
+  wait(1s)
+  tab.press("n")
+  tab.scroll_by(css(".kit"), 0.0, 5000.0)
+  wait(1s)
+  expect tab.bounding_box(rock).y + tab.bounding_box(rock).height < 0.0
+  tab.press("enter")
+  expect tab.stored(:local, storage_key) is none and tab.bounding_box(rock).y >= -1.0
+  tab.press("enter")
+  expect (tab.stored(:local, storage_key) else "").contains(`"tags":[[102,"red"]]`)
 }
