@@ -36,8 +36,8 @@ claim before notes.record_guess(_, guess) {
 }
 
 // She never tags, measures or picks a print that she can't see.
-claim before hand.touch(print) { viewport.has_in_view(print) returned true }
-claim before hand.sweep_over(print) { viewport.has_in_view(print) returned true }
+claim before hand.touch(print) { viewport.is_in_sight(print) returned true }
+claim before hand.sweep_over(print) { viewport.is_in_sight(print) returned true }
 
 task begin { asking.open(0) }
 

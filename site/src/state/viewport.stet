@@ -45,11 +45,25 @@ pub fn has_in_view(index: Size) -> Bool {
   @frame.shows(print.place(), margin: print.length / 2.0)
 }
 
-// Whether a print's middle is on the screen, with nothing in front of it.
-pub fn shows_plainly(index: Size) -> Bool {
+// Whether any of a print is on the screen, with nothing in front of it.
+pub fn is_in_sight(index: Size) -> Bool {
+  shows_plainly(index) or field.prints[index].edge().any(corner => is_on_screen(corner))
+}
+
+// The same, of its middle.
+pub fn shows_plainly(index: Size) -> Bool { is_on_screen(field.prints[index].place()) }
+
+fn is_on_screen(place: Point) -> Bool {
+  if not @frame.shows(place) { return false }
   box = document.element("canvas#rock").get_bounding_client_rect()
-  pixel = Point(box.x, box.y) + @frame.pixel_of(field.prints[index].place())
-  document.element_from_point(pixel.x, pixel.y)?.id == "rock"
+  pixel = Point(box.x, box.y) + @frame.pixel_of(place)
+  document.element_from_point(pixel.x, pixel.y)?.id == "rock" and not is_under_welcome(pixel)
+}
+
+// The pointer goes through those words, so the browser doesn't count them as in front.
+fn is_under_welcome(pixel: Point) -> Bool {
+  box = document.query_selector("p.welcome")?.get_bounding_client_rect() else return false
+  box.left <= pixel.x <= box.right and box.top <= pixel.y <= box.bottom
 }
 
 pub fn bring_back(index: Size) {
