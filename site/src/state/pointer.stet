@@ -71,9 +71,9 @@ fn sweep_at(pixel: Point) {
   if print_at(pixel, sweep_slack) is some(print) { hand.sweep_over(print) }
 }
 
-// A drag goes on past the picture's edge, over prints that can't be seen.
+// A drag goes on past the edge of the picture or the window, over prints that can't be seen.
 fn print_at(pixel: Point, slack: F64) -> Size? {
   place = viewport.frame.place_at(pixel)
   print = try pointed_at(field.prints, place, slack / viewport.frame.scale())
-  if viewport.has_in_view(print) { print } else { none }
+  if viewport.is_in_sight(print) { print } else { none }
 }

@@ -1,18 +1,20 @@
 // Prints that are out of sight, in each way that they can be.
 import json
 import test_tabs { BrowserTab, css, wait }
+import ../rules/camera { Camera }
 import ../rules/dig { Dig }
 import ../rules/edition { storage_key }
 import ../rules/notebooks { Notebooks }
 import ../rules/plane { Point }
 import ../rules/print { Print }
-import ../visitor { ball_of, go_to, middle_of, open_shelf, point_to, rock, text_of }
+import ../visitor { ball_of, go_to, middle_of, open_shelf, point_to, press_at, rock, text_of }
 
 with test_tabs
 
 type Hiding = panned | scrolled_past | half_scrolled | below_window | behind_buttons | under_welcome
 
-fn hide_ringed(tab: BrowserTab, print: Print, hiding: Hiding) {
+// Rings a print and hides it. Unless that's by panning, it returns the rock's camera.
+fn hide_ringed(tab: BrowserTab, print: Print, hiding: Hiding) -> Camera {
   var frame = go_to(tab, print.place())
   point_to(tab, frame, ball_of(print))
   tab.hover(css(".masthead"))
@@ -23,10 +25,14 @@ fn hide_ringed(tab: BrowserTab, print: Print, hiding: Hiding) {
   box = tab.bounding_box(rock)
   frame.resize(Point(box.width, box.height))
   match hiding {
-    :panned => for _ in 0..8 { tab.press("left") }
+    :panned => for _ in 0..8 { tab.press("right") }
     :scrolled_past => tab.scroll_by(css(".masthead"), 0.0, 5000.0)
     :half_scrolled => {
-      tab.scroll_by(css(".masthead"), 0.0, box.y + frame.pixel_of(print.place()).y + 15.0)
+      tab.scroll_by(
+        css(".masthead"),
+        0.0,
+        box.y + frame.pixel_of(print.place() + Point(0.0, print.length)).y,
+      )
     }
     :below_window => expect box.y + frame.pixel_of(print.place()).y > 185.0
     :behind_buttons | :under_welcome => {
@@ -35,12 +41,14 @@ fn hide_ringed(tab: BrowserTab, print: Print, hiding: Hiding) {
       cover = middle_of(tab, if hiding == :behind_buttons { "Zoom out" } else { css(".welcome") })
       away = Point(box.x, box.y) + frame.pixel_of(print.place()) - cover
       tab.scroll_by(rock, away.x.round(), away.y.round())
+      frame.drag(away, Point(0.0, 0.0), 1.0)
       tab.hover(css(".masthead"))
       tab.focus(rock)
     }
   }
 
   wait(1s)
+  frame
 }
 
 fn is_untouched(tab: BrowserTab) -> Bool {
@@ -57,31 +65,42 @@ test "however a ringed print is hidden, Enter brings it back, and only a second 
   if in_hand == "Point to the place" and hiding is not :panned | :behind_buttons { return }
   tab = open_shelf()
   for button in ["Question 5", in_hand] { tab.click(button) }
-  hide_ringed(tab, Dig(1).slab.prints[if hiding == :under_welcome { 102 } else { 171 }], hiding)
+  _ = hide_ringed(
+    tab,
+    Dig(1).slab.prints[if hiding is :panned | :under_welcome { 102 } else { 171 }],
+    hiding,
+  )
   for is_second in [false, true] {
     tab.press("enter")
     expect is_untouched(tab) != is_second
   }
 }
 
-test "a drag that runs out of the window tags nothing that's above it" {
+fn tagged_in(tab: BrowserTab) -> List<Size> {
+  saved = tab.stored(:local, storage_key) else return []
+  json.decode<Notebooks>(saved).for_shelf(1).marks.tagged(:red)
+}
+
+test "a click at the window's edge doesn't reach a print that's just beyond it" {
   set_time_limit(120s)
   (tab, prints) = (open_shelf(), Dig(1).slab.prints)
-  var frame = go_to(tab, prints[171].place())
-  tab.resize(600, 400)
-  wait(1s)
-  box = tab.bounding_box(rock)
-  frame.resize(Point(box.width, box.height))
-  edge = prints[171].place().y - 0.5
-  tab.scroll_by(css(".masthead"), 0.0, box.y + frame.pixel_of(Point(0.0, edge)).y)
-  wait(1s)
-  above = prints.filter(it => it.place().y + it.length < edge and frame.shows(it.place()))
-  expect above.size > 10
-  point_to(tab, frame, ball_of(prints[171]))
+  print = prints.first_where(
+    it => prints.count(other => other.place().distance_to(it.place()) < 1.1) == 1
+  ) else panic("one lies alone")
+  x = hide_ringed(tab, print, :half_scrolled).pixel_of(print.place()).x
+  press_at(tab, Point(x, 1.0), false)
+  expect tagged_in(tab).is_empty()
+}
+
+test "a drag across the zoom buttons doesn't tag a print that's behind them" {
+  set_time_limit(120s)
+  (tab, prints) = (open_shelf(), Dig(1).slab.prints)
+  frame = hide_ringed(tab, prints[171], :behind_buttons)
+  shown =
+    prints.find_last_where(it => frame.shows(it.place(), margin: -1.0)) else panic("some show")
+  point_to(tab, frame, ball_of(prints[shown]))
   tab.pointer_down()
-  for print in above { point_to(tab, frame, ball_of(print)) }
+  point_to(tab, frame, prints[171].place())
   tab.pointer_up()
-  saved = json.decode<Notebooks>(tab.stored(:local, storage_key) else "")
-  tagged = saved.for_shelf(1).marks.tagged(:red)
-  expect tagged.has(171) and tagged.all(it => not above.has(prints[it]))
+  expect tagged_in(tab).has(shown) and not tagged_in(tab).has(171)
 }

@@ -39,12 +39,6 @@ pub fn slide_to(x: F64) {
   @frame.look_at(place)
 }
 
-// Whether a print is in the picture, or so near its edge that a ring round it would show.
-pub fn has_in_view(index: Size) -> Bool {
-  print = field.prints[index]
-  @frame.shows(print.place(), margin: print.length / 2.0)
-}
-
 // Whether any of a print is on the screen, with nothing in front of it.
 pub fn is_in_sight(index: Size) -> Bool {
   shows_plainly(index) or field.prints[index].edge().any(corner => is_on_screen(corner))
@@ -70,8 +64,10 @@ pub fn bring_back(index: Size) {
   glide.stop()
   @goal = [field.prints[index].place()]
   @frame.look_at(field.prints[index].place())
+  document.element("canvas#rock").scroll_into_view(block: :nearest, behavior: :instant)
 
-  // In the shelf's last corner, only zooming in gets a print out from behind the zoom buttons.
+  // Only zooming in gets a print out from behind the zoom buttons in the shelf's last corner, or
+  // brings it to the middle of a rock that's taller than the window.
   if not shows_plainly(index) {
     @frame.zoom = most_zoom
     @frame.look_at(field.prints[index].place())

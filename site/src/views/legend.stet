@@ -37,10 +37,8 @@ fn go_to_first_mistake() {
   claim never uses Storage.set
 
   print = review.mistakes.first_along(field.prints) else return
-  rock = document.element("canvas#rock")
   window.scroll_to(0.0, 0.0)
-  rock.scroll_into_view(block: :nearest)
-  viewport.resize(size_of(rock))
+  viewport.resize(size_of(document.element("canvas#rock")))
   viewport.bring_back(print)
   hand.inspect(print)
 }

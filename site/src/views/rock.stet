@@ -113,11 +113,7 @@ fn turn_wheel(event: PointerEvent) {
 
 fn press_key(event: KeyEvent) {
   if event.key == "Enter" and not event.repeat and hand.inspected is some(print) {
-    if viewport.has_in_view(print) {
-      hand.touch(print)
-    } else {
-      viewport.keep_in_view(field.prints[print].place())
-    }
+    if viewport.is_in_sight(print) { hand.touch(print) } else { viewport.bring_back(print) }
   }
 
   motion = gestures.key(event, viewport.frame.size.x, viewport.frame.size.y) else return
