@@ -62,7 +62,7 @@ paths and its wear. Your work on each is kept in the browser. The field guide li
 One gap is common to all of these. Most proofs are about the functions that work things out or
 change a notebook. Which of them a press or a gesture calls, and what it hands them, is only tested,
 except where a rule says otherwise. So are the scene, the ghosts' pace, all wording and all that's
-drawn. REVIEWS.md has the cases where the page is known to break a rule.
+drawn. The known limits are listed after the rules.
 
 ### The rock
 
@@ -74,7 +74,7 @@ shelves.
 **Left and right alternate, even where prints are missing.** It's proved that two clear prints of
 one animal show the same foot just when they're an even number of steps apart, with no step left out
 of the count. It's also proved that your own trails alternate whatever you tag, and never put the
-wrong foot on a print. It's only tested that a trail takes in every tagged print, and that one
+wrong foot on a clear print. It's only tested that a trail takes in every tagged print, and that one
 animal's prints come in their true order. The order of a trail that mixes animals is an estimate.
 
 **A number of filled-in steps is the true one, unless the page says "about".** This is only tested,
@@ -134,7 +134,8 @@ is very low.
 
 **Scrolling the page never changes a tag, a tape, an answer or a start.** This is only tested, by
 swipes from all over the controls. A finger that goes more than 8 pixels sideways on a line is
-dragging, so if it then scrolls after all, the start moves for a moment and is put back.
+dragging, so if it then scrolls after all, the start moves for a moment and is put back. On the rock
+and the strip, a finger never scrolls the page.
 
 **Nor does the second half of a double press on a control that then moves or goes.** For half a
 second, the page drops a press in the same place, whatever has come up there. After a choice under
@@ -144,11 +145,12 @@ buttons in five windows.
 
 ### Your tags
 
-**You can't tag, measure or pick a print that's out of sight.** Only part of this is proved: the two
-functions that act on a print run only after a check that it's in the rock's picture, or at its
-edge. It's only tested that the check is right, and that every gesture goes through them. Enter
-brings back a ringed print that you've panned away from. But nothing checks that the picture is in
-the window, so Enter still acts on a print that you've scrolled away from (REVIEWS.md, bug 3).
+**You can't tag, measure or pick a print that's out of sight.** That's one that you've panned away
+from, that's scrolled out of the window, or that's behind the zoom buttons or the welcome. Enter on a
+ringed print that's out of sight changes nothing, and brings it back. It's proved that the two
+functions that act on a print run only after a check that some of it is on the screen. It's only
+tested that the check is right, that every gesture goes through them, and that Enter brings the print
+back. What's painted on the rock doesn't put a print out of sight, so Enter reaches a buried hollow.
 
 **A drag or an answer never changes a tag that's there.** It's proved that dragging chalk along a
 track tags only prints that had no tag, and that recording an answer or a look at the true scene
@@ -206,6 +208,15 @@ truth about the open shelf, and that the marks go when you leave.
 **Showing or hiding your mistakes never changes a tag, a tape, an answer or a start.** The compiler
 checks that the functions that show and hide them can't save anything. It's only tested that the
 buttons do nothing else.
+
+## Limits
+
+- A question's flag or a tape's label can hide a glow. Zooming in, or lifting the tapes, uncovers it.
+- A hollow's foot in a trail is a guess. Only clear prints are proved to get the right one.
+- A caption can be very short, even a single frame. "Next event" stops at each.
+- A perfect reconstruction can clash, as it does on shelf 33.
+- High-contrast themes aren't supported.
+- A slow double press, with more than half a second between its halves, may count as two.
 
 ## The code
 

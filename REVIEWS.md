@@ -1,5 +1,8 @@
 # Reviews
 
+These describe the page as it was. Bugs 1, 2, 3, 5 and 6 have since been fixed, and the report no
+longer counts buried hollows. The other findings are under "Limits" in README.md.
+
 ## 2027-01-08, at abe2b4e
 
 Three bugs, all seen in Chromium on the page that `stet run` serves. Touch was Chromium's emulation,
