@@ -5,6 +5,7 @@ import ./rules/camera { Camera, extent, top_left }
 import ./rules/dig { Dig }
 import ./rules/edition { storage_key }
 import ./rules/notebook { Marks, Tag }
+import ./rules/notebooks { Notebooks }
 import ./rules/plane { Point }
 import ./rules/actor { Doing }
 import ./rules/print { Print }
@@ -32,6 +33,14 @@ pub fn store_tags(tab: BrowserTab, colors: [(Tag, List<Size>)], shelf: Int = 1) 
   for (tag, tagged) in colors { marks.sweep(tagged, tag) }
   book = `{"marks":` + json.encode(marks) + `,"guesses":[],"has_seen_truth":false}`
   tab.store(:local, storage_key, `{"by_shelf":[[` + "{shelf}," + book + "]]}")
+}
+
+// All of her work, as it's saved.
+pub fn saved_work(tab: BrowserTab) -> Text? { tab.stored(:local, storage_key) }
+
+pub fn saved_marks(tab: BrowserTab, shelf: Int = 1) -> Marks {
+  saved = saved_work(tab) else return Marks {}
+  json.decode<Notebooks>(saved).for_shelf(shelf).marks
 }
 
 // Brings a place into view by the overview, which has 20 pixels to a meter in this window.

@@ -8,8 +8,8 @@ import ../rules/overlap { ghosts_of, mine, tagged_rightly }
 import ../rules/print { Print }
 import ../rules/wording
 import ../visitor {
-  ball_of, everyone, go_to, is_in_picture, open_shelf, overview, rock, store_tags, text_of,
-  watch_paused,
+  ball_of, everyone, go_to, is_in_picture, open_shelf, overview, rock, saved_work, store_tags,
+  text_of, watch_paused,
 }
 
 with test_tabs
@@ -129,4 +129,22 @@ test "once she has moved the view herself, turning the phone doesn't take it bac
   turn(tab, 1)
   wait(1s)
   expect not is_in_picture(tab, prints[56])
+}
+
+test "Go to flag B keeps that flag in the picture as the phone is turned, and moves nothing else" {
+  set_time_limit(120s)
+  (tab, prints) = (open_shelf(), Dig(1).slab.prints)
+  tab.resize(390, 800)
+  tab.click("Question 4")
+  wait(1s)
+  expect is_in_picture(tab, prints[226]) and not is_in_picture(tab, prints[159])
+  tab.click("Go to flag B")
+  for (width, height) in [(390, 800), (800, 390), (390, 800)] {
+    tab.resize(width, height)
+    wait(1s)
+    expect is_in_picture(tab, prints[159])
+    expect width == 800 or not is_in_picture(tab, prints[226])
+  }
+
+  expect text_of(tab, "#lens-note h2") == "Mudthumper" and saved_work(tab) is none
 }

@@ -2,8 +2,8 @@ import test_tabs
 import ../rules/dig { Dig }
 import ../rules/notebook { Tag }
 import ../visitor {
-  ball_of, click_print, color_of, go_to, hunter, open_shelf, point_to, rock, steps_in_a_row,
-  store_tags, text_of,
+  ball_of, click_print, color_of, go_to, hunter, open_shelf, point_to, rock, saved_marks,
+  steps_in_a_row, store_tags, text_of,
 }
 
 with test_tabs
@@ -93,4 +93,17 @@ test "tags outlast a reload" {
   click_print(tab, steps_in_a_row(Dig(1).slab, hunter, :stalking, 1)[0])
   tab.reload()
   expect tab.texts("Red chalk") == ["1"]
+}
+
+test "hollows alone are counted, but raise no ghost and get no line in the report" {
+  set_time_limit(120s)
+  tab = open_shelf()
+  for hollow in [126, 144] { click_print(tab, Dig(1).slab.prints[hollow]) }
+  expect tab.texts("Red chalk") == ["2"] and saved_marks(tab).tagged(:red) == [126, 144]
+  expect text_of(tab, "#chalk-note")
+    == "Hollows don’t say who made them. Tag a clear print of this animal too."
+  tab.click("Watch the afternoon")
+  expect tab.is_visible("No ghosts walk here yet")
+  tab.click("Show the true scene")
+  expect text_of(tab, ".report li") == ""
 }

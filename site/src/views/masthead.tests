@@ -30,6 +30,16 @@ test "an address that names no shelf opens the first, and saved marks on no prin
   expect text_of(tab, "#shelf") == "Shelf 1" and tab.texts("Red chalk") == ["1"]
 }
 
+test "the last shelf has no next, and an address with no shelf's number opens the first" {
+  set_time_limit(120s)
+  tab = open_shelf("/?shelf=60")
+  expect tab.is_disabled("Next shelf") and tab.is_enabled("Previous shelf")
+  for address in ["/?shelf=0", "/?shelf=abc"] {
+    tab.visit(address)
+    expect text_of(tab, "#shelf") == "Shelf 1"
+  }
+}
+
 test "the field guide names the four species, explains timing and mistakes, and closes again" {
   tab = open_shelf()
   tab.click("Field guide")

@@ -1,9 +1,11 @@
 import test_tabs { BrowserTab }
 import ../rules/actor { Doing }
 import ../rules/dig { Dig }
+import ../rules/notebook { Tape }
 import ../rules/print { Print }
 import ../visitor {
-  click_print, color_of, go_to, hunter, open_shelf, point_to, steps_in_a_row, text_of,
+  click_print, color_of, go_to, hunter, open_shelf, point_to, saved_marks, saved_work,
+  steps_in_a_row, text_of,
 }
 
 with test_tabs
@@ -80,4 +82,52 @@ test "a drag from a print tags nothing while the tape is in hand" {
   point_to(tab, camera, prints[1].place())
   tab.pointer_up()
   expect tab.is_disabled("Undo")
+}
+
+// This is README.md's example.
+test "the stride at flag A is a walk, which answers the first question" {
+  set_time_limit(120s)
+  (tab, prints) = (open_shelf(), Dig(1).slab.prints)
+  expect Dig(1).puzzles[0].question.flags() == [147] and prints[147].place().x.round() == 15.0
+  tab.click("Measure")
+  measure(tab, prints[147], prints[155])
+  expect text_of(tab, ".figures dt") == "Stride | Foot lengths | Walking at"
+  expect text_of(tab, ".figures dd") == "2.4 m | 4.9 | 5 km/h"
+  tab.click("Walking")
+  expect text_of(tab, "#verdict")
+    == "Right. It was walking. That stride is 2.4 m, or 4.9 foot lengths, and a run is over 8."
+}
+
+test "Lift all tapes leaves the tags, and one Undo brings every tape back" {
+  set_time_limit(120s)
+  (tab, prints) = (open_shelf(), Dig(1).slab.prints)
+  click_print(tab, prints[102])
+  tab.click("Measure")
+  for (from, to) in [(147, 155), (155, 163)] { measure(tab, prints[from], prints[to]) }
+  laid = saved_marks(tab)
+  expect laid.tapes == [Tape { from: 147, to: 155 }, Tape { from: 155, to: 163 }]
+
+  tab.click("Lift all tapes")
+  expect saved_marks(tab).tapes.is_empty() and not tab.is_visible("Lift all tapes")
+  expect saved_marks(tab).tagged(:red) == [102]
+  tab.click("Undo")
+  expect saved_marks(tab) == laid and tab.is_visible("Lift all tapes")
+}
+
+test "the tape gives no speed to a hollow, over several strides or across a gap, and saves nothing" {
+  set_time_limit(120s)
+  (tab, prints) = (open_shelf(), Dig(1).slab.prints)
+  tab.click("Measure")
+  for (from, to, note) in [
+    (147, 144, "A hollow is too worn to measure a stride from. Try two clear prints."),
+    (147, 163, "That’s more than one stride. Try the very next print of the same foot."),
+    (
+      140,
+      147,
+      "The steps between are lost, worn or uneven, so there’s no sure speed. Try another stride.",
+    ),
+  ] {
+    measure(tab, prints[from], prints[to])
+    expect text_of(tab, "#tape-note") == note and saved_work(tab) is none
+  }
 }

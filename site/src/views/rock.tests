@@ -6,7 +6,7 @@ import ../rules/notebooks { Notebooks }
 import ../rules/patches { crossing_of, rim_across, widest_patch_in }
 import ../rules/plane { Point }
 import ../rules/print { Print }
-import ../visitor { color_of, go_to, open_shelf, point_to }
+import ../visitor { ball_of, click_print, color_of, go_to, open_shelf, point_to, rock, saved_marks }
 
 with test_tabs
 
@@ -116,4 +116,16 @@ test "on the shelves where a pole once stood in another print, each is drawn on 
     expect visitor.text_of(tab, "#lens-note > *")
       == "{foot.species.title} | A {foot.side.name} foot, {(100.0 * print.length).to_fixed(0)} cm long"
   }
+}
+
+test "a right click tags nothing, and the welcome shows just while nothing is tagged" {
+  set_time_limit(120s)
+  (tab, print) = (open_shelf(), Dig(1).slab.prints[102])
+  point_to(tab, go_to(tab, print.place()), ball_of(print))
+  tab.right_click(rock)
+  expect tab.texts("Red chalk") == [""] and tab.is_visible(css(".welcome"))
+  click_print(tab, print)
+  expect saved_marks(tab).tagged(:red) == [102] and not tab.is_visible(css(".welcome"))
+  tab.click("Undo")
+  expect tab.is_visible(css(".welcome"))
 }

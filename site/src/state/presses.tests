@@ -1,0 +1,23 @@
+import test_tabs { wait }
+import ../rules/camera { Camera }
+import ../rules/dig { Dig }
+import ../rules/plane { Point }
+import ../visitor { ball_of, point_to, read_report, rock, text_of, the_slips }
+
+with test_tabs
+
+test "the rock ignores the pointer for 750 ms after Show me, wherever it's pressed" {
+  set_time_limit(120s)
+  (tab, prints) = (read_report(the_slips()), Dig(1).slab.prints)
+  tab.click("Show me red’s mistakes")
+  box = tab.bounding_box(rock)
+  var camera = Camera { size: Point(box.width.round(), box.height.round()) }
+  camera.look_at(prints[138].place())
+  for (pause, tags, in_lens) in [(600ms, "35", "Sicklejaw"), (400ms, "36", "Spadebill")] {
+    wait(pause)
+    point_to(tab, camera, ball_of(prints[77]))
+    tab.pointer_down()
+    tab.pointer_up()
+    expect tab.texts("Red chalk") == [tags] and text_of(tab, "#lens-note h2") == in_lens
+  }
+}
