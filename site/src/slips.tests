@@ -3,7 +3,8 @@ import test_tabs { BrowserTab, css, wait }
 import ./rules/edition { storage_key }
 import ./rules/notebook { Tag }
 import ./rules/plane { Point }
-import ./visitor { everyone, middle_of, press_at, press_twice, set_start, text_of, watch_paused }
+import ./rules/taggings { everyone }
+import ./visitor { middle_of, press_at, press_twice, set_start, text_of, watch_paused }
 
 with test_tabs
 

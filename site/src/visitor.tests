@@ -1,18 +1,15 @@
 // What the page tests do over and over.
 import json
 import test_tabs { BrowserTab, TestColor, css, open_blank_tab, role, wait }
+import ./rules/actor { Doing }
 import ./rules/camera { Camera, extent, top_left }
-import ./rules/dig { Dig }
 import ./rules/edition { storage_key }
 import ./rules/notebook { Marks, Tag }
 import ./rules/notebooks { Notebooks }
 import ./rules/plane { Point }
-import ./rules/actor { Doing }
 import ./rules/print { Print }
 import ./rules/slab { Slab }
-
-// Its position in every cast.
-pub const hunter = 2
+import ./rules/taggings { Colors, marks_of }
 
 pub const rock = css("#rock")
 pub const overview = role(:img, "The whole shelf")
@@ -28,10 +25,8 @@ pub fn open_shelf(address: Str = "/", has_touch: Bool = false) -> BrowserTab {
 }
 
 // Saves these tags, as another tab would have before there was a timing to save.
-pub fn store_tags(tab: BrowserTab, colors: [(Tag, List<Size>)], shelf: Int = 1) {
-  var marks = Marks {}
-  for (tag, tagged) in colors { marks.sweep(tagged, tag) }
-  book = `{"marks":` + json.encode(marks) + `,"guesses":[],"has_seen_truth":false}`
+pub fn store_tags(tab: BrowserTab, colors: Colors, shelf: Int = 1) {
+  book = `{"marks":` + json.encode(marks_of(colors)) + `,"guesses":[],"has_seen_truth":false}`
   tab.store(:local, storage_key, `{"by_shelf":[[` + "{shelf}," + book + "]]}")
 }
 
@@ -111,18 +106,8 @@ pub fn steps_in_a_row(slab: Slab, animal: Size, doing: Doing, count: Size) -> Li
 
 pub fn text_of(tab: BrowserTab, selector: Str) -> Text { tab.texts(css(selector)).join(" | ") }
 
-// The grown Spadebill of shelf 1 in red, and its Sicklejaw in yellow.
-pub fn the_pair() -> List<(Tag, List<Size>)> {
-  slab = Dig(1).slab
-  [(Tag.red, slab.prints_of(0)), (Tag.yellow, slab.prints_of(hunter))]
-}
-
 // Opens the replay with these tags, and pauses it.
-pub fn watch_paused(
-  colors: [(Tag, List<Size>)],
-  shelf: Int = 1,
-  has_touch: Bool = false,
-) -> BrowserTab {
+pub fn watch_paused(colors: Colors, shelf: Int = 1, has_touch: Bool = false) -> BrowserTab {
   tab = open_shelf("/?shelf={shelf}", has_touch: has_touch)
   tab.set_frame_rate(5)
   store_tags(tab, colors, shelf)
@@ -131,29 +116,14 @@ pub fn watch_paused(
   tab
 }
 
-// Every print of shelf 1, with each animal in a color of its own.
-pub fn everyone() -> List<(Tag, List<Size>)> {
-  slab = Dig(1).slab
-  List.filled_by(slab.scene.cast.size, animal => (Tag.all[animal], slab.prints_of(animal)))
-}
-
 pub fn set_start(tab: BrowserTab, tag: Tag, seconds: Int) {
   tab.type("{tag.title}’s start", "{seconds}")
 }
 
 pub fn timing_of(tab: BrowserTab) -> Text { text_of(tab, ".timing-choice [aria-pressed=true]") }
 
-// Shelf 1's grown Spadebill in red but for two of its prints, with one of the Sicklejaw's.
-pub fn the_slips() -> List<(Tag, List<Size>)> {
-  [(Tag.red, Dig(1).slab.prints_of(0).filter(print => print != 77 and print != 112) + [138])]
-}
-
 // Opens the replay with these tags, and asks for the true scene.
-pub fn read_report(
-  colors: [(Tag, List<Size>)],
-  shelf: Int = 1,
-  has_touch: Bool = false,
-) -> BrowserTab {
+pub fn read_report(colors: Colors, shelf: Int = 1, has_touch: Bool = false) -> BrowserTab {
   tab = watch_paused(colors, shelf: shelf, has_touch: has_touch)
   tab.click("Show the true scene")
   tab.click("Pause")

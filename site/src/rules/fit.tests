@@ -1,8 +1,9 @@
 import random
 import ./dig { Dig, last_number }
 import ./notebook { Marks }
-import ./overlap { Footstep, cast_of, ghosts_of, mine, tagged_carelessly, tagged_rightly }
+import ./overlap { Footstep }
 import ./slab { Slab }
+import ./taggings { cast_of, ghosts_of, mine, tagged_carelessly, tagged_rightly }
 
 fn overlaps_of(slab: Slab, marks: Marks) -> List<Overlap> {
   overlap.find(slab.prints, ghosts_of(slab, marks))

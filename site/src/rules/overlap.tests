@@ -2,29 +2,9 @@ import random
 import ./camera { Camera }
 import ./dig { Dig, last_number }
 import ./lead { Lead }
-import ./notebook { Marks, Start }
+import ./notebook { Marks }
 import ./slab { Slab }
-import ./trail
-
-// The ghosts that these tags raise.
-pub fn ghosts_of(slab: Slab, marks: Marks) -> List<Ghost> {
-  Tag.all.filter_map(
-    tag => ghost.raise(slab, try trail.follow(slab.prints, marks.tagged(tag)), tag)
-  )
-}
-
-// Every print of these animals, each in the chalk that has its position in the cast.
-pub fn tagged_rightly(slab: Slab, animals: [Size]) -> Marks {
-  var marks = Marks {}
-  for animal in animals { marks.sweep(slab.prints_of(animal), Tag.all[animal]) }
-  marks
-}
-
-pub fn cast_of(slab: Slab) -> List<Size> { List<Size>.filled_by(slab.scene.cast.size, i => i) }
-
-pub fn mine(starts: [(Tag, Start)]) -> Timing {
-  Timing { is_mine: true, starts: Map.of(starts, it => it) }
-}
+import ./taggings { faithful_ghosts, ghosts_of, mine, tagged_carelessly, tagged_rightly }
 
 fn prints_in(overlaps: [Overlap]) -> List<(Size, Size)> { overlaps.map(it => it.prints()) }
 
@@ -41,7 +21,7 @@ test "the pair has four overlaps, which stop clashing as yellow comes later" {
 
 test "a timing can fit though it isn't the true one, and a color can be tied to no other" {
   slab = Dig(1).slab
-  ghosts = ghosts_of(slab, tagged_rightly(slab, cast_of(slab)))
+  ghosts = faithful_ghosts(slab)
   found = find(slab.prints, ghosts)
   expect (found.size, clashes(found, mine([])).size) == (15, 9)
   expect untied(found, ghosts) == [:violet]
@@ -53,18 +33,6 @@ test "two steps at the very same moment clash" {
   upper = Footstep { tag: :blue, print: 1, after: 0.0 }
   tied = Overlap { upper, lower: Footstep { tag: :red, print: 0, after: 2.0 } }
   expect tied.clashes(mine([(:blue, 2)])) and not tied.clashes(mine([(:blue, 3)]))
-}
-
-// Some prints are left out, and some are given any color at all.
-pub fn tagged_carelessly(slab: Slab, edit rng: random.Rng) -> Marks {
-  (kept, strayed) = (0.1 + rng.float(), 0.06 * rng.float())
-  var marks = Marks {}
-  for print in 0..slab.prints.size {
-    color = if rng.chance(strayed) { rng.below(6) } else { slab.footfall_of(print).animal }
-    if rng.chance(kept) { marks.tags[print] = Tag.all[color] }
-  }
-
-  marks
 }
 
 // This goes by the tags, and by where each ghost's feet land.
@@ -107,7 +75,7 @@ test "the clashes are the overlaps where the upper ghost is seen to step no late
 test "at an overlap's moment the upper ghost has a foot on it, in the picture, even on its last step" {
   set_time_limit(120s)
   slab = Dig(each(1..=last_number)).slab
-  (borrowed, timing) = (ghosts_of(slab, tagged_rightly(slab, cast_of(slab))), mine([(:yellow, 7)]))
+  (borrowed, timing) = (faithful_ghosts(slab), mine([(:yellow, 7)]))
   watched = ghost.with_timing(borrowed, timing)
   for found in find(slab.prints, borrowed) {
     (time, place) = (found.moment(watched, timing), found.place(slab.prints))

@@ -1,10 +1,9 @@
 import random
 import ./camera { Camera, most_zoom }
 import ./dig { Dig, last_number }
-import ./overlap { ghosts_of, tagged_rightly }
 import ./patches { snug_patch_in }
 import ./plane { Point }
-import ./plane
+import ./taggings { faithful_ghosts, ghosts_of, tagged_rightly }
 
 fn report_on(slab: Slab, marks: Marks) -> List<Line> {
   lines(slab, burial.find(slab.prints), marks, ghosts_of(slab, marks), true)
@@ -50,8 +49,7 @@ test "on every shelf, a line counts the prints that its ghost steps on, however 
 test "on every shelf, each print that's missed has a patch that a phone can zoom in on and tap" {
   set_time_limit(120s)
   slab = Dig(each(1..=last_number)).slab
-  everyone = tagged_rightly(slab, List.filled_by(slab.scene.cast.size, animal => animal))
-  report = lines(slab, burial.find(slab.prints), Marks {}, ghosts_of(slab, everyone), true)
+  report = lines(slab, burial.find(slab.prints), Marks {}, faithful_ghosts(slab), true)
   missed = report.flat_map(line => line.mistakes.missed)
   expect slab.prints.count(print => print.foot is not none) < missed.size
   for print in missed {

@@ -1,11 +1,10 @@
 import ./camera { Camera }
 import ./dig { Dig, last_number }
 import ./lead { Lead }
-import ./notebook { Tag }
 import ./scene { Scene }
 import ./shelf
-import ./slab { Slab }
 import ./story
+import ./taggings { faithful_ghosts }
 import ./trail
 
 test "the clock skips from one walker's exit to the next one's entrance, and stops at the end" {
@@ -43,14 +42,6 @@ test "whenever a ghost is on the shelf, a phone's picture has a ghost in it" {
   }
 }
 
-// Each animal's ghost, in a color of its own.
-fn ghosts_of(slab: Slab) -> List<Ghost> {
-  List.filled_by(slab.scene.cast.size, index => {
-    tagged = trail.follow(slab.prints, slab.prints_of(index)) else panic("it's clear")
-    ghost.raise(slab, tagged, Tag.all[index]) else panic("it has steps")
-  })
-}
-
 // The places of those who are on the shelf.
 fn on_shelf(walkers: [Walker], time: F64) -> List<Point> {
   walkers.filter_map(it => it.posture_at(time)?.hips.place).filter(place => shelf.holds(place))
@@ -78,7 +69,7 @@ test "the story has an animal of its caption in the picture, whenever one is on 
   set_time_limit(120s)
   slab = Dig(each(1..=last_number)).slab
   animals = List.filled_by(slab.scene.cast.size, index => Walker.from_scene(slab.scene, index))
-  (ghosts, captions) = (ghosts_of(slab), story.captions(slab.scene))
+  (ghosts, captions) = (faithful_ghosts(slab), story.captions(slab.scene))
   show = Show(animals, ghosts)
   moments = List.filled_by(4 * show.end().to_int_clamped(), quarter => F64(quarter) / 4.0)
   for time in moments + captions.map(it => it.time) {
@@ -100,7 +91,7 @@ test "the story has an animal of its caption in the picture, whenever one is on 
 
 test "any ghost can be kept in the picture for as long as it's on the shelf" {
   set_time_limit(120s)
-  ghosts = ghosts_of(Dig(each(1..=last_number)).slab)
+  ghosts = faithful_ghosts(Dig(each(1..=last_number)).slab)
   show = Show([], ghosts)
   for chosen in ghosts {
     for quarter in 0..4 * show.end().to_int_clamped() {

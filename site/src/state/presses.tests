@@ -2,13 +2,14 @@ import test_tabs { wait }
 import ../rules/camera { Camera }
 import ../rules/dig { Dig }
 import ../rules/plane { Point }
-import ../visitor { ball_of, point_to, read_report, rock, text_of, the_slips }
+import ../rules/taggings { red_with_mistakes }
+import ../visitor { ball_of, point_to, read_report, rock, text_of }
 
 with test_tabs
 
 test "the rock ignores the pointer for 750 ms after Show me, wherever it's pressed" {
   set_time_limit(120s)
-  (tab, prints) = (read_report(the_slips()), Dig(1).slab.prints)
+  (tab, prints) = (read_report(red_with_mistakes()), Dig(1).slab.prints)
   tab.click("Show me red’s mistakes")
   box = tab.bounding_box(rock)
   var camera = Camera { size: Point(box.width.round(), box.height.round()) }

@@ -7,9 +7,10 @@ import ../rules/patches { patch_in, widest_patch_in }
 import ../rules/plane { Point }
 import ../rules/poles
 import ../rules/print { Print, topmost }
+import ../rules/taggings { hunter, red_with_mistakes }
 import ../visitor {
-  ball_of, click_print, color_of, go_to, hunter, open_shelf, overview, point_to, read_report,
-  show_mistakes, steps_in_a_row, store_tags, text_of, the_slips,
+  ball_of, click_print, color_of, go_to, open_shelf, overview, point_to, read_report, show_mistakes,
+  steps_in_a_row, store_tags, text_of,
 }
 
 with test_tabs
@@ -49,9 +50,9 @@ fn chalk_in_hand(tab: BrowserTab) -> Text {
   tab.attribute(css(".chalk[aria-pressed=true]"), "aria-label") else ""
 }
 
-test "the slips' two missed prints glow and their stray has a cross, and nothing else is marked" {
+test "two missed prints glow and a stray has a cross, and nothing else is marked" {
   set_time_limit(120s)
-  tab = read_report(the_slips())
+  tab = read_report(red_with_mistakes())
   camera = show_mistakes(tab, :red, numbered(138))
   expect chalk_in_hand(tab) == "Red chalk" and marks_in_view(tab, camera, [138, 77]) == "cross glow"
   expect marks_on_strip(tab, [138, 77, 112]) == "cross glow glow"
@@ -79,7 +80,7 @@ test "the slips' two missed prints glow and their stray has a cross, and nothing
 
 test "a mistake that's put right loses its mark, and Undo brings it back" {
   set_time_limit(120s)
-  tab = read_report(the_slips())
+  tab = read_report(red_with_mistakes())
   _ = show_mistakes(tab, :red, numbered(138))
   click_print(tab, numbered(77))
   expect is_red(color_of(tab, go_to(tab, numbered(77).place()), numbered(77).place()))
@@ -133,7 +134,7 @@ test "a missed hollow glows whatever is in her hand, for as long as its color ha
 
 test "hiding the mistakes, or leaving, takes the marks off the rock, the strip and the lens" {
   set_time_limit(120s)
-  tab = read_report(the_slips())
+  tab = read_report(red_with_mistakes())
   point_to(tab, show_mistakes(tab, :red, numbered(138)), ball_of(numbered(77)))
   expect marks_on_strip(tab, [77, 138]) == "glow cross"
   buttons: List<Text> = each(["Hide mistakes"], ["Watch the afternoon", "Study the rock"])
@@ -145,9 +146,9 @@ test "hiding the mistakes, or leaving, takes the marks off the rock, the strip a
 
 test "nothing is marked before the true scene, or once another tab's notebook hasn't seen it" {
   set_time_limit(120s)
-  tab = if each(false, true) { read_report(the_slips()) } else { open_shelf() }
+  tab = if each(false, true) { read_report(red_with_mistakes()) } else { open_shelf() }
   if not tab.is_visible(overview) { _ = show_mistakes(tab, :red, numbered(138)) }
-  store_tags(tab, the_slips())
+  store_tags(tab, red_with_mistakes())
   wait(100ms)
   expect tab.texts("Red chalk") == ["35"] and text_of(tab, "#legend") == ""
   expect marks_on(tab, [77, 112, 138]) == "none none none"
@@ -250,7 +251,7 @@ test "a hollow that partly shows is still missed, and a click on that part puts 
 
 test "she can sweep, measure and use another chalk while the marks show" {
   set_time_limit(120s)
-  tab = read_report(the_slips())
+  tab = read_report(red_with_mistakes())
   camera = show_mistakes(tab, :red, numbered(138))
   for button in ["Blue chalk", "Measure"] { tab.click(button) }
   for print in [77, 138] { click_print(tab, numbered(print)) }
@@ -267,7 +268,7 @@ test "she can sweep, measure and use another chalk while the marks show" {
 
 test "the marks keep up with another tab, and go over to the animal that has most of the tags" {
   set_time_limit(120s)
-  (tab, other) = (read_report(the_slips()), open_shelf())
+  (tab, other) = (read_report(red_with_mistakes()), open_shelf())
   _ = show_mistakes(tab, :red, numbered(138))
   click_print(other, numbered(112))
   expect marks_on(tab, [77, 112, 138]) == "glow none cross"
@@ -285,7 +286,7 @@ test "the marks keep up with another tab, and go over to the animal that has mos
 
 test "the second half of a double press on Show me, or on Hide mistakes, tags nothing" {
   set_time_limit(120s)
-  tab = read_report(the_slips())
+  tab = read_report(red_with_mistakes())
   camera = show_mistakes(tab, :red, numbered(138))
   is_hiding = each(false, true)
   if not is_hiding { tab.click("Watch the afternoon") }

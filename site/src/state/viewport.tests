@@ -4,12 +4,13 @@ import ../rules/camera { extent, top_left }
 import ../rules/dig { Dig }
 import ../rules/edition { storage_key }
 import ../rules/notebooks { Notebooks }
-import ../rules/overlap { ghosts_of, mine, tagged_rightly }
+import ../rules/overlap
 import ../rules/print { Print }
+import ../rules/taggings { everyone, faithful_ghosts, ghosts_of, mine, tagged_rightly }
 import ../rules/wording
 import ../visitor {
-  ball_of, everyone, go_to, is_in_picture, open_shelf, overview, rock, saved_work, store_tags,
-  text_of, watch_paused,
+  ball_of, go_to, is_in_picture, open_shelf, overview, rock, saved_work, store_tags, text_of,
+  watch_paused,
 }
 
 with test_tabs
@@ -104,7 +105,7 @@ test "each clash is in the picture, whichever way the phone was turned during th
   set_time_limit(180s)
   (tab, slab, turns) = (watch_paused(everyone()), Dig(1).slab, each(0, 1))
   for button in ["Mine", "Study the rock"] { tap_slowly(tab, button) }
-  ghosts = ghosts_of(slab, tagged_rightly(slab, [0, 1, 2, 3, 4, 5]))
+  ghosts = faithful_ghosts(slab)
   for index, clash in overlap.clashes(overlap.find(slab.prints, ghosts), mine([])) {
     turn(tab, turns)
     wait(1s)

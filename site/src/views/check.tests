@@ -2,22 +2,22 @@ import test_tabs { BrowserTab, css, wait }
 import ../rules/camera { Camera }
 import ../rules/dig { Dig }
 import ../rules/edition { storage_key }
-import ../rules/notebook { Tag }
-import ../rules/overlap { ghosts_of, mine, tagged_rightly }
 import ../rules/ghost
+import ../rules/notebook { Tag }
 import ../rules/plane { Point }
 import ../rules/print { Print, topmost }
+import ../rules/taggings { Colors, everyone, ghosts_of, mine, tagged_rightly, the_pair }
 import ../rules/wording
 import ../visitor {
-  color_in, color_of, rock, everyone, go_to, middle_of, open_shelf, point_to, press_at, set_start,
-  text_of, the_pair, watch_paused,
+  color_in, color_of, go_to, middle_of, open_shelf, point_to, press_at, rock, set_start, text_of,
+  watch_paused,
 }
 
 with test_tabs
 
 const fits = " Your timing fits the rock, as many would."
 
-fn time(colors: [(Tag, List<Size>)], shelf: Int = 1, has_touch: Bool = false) -> BrowserTab {
+fn time(colors: Colors, shelf: Int = 1, has_touch: Bool = false) -> BrowserTab {
   tab = watch_paused(colors, shelf: shelf, has_touch: has_touch)
   tab.click("Mine")
   wait(1s)
@@ -87,7 +87,7 @@ test "the check keeps up with tags that another tab rubs out and brings back" {
 
 test "with two prints mixed up no timing fits, and once they're put right one does" {
   set_time_limit(120s)
-  colors: List<(Tag, List<Size>)> = [(:red, [173]), (:yellow, [114])]
+  colors: Colors = [(:red, [173]), (:yellow, [114])]
   tab = time(colors + the_pair())
   for start in [0, 180, 30] {
     set_start(tab, :yellow, start)

@@ -1,9 +1,10 @@
 import test_tabs
 import ../rules/dig { Dig }
 import ../rules/notebook { Tag }
+import ../rules/taggings { hunter }
 import ../visitor {
-  ball_of, click_print, color_of, go_to, hunter, open_shelf, point_to, rock, saved_marks,
-  steps_in_a_row, store_tags, text_of,
+  ball_of, click_print, color_of, go_to, open_shelf, point_to, rock, saved_marks, steps_in_a_row,
+  store_tags, text_of,
 }
 
 with test_tabs

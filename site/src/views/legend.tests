@@ -1,8 +1,9 @@
 import test_tabs { BrowserTab, css, wait }
 import ../rules/dig { Dig }
 import ../rules/edition { storage_key }
+import ../rules/taggings { Colors, red_with_mistakes }
 import ../state/review { is_cross }
-import ../visitor { color_of, read_report, rock, show_mistakes, text_of, the_slips, watch_paused }
+import ../visitor { color_of, read_report, rock, show_mistakes, text_of, watch_paused }
 
 with test_tabs
 
@@ -16,13 +17,13 @@ fn is_hidden(tab: BrowserTab) -> Bool {
 test "Show me is offered once the true scene is shown, and only where there's a mistake" {
   set_time_limit(120s)
   slab = Dig(1).slab
-  others: List<(Tag, List<Size>)> = [
+  others: Colors = [
     (:blue, slab.prints_of(1)),
     (:green, slab.prints_of(3)[1..].list()),
     (:violet, slab.prints_of(4) + [slab.prints_of(5)[0]]),
   ]
 
-  tab = watch_paused(the_slips() + others)
+  tab = watch_paused(red_with_mistakes() + others)
   expect tab.count(css(".report button")) == 0
   tab.click("Show the true scene")
   expect tab.texts(css(".report li")) == [
@@ -35,7 +36,7 @@ test "Show me is offered once the true scene is shown, and only where there's a 
 
 test "Show me puts the mistake that's nearest the 0 m end on the screen, in any window" {
   set_time_limit(120s)
-  (tab, stray) = (read_report(the_slips()), Dig(1).slab.prints[138])
+  (tab, stray) = (read_report(red_with_mistakes()), Dig(1).slab.prints[138])
   (width, height) = each((1140, 800), (360, 640), (740, 360))
   tab.resize(width, height)
   camera = show_mistakes(tab, :red, stray)
@@ -48,7 +49,7 @@ test "Show me puts the mistake that's nearest the 0 m end on the screen, in any 
 
 test "the rock stays where it is as the line of words changes" {
   set_time_limit(120s)
-  tab = read_report(the_slips())
+  tab = read_report(red_with_mistakes())
   tab.resize(each(1140, 740, 360), 800)
   _ = show_mistakes(tab, :red, Dig(1).slab.prints[138])
   box = tab.bounding_box(rock)
@@ -61,7 +62,7 @@ type Leaving = hide | reload | replay | other_shelf | browser_back
 
 test "the line goes when she hides it or leaves, and nothing has been saved meanwhile" {
   set_time_limit(120s)
-  tab = read_report(the_slips())
+  tab = read_report(red_with_mistakes())
   saved = tab.stored(:local, storage_key)
   _ = show_mistakes(tab, :red, Dig(1).slab.prints[138])
   expect not is_hidden(tab)

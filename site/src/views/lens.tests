@@ -1,6 +1,7 @@
 import test_tabs { css, wait }
 import ../rules/dig { Dig }
-import ../visitor { ball_of, go_to, hunter, open_shelf, point_to, steps_in_a_row, text_of }
+import ../rules/taggings { hunter }
+import ../visitor { ball_of, go_to, open_shelf, point_to, steps_in_a_row, text_of }
 
 with test_tabs
 

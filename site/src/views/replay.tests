@@ -4,13 +4,14 @@ import ../rules/edition { storage_key }
 import ../rules/ghost
 import ../rules/notebook { Tag }
 import ../rules/plane { Point }
+import ../rules/taggings { Colors, hunter, red_and_blue }
 import ../rules/trail
 import ../rules/walker { Walker }
-import ../visitor { color_in, hunter, open_shelf, store_tags, text_of }
+import ../visitor { color_in, open_shelf, store_tags, text_of }
 
 with test_tabs
 
-fn watch_colors(colors: [(Tag, List<Size>)]) -> BrowserTab {
+fn watch_colors(colors: Colors) -> BrowserTab {
   tab = open_shelf()
   tab.set_frame_rate(5)
   store_tags(tab, colors)
@@ -129,12 +130,6 @@ test "the report counts a ghost's own prints and its strays" {
     == "Green is the Sicklejaw: 7 of its {own.size - 1} prints, and 2 strays"
 }
 
-// On shelf 1, these are the grown Spadebill and the half-grown one.
-fn watch_red_and_blue() -> BrowserTab {
-  slab = Dig(1).slab
-  watch_colors([(Tag.red, slab.prints_of(0)), (Tag.blue, slab.prints_of(1))])
-}
-
 fn ghost_at(animal: Size, time: F64) -> Point {
   slab = Dig(1).slab
   tagged = trail.follow(slab.prints, slab.prints_of(animal)) else panic("it's clear")
@@ -153,7 +148,7 @@ fn shows_blue(tab: BrowserTab, time: F64) -> Bool {
 
 test "a choice of whom to follow takes effect while paused, and leaves the clock alone" {
   set_time_limit(120s)
-  tab = watch_red_and_blue()
+  tab = watch_colors(red_and_blue())
   tab.resize(each(1140, 360), 800)
   expect tab.texts(css("option")) == ["Automatic", "Red", "Blue"]
   expect ghost_at(0, 60.0).x.is_near(11.0, 1.0) and ghost_at(1, 60.0).x.is_near(54.0, 1.0)
@@ -171,7 +166,7 @@ test "a choice of whom to follow takes effect while paused, and leaves the clock
 
 test "a choice outlasts its ghost's absence, but not its rubbing out, even if that's undone" {
   set_time_limit(120s)
-  tab = watch_red_and_blue()
+  tab = watch_colors(red_and_blue())
   tab.type("Follow", "Blue")
   tab.type("Time", "50")
   expect shows_red(tab, 50.0) and tab.value("Follow") == "Blue"
@@ -185,7 +180,7 @@ test "a choice outlasts its ghost's absence, but not its rubbing out, even if th
 
 test "a choice is made by keyboard, isn't saved, and goes with a ghost that another tab rubs out" {
   set_time_limit(120s)
-  tab = watch_red_and_blue()
+  tab = watch_colors(red_and_blue())
   saved = tab.stored(:local, storage_key)
   tab.type("Time", "60")
   for _ in 0..2 { tab.press_in("Follow", "down") }
@@ -201,7 +196,7 @@ test "a choice is made by keyboard, isn't saved, and goes with a ghost that anot
 
 test "a phone's camera keeps up with a chosen ghost that sets off far away, or runs" {
   set_time_limit(120s)
-  tab = watch_red_and_blue()
+  tab = watch_colors(red_and_blue())
   tab.resize(360, 800)
   tab.type("Follow", "Blue")
   tab.type("Time", each("58", "96"))

@@ -1,10 +1,11 @@
 import test_tabs { BrowserTab, css, role, wait }
 import ../rules/dig { Dig }
 import ../rules/plane { Point }
+import ../rules/taggings { everyone, red_and_blue, the_pair }
 import ../rules/walker { Walker }
 import ../visitor {
-  color_in, everyone, middle_of, open_shelf, press_at, press_twice, set_start, swipe, text_of,
-  the_pair, timing_of, watch_paused,
+  color_in, middle_of, open_shelf, press_at, press_twice, set_start, swipe, text_of, timing_of,
+  watch_paused,
 }
 
 with test_tabs
@@ -209,9 +210,8 @@ test "a click or a tap on a line brings the start there, and a drag goes on from
 
 test "a double press on Mine chooses it, and moves no start" {
   set_time_limit(120s)
-  (has_touch, slab) = (each(true, false), Dig(1).slab)
-  pair = [(Tag.red, slab.prints_of(0)), (Tag.blue, slab.prints_of(1))]
-  tab = watch_paused(pair, has_touch: has_touch)
+  has_touch = each(true, false)
+  tab = watch_paused(red_and_blue(), has_touch: has_touch)
   tab.click("Mine")
   for (tag, start) in [(Tag.red, 46), (Tag.blue, 55)] { set_start(tab, tag, start) }
   wait(1s)
