@@ -1,31 +1,18 @@
 // Slips of the hand, tried all over the page. None of them may change her work.
 import test_tabs { BrowserTab, css, wait }
-import ./rules/edition { storage_key }
 import ./rules/notebook { Tag }
 import ./rules/plane { Point }
-import ./rules/taggings { everyone }
-import ./visitor { middle_of, press_at, press_twice, set_start, text_of, watch_paused }
+import ./rules/taggings { everyone, fitting_starts }
+import ./visitor { middle_of, press_at, press_twice, saved_work, text_of, watch_timed }
 
 with test_tabs
 
-fn work_in(tab: BrowserTab) -> Text? { tab.stored(:local, storage_key) }
-
-// All six are tagged, and have starts of their own.
-fn open_timed(width: Int, height: Int, has_touch: Bool) -> BrowserTab {
-  tab = watch_paused(everyone(), has_touch: has_touch)
-  tab.click("Mine")
-  for index, start in [46, 55, 78, 1, 50, 110] { set_start(tab, Tag.all[index], start) }
-  tab.resize(width, height)
-  wait(1s)
-  tab
-}
-
 test "wherever a finger scrolls the page from, her work is the same at every moment" {
   set_time_limit(180s)
-  tab = open_timed(390, 600, true)
+  tab = watch_timed(everyone(), starts: fitting_starts, window: (390, 600), has_touch: true)
   part = css(each(".controls", ".timeline", ".check", ".kit", ".questions"))
   if not tab.is_visible(part) { tab.click("Study the rock") }
-  (work, whole) = (work_in(tab), tab.bounding_box(part))
+  (work, whole) = (saved_work(tab), tab.bounding_box(part))
   for spot in 0..14 {
     (x, y) =
       (whole.width * (F64(spot) + 0.5) / 14.0, whole.height * (F64(3 * spot % 7) + 0.5) / 7.0)
@@ -38,13 +25,13 @@ test "wherever a finger scrolls the page from, her work is the same at every mom
     way = if top < 0.0 { 1.0 } else { -1.0 }
     tab.finger_down(part, x, y)
     for (across, along) in [(5.0, 2.0), (20.0, 45.0)] {
-      expect work_in(tab) == work
+      expect saved_work(tab) == work
       tab.finger_move(part, x + lean * across, y + way * along)
     }
 
     tab.finger_up()
     wait(1s)
-    expect tab.bounding_box(css(".dig")).y != top and work_in(tab) == work
+    expect tab.bounding_box(css(".dig")).y != top and saved_work(tab) == work
   }
 }
 
@@ -52,9 +39,9 @@ test "wherever a finger scrolls the page from, her work is the same at every mom
 fn expect_no_second_half(tab: BrowserTab, pixel: Point, has_touch: Bool, pause: Duration) {
   words = ".kit, .questions, .legend, .timing, .follow, [aria-pressed=true], dialog"
   wait(pause)
-  before = (work_in(tab), text_of(tab, words))
+  before = (saved_work(tab), text_of(tab, words))
   press_at(tab, pixel + Point(3.0, -2.0), has_touch)
-  expect (work_in(tab), text_of(tab, words)) == before
+  expect (saved_work(tab), text_of(tab, words)) == before
 }
 
 // "Point to the place" and "Cancel" are one button, which may stay where it is.
@@ -76,7 +63,12 @@ test "whichever button moves or goes as it's pressed, the second half of the pre
     (390, 800, false),
     (1140, 800, false),
   )
-  tab = open_timed(width, height, has_touch)
+  tab = watch_timed(
+    everyone(),
+    starts: fitting_starts,
+    window: (width, height),
+    has_touch: has_touch,
+  )
   var moved = 0
   for label in tour {
     tab.focus(label)
@@ -95,7 +87,7 @@ test "whichever button moves or goes as it's pressed, the second half of the pre
 test "wherever a press closes the field guide, its second half does nothing for half a second" {
   set_time_limit(180s)
   has_touch = each(false, true)
-  tab = open_timed(1140, 800, has_touch)
+  tab = watch_timed(everyone(), starts: fitting_starts, has_touch: has_touch)
   places: List<Point> = if each(false, true) {
     tab.click("Study the rock")
     [
@@ -122,22 +114,22 @@ test "wherever a press closes the field guide, its second half does nothing for 
 
 test "the second half of a press on the list under Follow moves no start" {
   set_time_limit(120s)
-  tab = open_timed(1140, 800, false)
-  (work, line) = (work_in(tab), middle_of(tab, "Red’s start") + Point(150.0, 0.0))
+  tab = watch_timed(everyone(), starts: fitting_starts)
+  (work, line) = (saved_work(tab), middle_of(tab, "Red’s start") + Point(150.0, 0.0))
   tab.click("Follow")
   wait(2s)
   tab.type("Follow", "Blue")
   for (pause, is_moved) in [(150ms, false), (1s, true)] {
     wait(pause)
     press_at(tab, line, false)
-    expect (work_in(tab) != work) == is_moved
+    expect (saved_work(tab) != work) == is_moved
   }
 }
 
 test "quick presses on buttons that stay put all count, and so do keys" {
   set_time_limit(120s)
   has_touch = each(false, true)
-  tab = open_timed(390, 800, has_touch)
+  tab = watch_timed(everyone(), starts: fitting_starts, window: (390, 800), has_touch: has_touch)
   for way in ["later", "later", "later", "earlier"] {
     press_at(tab, middle_of(tab, "Red a second {way}"), has_touch)
     wait(150ms)

@@ -14,9 +14,11 @@ import ./rules/taggings { Colors, marks_of }
 pub const rock = css("#rock")
 pub const overview = role(:img, "The whole shelf")
 
+const usual_window = (1140, 800)
+
 pub fn open_shelf(address: Str = "/", has_touch: Bool = false) -> BrowserTab {
   tab = open_blank_tab()
-  tab.resize(1140, 800)
+  tab.resize(usual_window.0, usual_window.1)
   tab.set_reduced_motion(true)
   if has_touch { tab.add_touch_screen() }
   tab.visit(address)
@@ -106,12 +108,41 @@ pub fn steps_in_a_row(slab: Slab, animal: Size, doing: Doing, count: Size) -> Li
 
 pub fn text_of(tab: BrowserTab, selector: Str) -> Text { tab.texts(css(selector)).join(" | ") }
 
-// Opens the replay with these tags, and pauses it.
-pub fn watch_paused(colors: Colors, shelf: Int = 1, has_touch: Bool = false) -> BrowserTab {
+// Opens the replay with these tags, and leaves it playing.
+pub fn watch(colors: Colors, shelf: Int = 1, has_touch: Bool = false) -> BrowserTab {
   tab = open_shelf("/?shelf={shelf}", has_touch: has_touch)
   tab.set_frame_rate(5)
   store_tags(tab, colors, shelf)
   tab.click("Watch the afternoon")
+  tab
+}
+
+pub fn watch_paused(colors: Colors, shelf: Int = 1, has_touch: Bool = false) -> BrowserTab {
+  tab = watch(colors, shelf: shelf, has_touch: has_touch)
+  tab.click("Pause")
+  tab
+}
+
+// Goes on to "Mine", and gives the first chalks these starts. The wait lets the next press count.
+pub fn watch_timed(
+  colors: Colors,
+  starts: [Int] = [],
+  shelf: Int = 1,
+  window: (Int, Int) = usual_window,
+  has_touch: Bool = false,
+) -> BrowserTab {
+  tab = watch_paused(colors, shelf: shelf, has_touch: has_touch)
+  tab.click("Mine")
+  for index, start in starts { set_start(tab, Tag.all[index], start) }
+  tab.resize(window.0, window.1)
+  wait(1s)
+  tab
+}
+
+// Goes on to the true scene instead.
+pub fn read_report(colors: Colors, shelf: Int = 1, has_touch: Bool = false) -> BrowserTab {
+  tab = watch_paused(colors, shelf: shelf, has_touch: has_touch)
+  tab.click("Show the true scene")
   tab.click("Pause")
   tab
 }
@@ -121,14 +152,6 @@ pub fn set_start(tab: BrowserTab, tag: Tag, seconds: Int) {
 }
 
 pub fn timing_of(tab: BrowserTab) -> Text { text_of(tab, ".timing-choice [aria-pressed=true]") }
-
-// Opens the replay with these tags, and asks for the true scene.
-pub fn read_report(colors: Colors, shelf: Int = 1, has_touch: Bool = false) -> BrowserTab {
-  tab = watch_paused(colors, shelf: shelf, has_touch: has_touch)
-  tab.click("Show the true scene")
-  tab.click("Pause")
-  tab
-}
 
 // Presses a color's "Show me", and returns a camera on the print that the view should go to.
 pub fn show_mistakes(tab: BrowserTab, tag: Tag, first: Print) -> Camera {

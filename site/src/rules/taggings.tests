@@ -53,6 +53,9 @@ pub fn everyone() -> Colors {
   right_colors(slab, cast_of(slab))
 }
 
+// A start for each of those colors, with which no overlap clashes.
+pub const fitting_starts = [46, 55, 78, 1, 50, 110]
+
 // Shelf 1's grown Spadebill in red, with its 77 and 112 missed, and the Sicklejaw's 138 as a stray.
 pub fn red_with_mistakes() -> Colors {
   [(Tag.red, Dig(1).slab.prints_of(0).filter(print => print != 77 and print != 112) + [138])]

@@ -1,11 +1,12 @@
 // Pointing at a print to answer a question. On shelf 1, print 171 answers question 5.
 import test_tabs { BrowserTab, css, wait }
-import ../rules/dig { Dig }
-import ../rules/edition { storage_key }
 import ../rules/camera { Camera, most_zoom }
+import ../rules/dig { Dig }
 import ../rules/plane { Point }
 import ../rules/print { Print }
-import ../visitor { ball_of, click_print, color_of, go_to, open_shelf, point_to, rock, text_of }
+import ../visitor {
+  ball_of, click_print, color_of, go_to, open_shelf, point_to, rock, saved_work, text_of,
+}
 
 with test_tabs
 
@@ -40,7 +41,7 @@ test "however she touches prints while pointing, nothing is saved until she conf
   // Prints 147 and 155 are the ends of a stride, which the tape would keep.
   for index in [147, 155, 171] {
     touch_by(tab, way, prints[index])
-    expect tab.stored(:local, storage_key) is none and text_of(tab, ".kit") == untouched
+    expect saved_work(tab) is none and text_of(tab, ".kit") == untouched
     expect text_of(tab, "#pick") == "Picked: {tab.texts(css("#lens-note > *")).join(". ")}"
   }
 
@@ -181,5 +182,5 @@ test "whatever ends pointing drops the pick" {
 
   expect not is_marked(tab, go_to(tab, print.place()), print)
   tab.click("Point to the place")
-  expect tab.is_disabled(confirm_button) and tab.stored(:local, storage_key) is none
+  expect tab.is_disabled(confirm_button) and saved_work(tab) is none
 }

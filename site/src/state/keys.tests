@@ -1,6 +1,5 @@
 import test_tabs { css, wait }
-import ../rules/edition { storage_key }
-import ../visitor { open_shelf, rock, text_of }
+import ../visitor { open_shelf, rock, saved_work, text_of }
 
 with test_tabs
 
@@ -41,7 +40,7 @@ test "Enter brings back a ringed print that she has scrolled away from, and only
   wait(1s)
   expect tab.bounding_box(rock).y + tab.bounding_box(rock).height < 0.0
   tab.press("enter")
-  expect tab.stored(:local, storage_key) is none and tab.bounding_box(rock).y >= -1.0
+  expect saved_work(tab) is none and tab.bounding_box(rock).y >= -1.0
   tab.press("enter")
-  expect (tab.stored(:local, storage_key) else "").contains(`"tags":[[102,"red"]]`)
+  expect (saved_work(tab) else "").contains(`"tags":[[102,"red"]]`)
 }

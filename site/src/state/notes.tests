@@ -1,6 +1,6 @@
 import test_tabs { open_blank_tab, wait }
 import ../rules/dig { Dig }
-import ../visitor { click_print, open_shelf, text_of }
+import ../visitor { click_print, open_shelf, saved_work, text_of }
 
 with test_tabs
 
@@ -20,7 +20,7 @@ test "work from the earlier edition is kept, but for an answer to a question tha
   expect text_of(tab, ".pip").starts_with("1 | ✓ | ✗ | 4") and tab.texts("Red chalk") == ["1"]
   tab.visit("/?shelf=24")
   expect text_of(tab, ".pip").starts_with("1 | ✗ | ✗ | 4") and tab.texts("Red chalk") == ["1"]
-  expect tab.stored(:local, "notebooks") == written and tab.stored(:local, storage_key) is not none
+  expect tab.stored(:local, "notebooks") == written and saved_work(tab) is not none
 }
 
 test "Undo brings back a rubbed out color after an answer on another shelf, in another tab" {

@@ -1,13 +1,12 @@
 // Prints that are out of sight, in each way that they can be.
-import json
 import test_tabs { BrowserTab, css, wait }
 import ../rules/camera { Camera }
 import ../rules/dig { Dig }
-import ../rules/edition { storage_key }
-import ../rules/notebooks { Notebooks }
 import ../rules/plane { Point }
 import ../rules/print { Print }
-import ../visitor { ball_of, go_to, middle_of, open_shelf, point_to, press_at, rock, text_of }
+import ../visitor {
+  ball_of, go_to, middle_of, open_shelf, point_to, press_at, rock, saved_marks, saved_work, text_of,
+}
 
 with test_tabs
 
@@ -52,7 +51,7 @@ fn hide_ringed(tab: BrowserTab, print: Print, hiding: Hiding) -> Camera {
 }
 
 fn is_untouched(tab: BrowserTab) -> Bool {
-  tab.stored(:local, storage_key) is none
+  saved_work(tab) is none
     and not text_of(tab, "#tape-note").starts_with("Now click")
     and not text_of(tab, "#pick").starts_with("Picked")
 }
@@ -76,11 +75,6 @@ test "however a ringed print is hidden, Enter brings it back, and only a second 
   }
 }
 
-fn tagged_in(tab: BrowserTab) -> List<Size> {
-  saved = tab.stored(:local, storage_key) else return []
-  json.decode<Notebooks>(saved).for_shelf(1).marks.tagged(:red)
-}
-
 test "a click at the window's edge doesn't reach a print that's just beyond it" {
   set_time_limit(120s)
   (tab, prints) = (open_shelf(), Dig(1).slab.prints)
@@ -89,7 +83,7 @@ test "a click at the window's edge doesn't reach a print that's just beyond it" 
   ) else panic("one lies alone")
   x = hide_ringed(tab, print, :half_scrolled).pixel_of(print.place()).x
   press_at(tab, Point(x, 1.0), false)
-  expect tagged_in(tab).is_empty()
+  expect saved_marks(tab).tagged(:red).is_empty()
 }
 
 test "a drag across the zoom buttons doesn't tag a print that's behind them" {
@@ -102,5 +96,5 @@ test "a drag across the zoom buttons doesn't tag a print that's behind them" {
   tab.pointer_down()
   point_to(tab, frame, prints[171].place())
   tab.pointer_up()
-  expect tagged_in(tab).has(shown) and not tagged_in(tab).has(171)
+  expect saved_marks(tab).tagged(:red).has(shown) and not saved_marks(tab).tagged(:red).has(171)
 }

@@ -1,7 +1,6 @@
 import test_tabs { BrowserTab, TestColor, css, wait }
 import ../rules/camera { Camera, extent, top_left }
 import ../rules/dig { Dig }
-import ../rules/edition { storage_key }
 import ../rules/notebook { Tag }
 import ../rules/patches { patch_in, widest_patch_in }
 import ../rules/plane { Point }
@@ -9,8 +8,8 @@ import ../rules/poles
 import ../rules/print { Print, topmost }
 import ../rules/taggings { hunter, red_with_mistakes }
 import ../visitor {
-  ball_of, click_print, color_of, go_to, open_shelf, overview, point_to, read_report, show_mistakes,
-  steps_in_a_row, store_tags, text_of,
+  ball_of, click_print, color_of, go_to, open_shelf, overview, point_to, read_report, saved_work,
+  show_mistakes, steps_in_a_row, store_tags, text_of,
 }
 
 with test_tabs
@@ -290,7 +289,7 @@ test "the second half of a double press on Show me, or on Hide mistakes, tags no
   camera = show_mistakes(tab, :red, numbered(138))
   is_hiding = each(false, true)
   if not is_hiding { tab.click("Watch the afternoon") }
-  saved = tab.stored(:local, storage_key)
+  saved = saved_work(tab)
   tab.focus(if is_hiding { "Hide mistakes" } else { "Show me red’s mistakes" })
   for _ in 0..2 { tab.press("enter") }
   expect tab.is_visible("Hide mistakes") != is_hiding
@@ -300,6 +299,6 @@ test "the second half of a double press on Show me, or on Hide mistakes, tags no
     point_to(tab, Camera { ..camera, size: Point(box.width, box.height) }, ball_of(numbered(77)))
     tab.pointer_down()
     tab.pointer_up()
-    expect (tab.stored(:local, storage_key) != saved) == is_tagged
+    expect (saved_work(tab) != saved) == is_tagged
   }
 }

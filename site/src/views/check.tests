@@ -1,7 +1,6 @@
 import test_tabs { BrowserTab, css, wait }
 import ../rules/camera { Camera }
 import ../rules/dig { Dig }
-import ../rules/edition { storage_key }
 import ../rules/ghost
 import ../rules/notebook { Tag }
 import ../rules/plane { Point }
@@ -9,26 +8,19 @@ import ../rules/print { Print, topmost }
 import ../rules/taggings { Colors, everyone, ghosts_of, mine, tagged_rightly, the_pair }
 import ../rules/wording
 import ../visitor {
-  color_in, color_of, go_to, middle_of, open_shelf, point_to, press_at, rock, set_start, text_of,
-  watch_paused,
+  color_in, color_of, go_to, middle_of, open_shelf, point_to, press_at, rock, saved_work, set_start,
+  text_of, watch_timed,
 }
 
 with test_tabs
 
 const fits = " Your timing fits the rock, as many would."
 
-fn time(colors: Colors, shelf: Int = 1, has_touch: Bool = false) -> BrowserTab {
-  tab = watch_paused(colors, shelf: shelf, has_touch: has_touch)
-  tab.click("Mine")
-  wait(1s)
-  tab
-}
-
 fn listed(tab: BrowserTab) -> Text { text_of(tab, ".clashes li") }
 
 test "the pair's clashes are counted and listed, and keep up with each move" {
   set_time_limit(120s)
-  tab = time(the_pair())
+  tab = watch_timed(the_pair())
   expect text_of(tab, "#fit") == "4 of 4 overlaps clash." and text_of(tab, "#untied") == ""
   expect listed(tab)
     == "25 m: yellow on red | 28 m: yellow on red | 33 m: yellow on red | 44 m: yellow on red"
@@ -44,7 +36,7 @@ test "the pair's clashes are counted and listed, and keep up with each move" {
 
 test "with everyone tagged, violet is tied to no other color, and the rows never shift" {
   set_time_limit(120s)
-  tab = time(everyone())
+  tab = watch_timed(everyone())
   tab.resize(each(1140, 360), 800)
   expect text_of(tab, "#fit") == "9 of 15 overlaps clash."
   expect text_of(tab, "#untied") == "No overlap ties violet to another color."
@@ -65,14 +57,14 @@ test "a print that covers too little leaves nothing to check" {
   slab = Dig(7).slab
   expect [43, 44].map(print => slab.footfall_of(print).animal) == [3, 0]
   expect 0.0 < slab.prints[43].share_within(slab.prints[44]) < 0.15
-  tab = time([(Tag.red, slab.prints_of(0)), (Tag.green, slab.prints_of(3))], shelf: 7)
+  tab = watch_timed([(Tag.red, slab.prints_of(0)), (Tag.green, slab.prints_of(3))], shelf: 7)
   expect text_of(tab, "#fit") == "No overlaps, so there’s nothing to check."
   expect text_of(tab, "#untied") == "No overlap ties red or green to another color."
 }
 
 test "the check keeps up with tags that another tab rubs out and brings back" {
   set_time_limit(120s)
-  (tab, other) = (time(the_pair()), open_shelf())
+  (tab, other) = (watch_timed(the_pair()), open_shelf())
   set_start(tab, :yellow, 30)
   wait(100ms)
   for button in ["Yellow chalk", "Rub out yellow"] { other.click(button) }
@@ -88,7 +80,7 @@ test "the check keeps up with tags that another tab rubs out and brings back" {
 test "with two prints mixed up no timing fits, and once they're put right one does" {
   set_time_limit(120s)
   colors: Colors = [(:red, [173]), (:yellow, [114])]
-  tab = time(colors + the_pair())
+  tab = watch_timed(colors + the_pair())
   for start in [0, 180, 30] {
     set_start(tab, :yellow, start)
     expect text_of(tab, "#fit").ends_with(
@@ -140,7 +132,7 @@ fn is_ringed(tab: BrowserTab) -> Bool {
 
 test "choosing a clash pauses as the upper ghost steps there, and marks it until it's cleared" {
   set_time_limit(120s)
-  tab = time(the_pair())
+  tab = watch_timed(the_pair())
   tab.resize(each(1140, 360), 800)
   tab.click("Play")
   choose_last_clash(tab)
@@ -153,17 +145,17 @@ test "choosing a clash pauses as the upper ghost steps there, and marks it until
 
 test "going on to the rock shows both prints, with the lens on them, and tags nothing" {
   set_time_limit(120s)
-  (tab, prints) = (time(the_pair()), Dig(1).slab.prints)
+  (tab, prints) = (watch_timed(the_pair()), Dig(1).slab.prints)
   (width, height) = each((1140, 800), (360, 640), (740, 360))
   tab.resize(width, height)
   choose_last_clash(tab)
-  saved = tab.stored(:local, storage_key)
+  saved = saved_work(tab)
   tab.focus("See it on the rock")
   for _ in 0..2 { tab.press("enter") }
   wait(1s)
   (name, remark) = wording.description(prints[202])
   expect text_of(tab, "#lens-note > *") == "{name} | {remark}"
-  expect tab.stored(:local, storage_key) == saved
+  expect saved_work(tab) == saved
 
   box = tab.bounding_box(rock)
   var camera = Camera { size: Point(box.width.round(), box.height.round()) }
@@ -178,17 +170,17 @@ test "going on to the rock shows both prints, with the lens on them, and tags no
 test "a double press on the way to the rock doesn't tag the print that comes up under it" {
   set_time_limit(120s)
   has_touch = each(false, true)
-  tab = time(the_pair(), has_touch: has_touch)
+  tab = watch_timed(the_pair(), has_touch: has_touch)
   tab.resize(740, 360)
 
   // The button is scrolled to where the two tracks will be, just past the middle of the rock.
   tracks = tab.bounding_box(css(".masthead")).height + 137.0
   choose_last_clash(tab)
   tab.scroll_by(css("html"), 0.0, middle_of(tab, "See it on the rock").y - tracks)
-  (saved, button) = (tab.stored(:local, storage_key), middle_of(tab, "See it on the rock"))
+  (saved, button) = (saved_work(tab), middle_of(tab, "See it on the rock"))
   for (pause, is_tagged) in [(1s, false), (150ms, false), (1s, true)] {
     wait(pause)
     press_at(tab, button, has_touch)
-    expect tab.is_visible(rock) and (tab.stored(:local, storage_key) != saved) == is_tagged
+    expect tab.is_visible(rock) and (saved_work(tab) != saved) == is_tagged
   }
 }

@@ -1,9 +1,8 @@
 import test_tabs { BrowserTab, css, wait }
 import ../rules/dig { Dig }
-import ../rules/edition { storage_key }
 import ../rules/taggings { Colors, red_with_mistakes }
 import ../state/review { is_cross }
-import ../visitor { color_of, read_report, rock, show_mistakes, text_of, watch_paused }
+import ../visitor { color_of, read_report, rock, saved_work, show_mistakes, text_of, watch_paused }
 
 with test_tabs
 
@@ -63,7 +62,7 @@ type Leaving = hide | reload | replay | other_shelf | browser_back
 test "the line goes when she hides it or leaves, and nothing has been saved meanwhile" {
   set_time_limit(120s)
   tab = read_report(red_with_mistakes())
-  saved = tab.stored(:local, storage_key)
+  saved = saved_work(tab)
   _ = show_mistakes(tab, :red, Dig(1).slab.prints[138])
   expect not is_hidden(tab)
   match each(Leaving.all) {
@@ -80,5 +79,5 @@ test "the line goes when she hides it or leaves, and nothing has been saved mean
 
   wait(1s)
   expect is_hidden(tab) and tab.texts("Red chalk") == ["35"]
-  expect tab.stored(:local, storage_key) == saved
+  expect saved_work(tab) == saved
 }

@@ -3,7 +3,9 @@ import ../rules/dig { Dig }
 import ../rules/edition { storage_key }
 import ../rules/notebook { Tag }
 import ../rules/plane { Point }
-import ../visitor { click_print, middle_of, open_shelf, press_at, press_twice, store_tags, text_of }
+import ../visitor {
+  click_print, middle_of, open_shelf, press_at, press_twice, saved_work, store_tags, text_of,
+}
 
 with test_tabs
 
@@ -64,7 +66,7 @@ test "a double press beside the field guide closes it, and only a later press ta
   wait(1s)
   press_at(tab, beside, has_touch)
   expect tab.texts("White chalk") == ["28"] and tab.texts("Red chalk") == ["1"]
-  expect (tab.stored(:local, storage_key) else "").contains(`[228,"red"]`)
+  expect (saved_work(tab) else "").contains(`[228,"red"]`)
 }
 
 test "a double press on Close tags nothing" {

@@ -1,38 +1,28 @@
 import test_tabs { BrowserTab, css, role, wait }
 import ../rules/dig { Dig }
-import ../rules/edition { storage_key }
 import ../rules/ghost
 import ../rules/notebook { Tag }
 import ../rules/plane { Point }
-import ../rules/taggings { Colors, hunter, red_and_blue }
+import ../rules/taggings { hunter, red_and_blue }
 import ../rules/trail
 import ../rules/walker { Walker }
-import ../visitor { color_in, open_shelf, store_tags, text_of }
+import ../visitor { color_in, saved_work, store_tags, text_of, watch }
 
 with test_tabs
 
-fn watch_colors(colors: Colors) -> BrowserTab {
-  tab = open_shelf()
-  tab.set_frame_rate(5)
-  store_tags(tab, colors)
-  tab.click("Watch the afternoon")
-  tab
-}
-
-// Opens the replay with these prints tagged in green.
-fn watch(tagged: [Size]) -> BrowserTab { watch_colors([(Tag.green, tagged.list())]) }
+fn watch_green(tagged: [Size]) -> BrowserTab { watch([(Tag.green, tagged.list())]) }
 
 fn hunter_at(time: F64) -> Point {
   Walker.from_scene(Dig(1).slab.scene, hunter).posture_at(time)?.hips.place else panic("it's about")
 }
 
 test "with nothing tagged, there's nothing to play" {
-  tab = watch([])
+  tab = watch_green([])
   expect tab.is_visible("No ghosts walk here yet") and tab.is_disabled("Play")
 }
 
 test "a faithful ghost is drawn in its color, where its animal really was" {
-  tab = watch(Dig(1).slab.prints_of(hunter))
+  tab = watch_green(Dig(1).slab.prints_of(hunter))
   place = hunter_at(88.0)
   tab.type("Time", "88")
   expect text_of(tab, "#clock") == "1:28"
@@ -45,7 +35,7 @@ test "a faithful ghost is drawn in its color, where its animal really was" {
 test "a ghost stays in the picture while the true herd is at the other end of the shelf" {
   slab = Dig(1).slab
   tagged = slab.prints_of(1)[..10].list()
-  tab = watch(tagged)
+  tab = watch_green(tagged)
   tab.click("Show the true scene")
   time = slab.footfall_of(tagged[6]).time.round()
   tab.type("Time", time.to_fixed(0))
@@ -57,7 +47,7 @@ test "a ghost stays in the picture while the true herd is at the other end of th
 test "Next event shows the animal that its caption tells of, though a ghost is far off" {
   set_time_limit(120s)
   slab = Dig(1).slab
-  tab = watch(slab.prints_of(1))
+  tab = watch_green(slab.prints_of(1))
   tab.resize(each(1140, 390), 800)
   tab.click("Show the true scene")
   tab.type("Time", "56")
@@ -74,7 +64,7 @@ test "Next event shows the animal that its caption tells of, though a ghost is f
 test "Next event shows an animal that's making its entrance" {
   set_time_limit(120s)
   slab = Dig(1).slab
-  tab = watch(slab.prints_of(0))
+  tab = watch_green(slab.prints_of(0))
   tab.resize(each(1140, 390), 800)
   tab.click("Show the true scene")
   tab.type("Time", "80")
@@ -88,7 +78,7 @@ test "Next event shows an animal that's making its entrance" {
 }
 
 test "the clock runs at the chosen speed, stops at the end, and starts over" {
-  tab = watch(Dig(1).slab.prints_of(hunter))
+  tab = watch_green(Dig(1).slab.prints_of(hunter))
   tab.type("Time", "82.5")
   tab.click("1×")
   tab.click("Play")
@@ -105,7 +95,7 @@ test "the clock runs at the chosen speed, stops at the end, and starts over" {
 }
 
 test "the true scene stays hidden until it's asked for, and then shows the animal and its deed" {
-  tab = watch([])
+  tab = watch_green([])
   expect tab.count(role(:img, "The true scene")) == 0
   tab.click("Show the true scene")
   tab.type("Time", "93")
@@ -121,7 +111,7 @@ test "the true scene stays hidden until it's asked for, and then shows the anima
 test "the report counts a ghost's own prints and its strays" {
   slab = Dig(1).slab
   own = slab.prints_of(hunter)
-  tab = watch(own[..7].list() + slab.prints_of(0)[..2].list())
+  tab = watch_green(own[..7].list() + slab.prints_of(0)[..2].list())
   expect not text_of(tab, ".report li").contains("Sicklejaw")
   tab.click("Show the true scene")
 
@@ -148,7 +138,7 @@ fn shows_blue(tab: BrowserTab, time: F64) -> Bool {
 
 test "a choice of whom to follow takes effect while paused, and leaves the clock alone" {
   set_time_limit(120s)
-  tab = watch_colors(red_and_blue())
+  tab = watch(red_and_blue())
   tab.resize(each(1140, 360), 800)
   expect tab.texts(css("option")) == ["Automatic", "Red", "Blue"]
   expect ghost_at(0, 60.0).x.is_near(11.0, 1.0) and ghost_at(1, 60.0).x.is_near(54.0, 1.0)
@@ -166,7 +156,7 @@ test "a choice of whom to follow takes effect while paused, and leaves the clock
 
 test "a choice outlasts its ghost's absence, but not its rubbing out, even if that's undone" {
   set_time_limit(120s)
-  tab = watch_colors(red_and_blue())
+  tab = watch(red_and_blue())
   tab.type("Follow", "Blue")
   tab.type("Time", "50")
   expect shows_red(tab, 50.0) and tab.value("Follow") == "Blue"
@@ -180,11 +170,11 @@ test "a choice outlasts its ghost's absence, but not its rubbing out, even if th
 
 test "a choice is made by keyboard, isn't saved, and goes with a ghost that another tab rubs out" {
   set_time_limit(120s)
-  tab = watch_colors(red_and_blue())
-  saved = tab.stored(:local, storage_key)
+  tab = watch(red_and_blue())
+  saved = saved_work(tab)
   tab.type("Time", "60")
   for _ in 0..2 { tab.press_in("Follow", "down") }
-  expect shows_blue(tab, 60.0) and tab.stored(:local, storage_key) == saved
+  expect shows_blue(tab, 60.0) and saved_work(tab) == saved
 
   store_tags(tab, [(Tag.red, Dig(1).slab.prints_of(0))])
   expect shows_red(tab, 60.0) and tab.value("Follow") == "Automatic"
@@ -196,7 +186,7 @@ test "a choice is made by keyboard, isn't saved, and goes with a ghost that anot
 
 test "a phone's camera keeps up with a chosen ghost that sets off far away, or runs" {
   set_time_limit(120s)
-  tab = watch_colors(red_and_blue())
+  tab = watch(red_and_blue())
   tab.resize(360, 800)
   tab.type("Follow", "Blue")
   tab.type("Time", each("58", "96"))

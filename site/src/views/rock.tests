@@ -1,8 +1,5 @@
-import json
 import test_tabs { BrowserTab, TestColor, css }
 import ../rules/dig { Dig, last_number }
-import ../rules/edition { storage_key }
-import ../rules/notebooks { Notebooks }
 import ../rules/patches { crossing_of, rim_across, widest_patch_in }
 import ../rules/plane { Point }
 import ../rules/print { Print }
@@ -92,8 +89,7 @@ test "on every shelf, each overlapping print that an answer rests on can be clic
     tab.pointer_up()
   }
 
-  saved = json.decode<Notebooks>(tab.stored(:local, storage_key) else "")
-  expect saved.for_shelf(number).marks.tagged(:red) == needed.sorted()
+  expect saved_marks(tab, shelf: number).tagged(:red) == needed.sorted()
 }
 
 test "on the shelves where a pole once stood in another print, each is drawn on its own spot" {

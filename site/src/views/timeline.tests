@@ -1,11 +1,11 @@
 import test_tabs { BrowserTab, css, role, wait }
 import ../rules/dig { Dig }
 import ../rules/plane { Point }
-import ../rules/taggings { everyone, red_and_blue, the_pair }
+import ../rules/taggings { everyone, fitting_starts, red_and_blue, the_pair }
 import ../rules/walker { Walker }
 import ../visitor {
   color_in, middle_of, open_shelf, press_at, press_twice, set_start, swipe, text_of, timing_of,
-  watch_paused,
+  watch_paused, watch_timed,
 }
 
 with test_tabs
@@ -41,13 +41,6 @@ test "another tab's choice shows here, and leaves no borrowed time on the clock"
   expect timing_of(tab) == "Mine" and text_of(tab, "#clock") == "0:00"
 }
 
-fn time_the_pair(has_touch: Bool = false) -> BrowserTab {
-  tab = watch_paused(the_pair(), has_touch: has_touch)
-  tab.click("Mine")
-  wait(1s)
-  tab
-}
-
 fn starts(tab: BrowserTab) -> Text { text_of(tab, ".start") }
 
 const yellow_bar = css("#start-yellow + .bar")
@@ -72,7 +65,7 @@ test "the rows are in the chalks' order, and each bar spans the time that its gh
 
 test "a move shows at once while paused, and takes the clock and the camera with it" {
   set_time_limit(120s)
-  tab = time_the_pair()
+  tab = watch_timed(the_pair())
   tab.resize(360, 800)
   tab.type("Follow", each("Red", "Automatic"))
   tab.type("Time", "40")
@@ -87,7 +80,7 @@ test "a move shows at once while paused, and takes the clock and the camera with
 
 test "the keys move a start by whole seconds, from 0:00 to 3:00" {
   set_time_limit(120s)
-  tab = time_the_pair()
+  tab = watch_timed(the_pair())
   tab.press_in("Red’s start", "left")
   for key in ["end", "right"] { tab.press_in("Yellow’s start", key) }
   expect starts(tab) == "Red 0:00 | Yellow 3:00"
@@ -101,7 +94,7 @@ test "the keys move a start by whole seconds, from 0:00 to 3:00" {
 test "a bar is dragged from wherever it's held, by mouse or finger, and stops at each end" {
   set_time_limit(120s)
   has_touch = each(false, true)
-  tab = time_the_pair(has_touch: has_touch)
+  tab = watch_timed(the_pair(), has_touch: has_touch)
   (bar, lanes) = (tab.bounding_box(yellow_bar), tab.bounding_box(css(".timeline")))
   (x, y) = (bar.x - lanes.x + 0.8 * bar.width, bar.y - lanes.y + bar.height / 2.0)
   second = 1.0 / seconds_at(tab, bar.x + 1.0)
@@ -130,7 +123,7 @@ test "a bar is dragged from wherever it's held, by mouse or finger, and stops at
 
 test "a finger that scrolls the page from a bar doesn't move it" {
   set_time_limit(120s)
-  tab = time_the_pair(has_touch: true)
+  tab = watch_timed(the_pair(), has_touch: true)
   tab.resize(360, 740)
   tab.focus("Yellow’s start")
   before = tab.bounding_box(yellow_bar)
@@ -141,24 +134,9 @@ test "a finger that scrolls the page from a bar doesn't move it" {
   expect tab.bounding_box(yellow_bar).y > before.y and starts(tab) == "Red 0:00 | Yellow 0:00"
 }
 
-// All six on a phone, with a timing that fits.
-fn time_everyone() -> BrowserTab {
-  tab = watch_paused(everyone(), has_touch: true)
-  tab.resize(390, 800)
-  tab.click("Mine")
-  for index, start in [46, 55, 78, 1, 50, 110] { set_start(tab, Tag.all[index], start) }
-  scroll_to_top(tab)
-  tab
-}
-
-fn scroll_to_top(tab: BrowserTab) {
-  tab.scroll_by(css("html"), 0.0, -5000.0)
-  wait(1s)
-}
-
 test "a finger that scrolls the page from a line, beside its bar, moves no start" {
   set_time_limit(120s)
-  tab = time_everyone()
+  tab = watch_timed(everyone(), starts: fitting_starts, window: (390, 800), has_touch: true)
   bar = tab.bounding_box(css("#start-blue + .bar"))
   x = each(bar.x + bar.width + 30.0, bar.x - 30.0)
   swipe(tab, Point(x, bar.y + bar.height / 2.0), Point(0.0, -120.0))
@@ -177,7 +155,7 @@ test "a finger that scrolls the page from a line, beside its bar, moves no start
 
 test "a finger that sets off sideways, and then scrolls, leaves the start where it was" {
   set_time_limit(120s)
-  tab = time_everyone()
+  tab = watch_timed(everyone(), starts: fitting_starts, window: (390, 800), has_touch: true)
   (lanes, before) = (css(".timeline"), starts(tab))
   (bar, box) = (tab.bounding_box(css("#start-blue + .bar")), tab.bounding_box(lanes))
   (x, y) = (bar.x - box.x + each(10.0, bar.width + 30.0), bar.y - box.y + bar.height / 2.0)
@@ -191,7 +169,7 @@ test "a finger that sets off sideways, and then scrolls, leaves the start where 
 test "a click or a tap on a line brings the start there, and a drag goes on from there" {
   set_time_limit(120s)
   has_touch = each(false, true)
-  tab = time_the_pair(has_touch: has_touch)
+  tab = watch_timed(the_pair(), has_touch: has_touch)
   bar = tab.bounding_box(yellow_bar)
   second = Point(1.0 / seconds_at(tab, bar.x + 1.0), 0.0)
   zero = Point(bar.x, bar.y + bar.height / 2.0)
@@ -211,10 +189,7 @@ test "a click or a tap on a line brings the start there, and a drag goes on from
 test "a double press on Mine chooses it, and moves no start" {
   set_time_limit(120s)
   has_touch = each(true, false)
-  tab = watch_paused(red_and_blue(), has_touch: has_touch)
-  tab.click("Mine")
-  for (tag, start) in [(Tag.red, 46), (Tag.blue, 55)] { set_start(tab, tag, start) }
-  wait(1s)
+  tab = watch_timed(red_and_blue(), starts: [46, 55], has_touch: has_touch)
   tab.click("Borrowed")
   tab.resize(390, 800)
   wait(1s)
@@ -243,7 +218,7 @@ test "her reconstruction stays in the window, and clear of whichever start she's
 
 test "the borrowed starts are marked only once the true scene is shown, which moves nothing" {
   set_time_limit(120s)
-  tab = time_the_pair()
+  tab = watch_timed(the_pair())
   expect tab.count(css(".borrowed")) == 0
   expect ["0:49", "0:50", "1:21"].all(time => not tab.screen().contains(time))
   tab.click("Show the true scene")
@@ -265,7 +240,7 @@ test "the borrowed starts are marked only once the true scene is shown, which mo
 
 test "a start outlasts Rub out, Undo, Borrowed and a reload, and belongs to its shelf" {
   set_time_limit(120s)
-  tab = time_the_pair()
+  tab = watch_timed(the_pair())
   set_start(tab, :yellow, 30)
   for button in ["Study the rock", "Yellow chalk", "Rub out yellow", "Watch the afternoon"] {
     tab.click(button)
@@ -290,7 +265,7 @@ test "a start outlasts Rub out, Undo, Borrowed and a reload, and belongs to its 
 
 test "two tabs keep each other's moves, and a move in one doesn't cost the other its Undo" {
   set_time_limit(120s)
-  (tab, other) = (time_the_pair(), open_shelf())
+  (tab, other) = (watch_timed(the_pair()), open_shelf())
   for button in ["Walking", "Rub out red", "Undo", "Yellow chalk", "Rub out yellow"] {
     other.click(button)
   }
