@@ -1,8 +1,9 @@
 import test_tabs { TestColor, css }
+import ./pictures { color_of, has_flag, rock }
 import ./rules/dig { Dig }
 import ./rules/plane { Point }
-import ./visitor { click_print, color_of, go_to, open_shelf, point_to, rock }
 import ./rules/print { Print }
+import ./visitor { click_print, go_to, open_shelf, point_to }
 
 with test_tabs
 
@@ -88,9 +89,7 @@ fn deep_in_both(a: Print, b: Print) -> Point {
 test "a question's flag stands on its print" {
   (tab, dig) = (open_shelf(), Dig(1))
   place = dig.slab.prints[dig.puzzles[0].question.flags()[0]].place()
-  camera = go_to(tab, place)
-  cloth = color_of(tab, camera, place + Point(19.0, -41.0) / camera.scale())
-  expect (cloth.r, cloth.g, cloth.b) == (200, 24, 90)
+  expect has_flag(tab, go_to(tab, place), place)
 }
 
 test "a drag that's cut short by a change of view doesn't go on afterward" {

@@ -1,8 +1,9 @@
 // What the page tests do over and over.
 import json
-import test_tabs { BrowserTab, TestColor, css, open_blank_tab, role, wait }
+import test_tabs { BrowserTab, css, open_blank_tab, wait }
+import ./pictures { camera_on, overview, rock }
 import ./rules/actor { Doing }
-import ./rules/camera { Camera, extent, top_left }
+import ./rules/camera { Camera }
 import ./rules/edition { storage_key }
 import ./rules/notebook { Marks, Tag }
 import ./rules/notebooks { Notebooks }
@@ -10,9 +11,6 @@ import ./rules/plane { Point }
 import ./rules/print { Print }
 import ./rules/slab { Slab }
 import ./rules/taggings { Colors, marks_of }
-
-pub const rock = css("#rock")
-pub const overview = role(:img, "The whole shelf")
 
 const usual_window = (1140, 800)
 
@@ -47,37 +45,12 @@ pub fn go_to(tab: BrowserTab, place: Point) -> Camera {
   tab.pointer_down()
   tab.pointer_up()
   wait(50ms)
-
-  box = tab.bounding_box(rock)
-  var camera = Camera { size: Point(box.width.round(), box.height.round()) }
-  camera.look_at(Point(x, 0.0))
-  camera
-}
-
-// Whether the rock's picture takes in this print, going by the pale frame on the strip.
-pub fn is_in_picture(tab: BrowserTab, print: Print) -> Bool {
-  x = (print.place().x - top_left.x) / extent.x * tab.bounding_box(overview).width
-  tab.color_at(overview, x, 0.5).r > 200
+  camera_on(tab, Point(x, 0.0))
 }
 
 pub fn point_to(tab: BrowserTab, camera: Camera, place: Point) {
   pixel = camera.pixel_of(place)
   tab.point_at(rock, pixel.x, pixel.y)
-}
-
-pub fn color_of(tab: BrowserTab, camera: Camera, place: Point) -> TestColor {
-  wait(50ms)
-  pixel = camera.pixel_of(place)
-  tab.color_at(rock, pixel.x, pixel.y)
-}
-
-// The color at a place, in a picture whose camera is on `focus`.
-pub fn color_in(tab: BrowserTab, picture: Str, focus: Point, place: Point) -> TestColor {
-  wait(400ms)
-  box = tab.bounding_box(role(:img, picture))
-  var frame = Camera { size: Point(box.width, box.height) }
-  frame.look_at(focus)
-  tab.color_at(role(:img, picture), frame.pixel_of(place).x, frame.pixel_of(place).y)
 }
 
 // The ball of the foot, which is inside a print of any shape.
@@ -157,10 +130,7 @@ pub fn timing_of(tab: BrowserTab) -> Text { text_of(tab, ".timing-choice [aria-p
 pub fn show_mistakes(tab: BrowserTab, tag: Tag, first: Print) -> Camera {
   tab.click("Show me {tag.name}’s mistakes")
   wait(1s)
-  box = tab.bounding_box(rock)
-  var camera = Camera { size: Point(box.width.round(), box.height.round()) }
-  camera.look_at(first.place())
-  camera
+  camera_on(tab, first.place())
 }
 
 pub fn middle_of(tab: BrowserTab, target: Str) -> Point {

@@ -1,12 +1,11 @@
 // Pointing at a print to answer a question. On shelf 1, print 171 answers question 5.
 import test_tabs { BrowserTab, css, wait }
+import ../pictures { color_of, rock }
 import ../rules/camera { Camera, most_zoom }
 import ../rules/dig { Dig }
 import ../rules/plane { Point }
 import ../rules/print { Print }
-import ../visitor {
-  ball_of, click_print, color_of, go_to, open_shelf, point_to, rock, saved_work, text_of,
-}
+import ../visitor { ball_of, click_print, go_to, open_shelf, point_to, saved_work, text_of }
 
 with test_tabs
 

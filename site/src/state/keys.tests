@@ -1,5 +1,6 @@
 import test_tabs { css, wait }
-import ../visitor { open_shelf, rock, saved_work, text_of }
+import ../pictures { rock }
+import ../visitor { open_shelf, saved_work, text_of }
 
 with test_tabs
 

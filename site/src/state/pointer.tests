@@ -1,11 +1,12 @@
 // Prints that are out of sight, in each way that they can be.
 import test_tabs { BrowserTab, css, wait }
+import ../pictures { rock }
 import ../rules/camera { Camera }
 import ../rules/dig { Dig }
 import ../rules/plane { Point }
 import ../rules/print { Print }
 import ../visitor {
-  ball_of, go_to, middle_of, open_shelf, point_to, press_at, rock, saved_marks, saved_work, text_of,
+  ball_of, go_to, middle_of, open_shelf, point_to, press_at, saved_marks, saved_work, text_of,
 }
 
 with test_tabs

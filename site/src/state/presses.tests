@@ -1,9 +1,8 @@
 import test_tabs { wait }
-import ../rules/camera { Camera }
+import ../pictures { camera_on }
 import ../rules/dig { Dig }
-import ../rules/plane { Point }
 import ../rules/taggings { red_with_mistakes }
-import ../visitor { ball_of, point_to, read_report, rock, text_of }
+import ../visitor { ball_of, point_to, read_report, text_of }
 
 with test_tabs
 
@@ -11,9 +10,7 @@ test "the rock ignores the pointer for 750 ms after Show me, wherever it's press
   set_time_limit(120s)
   (tab, prints) = (read_report(red_with_mistakes()), Dig(1).slab.prints)
   tab.click("Show me red’s mistakes")
-  box = tab.bounding_box(rock)
-  var camera = Camera { size: Point(box.width.round(), box.height.round()) }
-  camera.look_at(prints[138].place())
+  camera = camera_on(tab, prints[138].place())
   for (pause, tags, in_lens) in [(600ms, "35", "Sicklejaw"), (400ms, "36", "Spadebill")] {
     wait(pause)
     point_to(tab, camera, ball_of(prints[77]))

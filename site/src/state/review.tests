@@ -1,4 +1,5 @@
 import test_tabs { BrowserTab, TestColor, css, wait }
+import ../pictures { camera_on, color_in_lens, color_of, is_cross, is_glow, is_red, overview, rock }
 import ../rules/camera { Camera, extent, top_left }
 import ../rules/dig { Dig }
 import ../rules/notebook { Tag }
@@ -8,17 +9,13 @@ import ../rules/poles
 import ../rules/print { Print, topmost }
 import ../rules/taggings { hunter, red_with_mistakes }
 import ../visitor {
-  ball_of, click_print, color_of, go_to, open_shelf, overview, point_to, read_report, saved_work,
-  show_mistakes, steps_in_a_row, store_tags, text_of,
+  ball_of, click_print, go_to, open_shelf, point_to, read_report, saved_work, show_mistakes,
+  steps_in_a_row, store_tags, text_of,
 }
 
 with test_tabs
 
 fn numbered(print: Size) -> Print { Dig(1).slab.prints[print] }
-
-fn is_glow(color: TestColor) -> Bool { color.r < 70 and color.g > 200 and color.b > 200 }
-pub fn is_cross(color: TestColor) -> Bool { color.r < 40 and color.g < 35 }
-fn is_red(color: TestColor) -> Bool { color.r > color.g + 60 }
 
 fn mark_in(color: TestColor) -> Text {
   if is_glow(color) { "glow" } else if is_cross(color) { "cross" } else { "none" }
@@ -55,10 +52,10 @@ test "two missed prints glow and a stray has a cross, and nothing else is marked
   camera = show_mistakes(tab, :red, numbered(138))
   expect chalk_in_hand(tab) == "Red chalk" and marks_in_view(tab, camera, [138, 77]) == "cross glow"
   expect marks_on_strip(tab, [138, 77, 112]) == "cross glow glow"
-  expect mark_in(tab.color_at(css("#lens"), 64.0, 64.0)) == "none"
+  expect mark_in(color_in_lens(tab)) == "none"
   point_to(tab, camera, ball_of(numbered(77)))
   wait(50ms)
-  expect is_glow(tab.color_at(css("#lens"), 64.0, 64.0))
+  expect is_glow(color_in_lens(tab))
 
   // The last question has no flags, whose poles are as dark as a cross.
   tab.click("Question {Dig(1).puzzles.size}")
@@ -69,7 +66,7 @@ test "two missed prints glow and a stray has a cross, and nothing else is marked
     for index, print in prints {
       if not frame.shows(print.place(), margin: -0.1) { continue }
       pixel = frame.pixel_of(print.place())
-      marked[index] = mark_in(tab.color_at(visitor.rock, pixel.x, pixel.y))
+      marked[index] = mark_in(tab.color_at(rock, pixel.x, pixel.y))
     }
   }
 
@@ -108,7 +105,7 @@ test "a print in the wrong color glows for its own color, and has a cross for th
   _ = go_to(tab, Point(0.0, 0.0))
   tab.click("Watch the afternoon")
   expect marks_in_view(tab, show_mistakes(tab, :red, numbered(190)), [190]) == "cross"
-  expect is_red(tab.color_at(css("#lens"), 64.0, 64.0))
+  expect is_red(color_in_lens(tab))
 }
 
 test "a missed hollow glows whatever is in her hand, for as long as its color has a ghost" {
@@ -139,7 +136,7 @@ test "hiding the mistakes, or leaving, takes the marks off the rock, the strip a
   buttons: List<Text> = each(["Hide mistakes"], ["Watch the afternoon", "Study the rock"])
   for button in buttons { tab.click(button) }
   expect marks_on_strip(tab, [77, 112, 138]) == "none none none"
-  expect not is_glow(tab.color_at(css("#lens"), 64.0, 64.0))
+  expect not is_glow(color_in_lens(tab))
   expect marks_on(tab, [77, 112, 138]) == "none none none"
 }
 
@@ -200,7 +197,7 @@ test "a buried hollow never glows, and Enter takes a stray's tag off one" {
 
   tab.click("Watch the afternoon")
   expect is_cross(color_of(tab, show_mistakes(tab, :blue, hollow), hollow.place()))
-  tab.press_in(visitor.rock, "enter")
+  tab.press_in(rock, "enter")
   expect text_of(tab, "#legend") == "Blue has no mistakes left."
 }
 
@@ -286,7 +283,7 @@ test "the marks keep up with another tab, and go over to the animal that has mos
 test "the second half of a double press on Show me, or on Hide mistakes, tags nothing" {
   set_time_limit(120s)
   tab = read_report(red_with_mistakes())
-  camera = show_mistakes(tab, :red, numbered(138))
+  _ = show_mistakes(tab, :red, numbered(138))
   is_hiding = each(false, true)
   if not is_hiding { tab.click("Watch the afternoon") }
   saved = saved_work(tab)
@@ -295,8 +292,7 @@ test "the second half of a double press on Show me, or on Hide mistakes, tags no
   expect tab.is_visible("Hide mistakes") != is_hiding
   for (pause, is_tagged) in [(150ms, false), (1s, true)] {
     wait(pause)
-    box = tab.bounding_box(visitor.rock)
-    point_to(tab, Camera { ..camera, size: Point(box.width, box.height) }, ball_of(numbered(77)))
+    point_to(tab, camera_on(tab, numbered(138).place()), ball_of(numbered(77)))
     tab.pointer_down()
     tab.pointer_up()
     expect (saved_work(tab) != saved) == is_tagged

@@ -1,5 +1,6 @@
 import json
 import test_tabs { BrowserTab, css, wait }
+import ../pictures { camera_on, is_in_picture, overview, rock }
 import ../rules/camera { extent, top_left }
 import ../rules/dig { Dig }
 import ../rules/edition { storage_key }
@@ -8,10 +9,7 @@ import ../rules/overlap
 import ../rules/print { Print }
 import ../rules/taggings { everyone, faithful_ghosts, ghosts_of, mine, tagged_rightly }
 import ../rules/wording
-import ../visitor {
-  ball_of, go_to, is_in_picture, open_shelf, overview, rock, saved_work, store_tags, text_of,
-  watch_paused,
-}
+import ../visitor { ball_of, go_to, open_shelf, saved_work, store_tags, text_of, watch_paused }
 
 with test_tabs
 
@@ -27,10 +25,9 @@ fn pick(tab: BrowserTab, print: Print) {
   tab.finger_down(overview, x, 10.0)
   tab.finger_up()
   wait(1s)
-  box = tab.bounding_box(rock)
-  var camera = Camera { size: Point(box.width.round(), box.height.round()) }
-  camera.look_at(Point(top_left.x + extent.x * x / strip.width, 4.0))
-  tab.finger_down(rock, camera.pixel_of(ball_of(print)).x, camera.pixel_of(ball_of(print)).y)
+  camera = camera_on(tab, Point(top_left.x + extent.x * x / strip.width, 4.0))
+  pixel = camera.pixel_of(ball_of(print))
+  tab.finger_down(rock, pixel.x, pixel.y)
   tab.finger_up()
 }
 

@@ -1,5 +1,5 @@
 import test_tabs { BrowserTab, css, wait }
-import ../rules/camera { Camera }
+import ../pictures { camera_on, color_in, color_of, rock }
 import ../rules/dig { Dig }
 import ../rules/ghost
 import ../rules/notebook { Tag }
@@ -8,8 +8,7 @@ import ../rules/print { Print, topmost }
 import ../rules/taggings { Colors, everyone, ghosts_of, mine, tagged_rightly, the_pair }
 import ../rules/wording
 import ../visitor {
-  color_in, color_of, go_to, middle_of, open_shelf, point_to, press_at, rock, saved_work, set_start,
-  text_of, watch_timed,
+  go_to, middle_of, open_shelf, point_to, press_at, saved_work, set_start, text_of, watch_timed,
 }
 
 with test_tabs
@@ -124,8 +123,8 @@ fn is_ringed(tab: BrowserTab) -> Bool {
   walker = ghost.with_timing(ghosts_of(slab, tagged_rightly(slab, [2])), mine([]))[0].walker
   tread = walker.treads.first_where(it => it.pose == print.pose) else panic("it steps there")
   hips = walker.posture_at(tread.time)?.hips else panic("it's about")
-  box = tab.bounding_box(css(".reconstruction"))
-  radius = 0.6 * print.length + 4.0 / Camera { size: Point(box.width, box.height) }.scale()
+  camera = camera_on(tab, hips.place, picture: css(".reconstruction"))
+  radius = 0.6 * print.length + 4.0 / camera.scale()
   color = color_in(tab, "Your ghosts", hips.place, print.place() + Point(radius, 0.0))
   color.r > 200 and color.r > color.g + 100
 }
@@ -158,8 +157,7 @@ test "going on to the rock shows both prints, with the lens on them, and tags no
   expect saved_work(tab) == saved
 
   box = tab.bounding_box(rock)
-  var camera = Camera { size: Point(box.width.round(), box.height.round()) }
-  camera.look_at(prints[202].place().toward(prints[187].place(), 0.5))
+  camera = camera_on(tab, prints[202].place().toward(prints[187].place(), 0.5))
   expect [187, 202].all(
     print => 0.0 < box.y + camera.pixel_of(prints[print].place()).y < F64(height)
   )

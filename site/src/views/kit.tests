@@ -1,10 +1,11 @@
 import test_tabs
+import ../pictures { color_of, rock }
 import ../rules/dig { Dig }
 import ../rules/notebook { Tag }
 import ../rules/taggings { hunter }
 import ../visitor {
-  ball_of, click_print, color_of, go_to, open_shelf, point_to, rock, saved_marks, steps_in_a_row,
-  store_tags, text_of,
+  ball_of, click_print, go_to, open_shelf, point_to, saved_marks, steps_in_a_row, store_tags,
+  text_of,
 }
 
 with test_tabs

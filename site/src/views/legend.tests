@@ -1,8 +1,8 @@
 import test_tabs { BrowserTab, css, wait }
+import ../pictures { color_of, is_cross, rock }
 import ../rules/dig { Dig }
 import ../rules/taggings { Colors, red_with_mistakes }
-import ../state/review { is_cross }
-import ../visitor { color_of, read_report, rock, saved_work, show_mistakes, text_of, watch_paused }
+import ../visitor { read_report, saved_work, show_mistakes, text_of, watch_paused }
 
 with test_tabs
 

@@ -1,4 +1,5 @@
-import test_tabs { css, wait }
+import test_tabs { wait }
+import ../pictures { color_in_lens }
 import ../rules/dig { Dig }
 import ../rules/taggings { hunter }
 import ../visitor { ball_of, go_to, open_shelf, point_to, steps_in_a_row, text_of }
@@ -15,7 +16,7 @@ test "the lens shows the print under the pointer, and names its foot" {
     expect text_of(tab, "#lens-note > *")
       == "Sicklejaw | A {side} foot, {(print.length * 100.0).to_fixed(0)} cm long"
     wait(50ms)
-    expect 80 < tab.color_at(css("#lens"), 64.0, 64.0).r < 145
+    expect 80 < color_in_lens(tab).r < 145
   }
 }
 

@@ -1,12 +1,12 @@
 import test_tabs { BrowserTab }
+import ../pictures { color_of }
 import ../rules/actor { Doing }
 import ../rules/dig { Dig }
 import ../rules/notebook { Tape }
 import ../rules/print { Print }
 import ../rules/taggings { hunter }
 import ../visitor {
-  click_print, color_of, go_to, open_shelf, point_to, saved_marks, saved_work, steps_in_a_row,
-  text_of,
+  click_print, go_to, open_shelf, point_to, saved_marks, saved_work, steps_in_a_row, text_of,
 }
 
 with test_tabs

@@ -1,9 +1,10 @@
 import test_tabs { BrowserTab, css, wait }
+import ../pictures { color_of, rock }
 import ../rules/dig { Dig }
+import ../rules/plane
 import ../rules/question { Answer }
 import ../rules/truth
-import ../visitor { ball_of, click_print, color_of, go_to, open_shelf, point_to, rock, text_of }
-import ../rules/plane
+import ../visitor { ball_of, click_print, go_to, open_shelf, point_to, text_of }
 
 with test_tabs
 

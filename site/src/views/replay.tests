@@ -1,4 +1,5 @@
 import test_tabs { BrowserTab, css, role, wait }
+import ../pictures { color_in }
 import ../rules/dig { Dig }
 import ../rules/ghost
 import ../rules/notebook { Tag }
@@ -6,7 +7,7 @@ import ../rules/plane { Point }
 import ../rules/taggings { hunter, red_and_blue }
 import ../rules/trail
 import ../rules/walker { Walker }
-import ../visitor { color_in, saved_work, store_tags, text_of, watch }
+import ../visitor { saved_work, store_tags, text_of, watch }
 
 with test_tabs
 

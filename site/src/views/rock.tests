@@ -1,9 +1,10 @@
 import test_tabs { BrowserTab, TestColor, css }
+import ../pictures { color_in_lens, color_of, has_flag, is_red, rock }
 import ../rules/dig { Dig, last_number }
 import ../rules/patches { crossing_of, rim_across, widest_patch_in }
 import ../rules/plane { Point }
 import ../rules/print { Print }
-import ../visitor { ball_of, click_print, color_of, go_to, open_shelf, point_to, rock, saved_marks }
+import ../visitor { ball_of, click_print, go_to, open_shelf, point_to, saved_marks, text_of }
 
 with test_tabs
 
@@ -13,7 +14,7 @@ fn zoom_to(tab: BrowserTab, place: Point) -> Camera {
   while tab.is_enabled("Zoom in") { tab.click("Zoom in") }
   frame.zoom = most_zoom
   away = (place - frame.center) * frame.scale()
-  tab.scroll_by(visitor.rock, away.x.round(), away.y.round())
+  tab.scroll_by(rock, away.x.round(), away.y.round())
   frame.drag(Point(away.x.round(), away.y.round()), Point(0.0, 0.0), 1.0)
   frame
 }
@@ -22,10 +23,8 @@ fn zoom_to(tab: BrowserTab, place: Point) -> Camera {
 fn colors_of(tab: BrowserTab, frame: Camera, inspected: Print, place: Point) -> List<TestColor> {
   offset = (place - inspected.place()) * 128.0 / (inspected.length + 0.3)
   if offset.length() > 60.0 { panic("that's outside the round lens") }
-  [color_of(tab, frame, place), tab.color_at(css("#lens"), 64.0 + offset.x, 64.0 + offset.y)]
+  [color_of(tab, frame, place), color_in_lens(tab, offset)]
 }
-
-fn is_red(color: TestColor) -> Bool { color.r > color.g + 60 }
 
 test "on every shelf, the overlap that settles who came first shows on the rock and in the lens" {
   set_time_limit(120s)
@@ -84,7 +83,7 @@ test "on every shelf, each overlapping print that an answer rests on can be clic
   for index in needed.sorted_by(it => dig.slab.prints[it].place().x) {
     patch = widest_patch_in(dig.slab, [index])
     if not frame.shows(patch, margin: -0.5) { frame = go_to(tab, patch) }
-    tab.point_at(visitor.rock, frame.pixel_of(patch).x.round(), frame.pixel_of(patch).y.round())
+    tab.point_at(rock, frame.pixel_of(patch).x.round(), frame.pixel_of(patch).y.round())
     tab.pointer_down()
     tab.pointer_up()
   }
@@ -100,8 +99,7 @@ test "on the shelves where a pole once stood in another print, each is drawn on 
   tab.click("Question {question}")
   for position, (_, pole) in asked.markers(dig.slab.prints) {
     frame = go_to(tab, pole)
-    cloth = color_of(tab, frame, pole + Point(19.0, -41.0) / frame.scale())
-    expect (cloth.r, cloth.g, cloth.b) == (200, 24, 90)
+    expect has_flag(tab, frame, pole)
 
     print = dig.slab.prints[asked.flags().get(position) else continue]
     foot = print.foot else panic("a flagged print is clear")
@@ -109,7 +107,7 @@ test "on the shelves where a pole once stood in another print, each is drawn on 
     // This takes the lens off flag A, where it starts.
     tab.press("n")
     point_to(tab, frame, pole)
-    expect visitor.text_of(tab, "#lens-note > *")
+    expect text_of(tab, "#lens-note > *")
       == "{foot.species.title} | A {foot.side.name} foot, {(100.0 * print.length).to_fixed(0)} cm long"
   }
 }

@@ -1,11 +1,12 @@
 import test_tabs { BrowserTab, css, role, wait }
+import ../pictures { color_in }
 import ../rules/dig { Dig }
 import ../rules/plane { Point }
 import ../rules/taggings { everyone, fitting_starts, red_and_blue, the_pair }
 import ../rules/walker { Walker }
 import ../visitor {
-  color_in, middle_of, open_shelf, press_at, press_twice, set_start, swipe, text_of, timing_of,
-  watch_paused, watch_timed,
+  middle_of, open_shelf, press_at, press_twice, set_start, swipe, text_of, timing_of, watch_paused,
+  watch_timed,
 }
 
 with test_tabs
