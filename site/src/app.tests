@@ -1,9 +1,9 @@
 import test_tabs { TestColor, css }
 import ./pictures { color_of, has_flag, rock }
 import ./rules/dig { Dig }
+import ./rules/patches { crossing_of, widest_patch_in }
 import ./rules/plane { Point }
-import ./rules/print { Print }
-import ./visitor { click_print, go_to, open_shelf, point_to }
+import ./visitor { click_place, click_print, drag_over, go_to, open_shelf, point_to }
 
 with test_tabs
 
@@ -36,10 +36,7 @@ test "dragging the rock and pressing the arrows both move along the shelf" {
   expect is_water(color_of(tab, camera, pool))
 
   moved = pool - Point(228.0 / camera.scale(), 0.0)
-  point_to(tab, camera, pool)
-  tab.pointer_down()
-  point_to(tab, camera, moved)
-  tab.pointer_up()
+  drag_over(tab, camera, [pool, moved])
   expect is_water(color_of(tab, camera, moved)) and not is_water(color_of(tab, camera, pool))
 
   // Each press moves by a tenth of the picture's 1,140 pixels.
@@ -59,31 +56,16 @@ test "both views fit a phone" {
 test "where two prints overlap, the later one is drawn and clicked" {
   set_time_limit(120s)
   (tab, dig) = (open_shelf(), Dig(1))
-  crossing =
-    dig.puzzles.first_where(puzzle => puzzle.question is :order(_, _)) else panic("tracks cross")
-  [earlier, later] = crossing.finding.evidence
-      .sorted_by(print => dig.slab.footfall_of(print).time)
-      .map(print => dig.slab.prints[print])
-    else panic("there are two")
-  shared = deep_in_both(earlier, later)
+  (earlier, later) = crossing_of(dig)
+  shared = widest_patch_in(dig.slab, [earlier, later])
 
   // The large window has enough pixels to look inside a toe.
   tab.resize(1140, 1800)
   camera = go_to(tab, shared)
-  click_print(tab, later)
+  click_print(tab, dig.slab.prints[later])
   expect color_of(tab, camera, shared).r > 170
-  point_to(tab, camera, shared)
-  tab.pointer_down()
-  tab.pointer_up()
+  click_place(tab, camera, shared)
   expect tab.texts("Red chalk") == [""] and color_of(tab, camera, shared).r < 150
-}
-
-fn deep_in_both(a: Print, b: Print) -> Point {
-  grid = List.filled_by(3600, i => a.place() + Point(F64(i % 60 - 30), F64(i / 60 - 30)) / 100.0)
-  nudges = [Point(-0.025, -0.03), Point(0.015, -0.015), Point(-0.015, 0.015), Point(0.015, 0.015)]
-  grid.first_where(
-    point => nudges.all(nudge => a.covers(point + nudge) and b.covers(point + nudge))
-  ) else panic("they overlap")
 }
 
 test "a question's flag stands on its print" {

@@ -3,14 +3,16 @@ import json
 import test_tabs { BrowserTab, css, open_blank_tab, wait }
 import ./pictures { camera_on, overview, rock }
 import ./rules/actor { Doing }
-import ./rules/camera { Camera }
+import ./rules/camera { Camera, most_zoom }
+import ./rules/dig { Dig }
 import ./rules/edition { storage_key }
 import ./rules/notebook { Marks, Tag }
 import ./rules/notebooks { Notebooks }
-import ./rules/plane { Point }
+import ./rules/plane { Point, Pose }
 import ./rules/print { Print }
 import ./rules/slab { Slab }
 import ./rules/taggings { Colors, marks_of }
+import ./rules/walker { Walker }
 
 const usual_window = (1140, 800)
 
@@ -38,14 +40,36 @@ pub fn saved_marks(tab: BrowserTab, shelf: Int = 1) -> Marks {
   json.decode<Notebooks>(saved).for_shelf(shelf).marks
 }
 
+// Clicks wherever the mouse is.
+pub fn click_here(tab: BrowserTab) {
+  tab.pointer_down()
+  tab.pointer_up()
+}
+
 // Brings a place into view by the overview, which has 20 pixels to a meter in this window.
 pub fn go_to(tab: BrowserTab, place: Point) -> Camera {
   x = place.x.round()
   tab.point_at(overview, 20.0 * (x + 0.5), 10.0)
-  tab.pointer_down()
-  tab.pointer_up()
+  click_here(tab)
   wait(50ms)
   camera_on(tab, Point(x, 0.0))
+}
+
+// Turns the wheel until a place is at this pixel of the rock, or as near as the shelf's ends allow.
+pub fn pan(tab: BrowserTab, edit camera: Camera, place: Point, pixel: Point) {
+  exact = camera.pixel_of(place) - pixel
+  way = Point(exact.x.round(), exact.y.round())
+  tab.scroll_by(rock, way.x, way.y)
+  camera.drag(way, Point(0.0, 0.0), 1.0)
+}
+
+// Zooms right in, with a place in the middle.
+pub fn zoom_to(tab: BrowserTab, place: Point) -> Camera {
+  var camera = go_to(tab, place)
+  while tab.is_enabled("Zoom in") { tab.click("Zoom in") }
+  camera.zoom = most_zoom
+  pan(tab, edit camera, place, camera.size / 2.0)
+  camera
 }
 
 pub fn point_to(tab: BrowserTab, camera: Camera, place: Point) {
@@ -53,13 +77,24 @@ pub fn point_to(tab: BrowserTab, camera: Camera, place: Point) {
   tab.point_at(rock, pixel.x, pixel.y)
 }
 
+pub fn click_place(tab: BrowserTab, camera: Camera, place: Point) {
+  point_to(tab, camera, place)
+  click_here(tab)
+}
+
+// Presses at the first of these places, and lets go at the last.
+pub fn drag_over(tab: BrowserTab, camera: Camera, places: [Point]) {
+  point_to(tab, camera, places[0])
+  tab.pointer_down()
+  for place in places[1..] { point_to(tab, camera, place) }
+  tab.pointer_up()
+}
+
 // The ball of the foot, which is inside a print of any shape.
 pub fn ball_of(print: Print) -> Point { print.pose.offset(-0.14 * print.length, 0.0) }
 
 pub fn click_print(tab: BrowserTab, print: Print) {
-  point_to(tab, go_to(tab, print.place()), ball_of(print))
-  tab.pointer_down()
-  tab.pointer_up()
+  click_place(tab, go_to(tab, print.place()), ball_of(print))
 }
 
 // The first `count` steps in a row that an animal took while doing something, and that left clear
@@ -77,6 +112,11 @@ pub fn steps_in_a_row(slab: Slab, animal: Size, doing: Doing, count: Size) -> Li
   }
 
   panic("this shelf has no such steps")
+}
+
+// Where an animal of shelf 1 really was.
+pub fn hips_of(animal: Size, time: F64) -> Pose {
+  Walker.from_scene(Dig(1).slab.scene, animal).posture_at(time)?.hips else panic("it's about")
 }
 
 pub fn text_of(tab: BrowserTab, selector: Str) -> Text { tab.texts(css(selector)).join(" | ") }
@@ -124,6 +164,8 @@ pub fn set_start(tab: BrowserTab, tag: Tag, seconds: Int) {
   tab.type("{tag.title}’s start", "{seconds}")
 }
 
+pub fn clock_of(tab: BrowserTab) -> F64 { tab.value("Time").to_float() else panic("it's a number") }
+
 pub fn timing_of(tab: BrowserTab) -> Text { text_of(tab, ".timing-choice [aria-pressed=true]") }
 
 // Presses a color's "Show me", and returns a camera on the print that the view should go to.
@@ -147,8 +189,7 @@ pub fn press_at(tab: BrowserTab, pixel: Point, has_touch: Bool) {
     tab.finger_up()
   } else {
     tab.point_at(front, pixel.x - box.x, pixel.y - box.y)
-    tab.pointer_down()
-    tab.pointer_up()
+    click_here(tab)
   }
 }
 

@@ -1,11 +1,14 @@
 // Pointing at a print to answer a question. On shelf 1, print 171 answers question 5.
 import test_tabs { BrowserTab, css, wait }
 import ../pictures { color_of, rock }
-import ../rules/camera { Camera, most_zoom }
+import ../rules/camera { Camera }
 import ../rules/dig { Dig }
 import ../rules/plane { Point }
 import ../rules/print { Print }
-import ../visitor { ball_of, click_print, go_to, open_shelf, point_to, saved_work, text_of }
+import ../visitor {
+  ball_of, click_here, click_print, go_to, middle_of, open_shelf, pan, point_to, saved_work,
+  text_of, zoom_to,
+}
 
 with test_tabs
 
@@ -17,10 +20,7 @@ fn touch_by(tab: BrowserTab, way: Touch, print: Print) {
   pixel = go_to(tab, print.place()).pixel_of(ball_of(print))
   tab.point_at(rock, pixel.x, pixel.y)
   match way {
-    :click => {
-      tab.pointer_down()
-      tab.pointer_up()
-    }
+    :click => click_here(tab)
     :double_click => tab.double_click(rock)
     :enter => tab.press_in(rock, "enter")
     :tap | :double_tap => for _ in 0..(if way == :tap { 1 } else { 2 }) {
@@ -122,14 +122,10 @@ test "a pick that's out of sight is brought back, and only a later press answers
 test "a pick that's behind the zoom buttons is out of sight" {
   set_time_limit(120s)
   (tab, print) = (open_with_pick(5, 171), Dig(1).slab.prints[171])
-  var frame = go_to(tab, print.place())
-  while tab.is_enabled("Zoom in") { tab.click("Zoom in") }
-  frame.zoom = most_zoom
-  (button, box) = (tab.bounding_box("Zoom out"), tab.bounding_box(rock))
-  behind = Point(button.x + button.width / 2.0, button.y - box.y + button.height / 2.0)
-  away = frame.pixel_of(print.place()) - behind
-  tab.scroll_by(rock, away.x.round(), away.y.round())
-  frame.drag(away, Point(0.0, 0.0), 1.0)
+  var frame = zoom_to(tab, print.place())
+  box = tab.bounding_box(rock)
+  behind = middle_of(tab, "Zoom out") - Point(box.x, box.y)
+  pan(tab, edit frame, print.place(), behind)
   expect frame.pixel_of(print.place()).distance_to(behind) < 2.0
 
   tab.click(confirm_button)

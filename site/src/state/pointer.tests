@@ -6,7 +6,8 @@ import ../rules/dig { Dig }
 import ../rules/plane { Point }
 import ../rules/print { Print }
 import ../visitor {
-  ball_of, go_to, middle_of, open_shelf, point_to, press_at, saved_marks, saved_work, text_of,
+  ball_of, drag_over, go_to, middle_of, open_shelf, pan, point_to, press_at, saved_marks,
+  saved_work, text_of,
 }
 
 with test_tabs
@@ -39,9 +40,7 @@ fn hide_ringed(tab: BrowserTab, print: Print, hiding: Hiding) -> Camera {
       tab.click("Zoom in")
       frame.drag(frame.size / 2.0, frame.size / 2.0, 2.0)
       cover = middle_of(tab, if hiding == :behind_buttons { "Zoom out" } else { css(".welcome") })
-      away = Point(box.x, box.y) + frame.pixel_of(print.place()) - cover
-      tab.scroll_by(rock, away.x.round(), away.y.round())
-      frame.drag(away, Point(0.0, 0.0), 1.0)
+      pan(tab, edit frame, print.place(), cover - Point(box.x, box.y))
       tab.hover(css(".masthead"))
       tab.focus(rock)
     }
@@ -93,9 +92,6 @@ test "a drag across the zoom buttons doesn't tag a print that's behind them" {
   frame = hide_ringed(tab, prints[171], :behind_buttons)
   shown =
     prints.find_last_where(it => frame.shows(it.place(), margin: -1.0)) else panic("some show")
-  point_to(tab, frame, ball_of(prints[shown]))
-  tab.pointer_down()
-  point_to(tab, frame, prints[171].place())
-  tab.pointer_up()
+  drag_over(tab, frame, [ball_of(prints[shown]), prints[171].place()])
   expect saved_marks(tab).tagged(:red).has(shown) and not saved_marks(tab).tagged(:red).has(171)
 }

@@ -2,7 +2,7 @@ import test_tabs { wait }
 import ../pictures { camera_on }
 import ../rules/dig { Dig }
 import ../rules/taggings { red_with_mistakes }
-import ../visitor { ball_of, point_to, read_report, text_of }
+import ../visitor { ball_of, click_place, read_report, text_of }
 
 with test_tabs
 
@@ -13,9 +13,7 @@ test "the rock ignores the pointer for 750 ms after Show me, wherever it's press
   camera = camera_on(tab, prints[138].place())
   for (pause, tags, in_lens) in [(600ms, "35", "Sicklejaw"), (400ms, "36", "Spadebill")] {
     wait(pause)
-    point_to(tab, camera, ball_of(prints[77]))
-    tab.pointer_down()
-    tab.pointer_up()
+    click_place(tab, camera, ball_of(prints[77]))
     expect tab.texts("Red chalk") == [tags] and text_of(tab, "#lens-note h2") == in_lens
   }
 }

@@ -9,8 +9,8 @@ import ../rules/poles
 import ../rules/print { Print, topmost }
 import ../rules/taggings { hunter, red_with_mistakes }
 import ../visitor {
-  ball_of, click_print, go_to, open_shelf, point_to, read_report, saved_work, show_mistakes,
-  steps_in_a_row, store_tags, text_of,
+  ball_of, click_place, click_print, drag_over, go_to, open_shelf, point_to, read_report,
+  saved_work, show_mistakes, steps_in_a_row, store_tags, text_of,
 }
 
 with test_tabs
@@ -159,9 +159,7 @@ test "a covered stray's cross is on the part that shows, so a click on the cross
   tab = read_report([(Tag.red, slab.prints_of(0) + [stray])])
   (camera, spot) = (show_mistakes(tab, :red, numbered(stray)), poles.spot_on(slab.prints, stray))
   expect is_cross(color_of(tab, camera, spot))
-  point_to(tab, camera, spot)
-  tab.pointer_down()
-  tab.pointer_up()
+  click_place(tab, camera, spot)
   expect text_of(tab, "#legend") == "Red has no mistakes left."
 }
 
@@ -239,25 +237,21 @@ test "a hollow that partly shows is still missed, and a click on that part puts 
   // The glow is a little dimmer in the shadow of the later print's rim.
   lit = color_of(tab, camera, patch)
   expect lit.r < 70 and lit.b > 150
-  point_to(tab, camera, patch)
-  tab.pointer_down()
-  tab.pointer_up()
+  click_place(tab, camera, patch)
   expect text_of(tab, "#legend") == "Red has no mistakes left."
 }
 
 test "she can sweep, measure and use another chalk while the marks show" {
   set_time_limit(120s)
   tab = read_report(red_with_mistakes())
-  camera = show_mistakes(tab, :red, numbered(138))
+  _ = show_mistakes(tab, :red, numbered(138))
   for button in ["Blue chalk", "Measure"] { tab.click(button) }
   for print in [77, 138] { click_print(tab, numbered(print)) }
   expect text_of(tab, "#tape-note").starts_with("Those prints differ")
 
   tab.click("Tag")
-  point_to(tab, go_to(tab, numbered(77).place()), ball_of(numbered(77)))
-  tab.pointer_down()
-  point_to(tab, camera, numbered(77).place() - Point(0.0, 1.0))
-  tab.pointer_up()
+  missed = numbered(77)
+  drag_over(tab, go_to(tab, missed.place()), [ball_of(missed), missed.place() - Point(0.0, 1.0)])
   click_print(tab, numbered(138))
   expect tab.texts("Blue chalk") == ["2"] and marks_on(tab, [77, 112, 138]) == "glow glow none"
 }
@@ -292,9 +286,7 @@ test "the second half of a double press on Show me, or on Hide mistakes, tags no
   expect tab.is_visible("Hide mistakes") != is_hiding
   for (pause, is_tagged) in [(150ms, false), (1s, true)] {
     wait(pause)
-    point_to(tab, camera_on(tab, numbered(138).place()), ball_of(numbered(77)))
-    tab.pointer_down()
-    tab.pointer_up()
+    click_place(tab, camera_on(tab, numbered(138).place()), ball_of(numbered(77)))
     expect (saved_work(tab) != saved) == is_tagged
   }
 }

@@ -3,12 +3,12 @@ import ../pictures { camera_on, color_in, color_of, rock }
 import ../rules/dig { Dig }
 import ../rules/ghost
 import ../rules/notebook { Tag }
+import ../rules/patches { widest_patch_in }
 import ../rules/plane { Point }
-import ../rules/print { Print, topmost }
 import ../rules/taggings { Colors, everyone, ghosts_of, mine, tagged_rightly, the_pair }
 import ../rules/wording
 import ../visitor {
-  go_to, middle_of, open_shelf, point_to, press_at, saved_work, set_start, text_of, watch_timed,
+  click_place, go_to, middle_of, open_shelf, press_at, saved_work, set_start, text_of, watch_timed,
 }
 
 with test_tabs
@@ -88,26 +88,15 @@ test "with two prints mixed up no timing fits, and once they're put right one do
   }
 
   expect text_of(tab, ".start") == "Red 0:00 | Yellow 0:30"
-  prints = Dig(1).slab.prints
   tab.click("Study the rock")
   for (chalk, print) in [("Red chalk", 114), ("Yellow chalk", 173)] {
     tab.click(chalk)
-    click_visible_part(tab, prints, print)
+    patch = widest_patch_in(Dig(1).slab, [print])
+    click_place(tab, go_to(tab, patch), patch)
   }
 
   tab.click("Watch the afternoon")
   expect text_of(tab, "#fit") == "0 of 4 overlaps clash.{fits}"
-}
-
-fn click_visible_part(tab: BrowserTab, prints: [Print], print: Size) {
-  nudges = [Point(0.02, 0.02), Point(-0.02, 0.02), Point(0.02, -0.02), Point(-0.02, -0.02)]
-  place = List
-      .filled_by(400, i => prints[print].place() + Point(F64(i % 20 - 10), F64(i / 20 - 10)) / 40.0)
-      .first_where(point => nudges.all(nudge => topmost(prints, point + nudge) == print))
-    else panic("it shows")
-  point_to(tab, go_to(tab, place), place)
-  tab.pointer_down()
-  tab.pointer_up()
 }
 
 // Chooses the one clash that's left with red at 0:10 and yellow at 0:39.

@@ -4,7 +4,7 @@ import ../rules/dig { Dig }
 import ../rules/notebook { Tag }
 import ../rules/taggings { hunter }
 import ../visitor {
-  ball_of, click_print, go_to, open_shelf, point_to, saved_marks, steps_in_a_row, store_tags,
+  ball_of, click_print, drag_over, go_to, open_shelf, saved_marks, steps_in_a_row, store_tags,
   text_of,
 }
 
@@ -58,10 +58,7 @@ test "a drag along a track tags it, and Undo takes back the drag or a rubbing ou
   tab = open_shelf()
   prints = steps_in_a_row(Dig(1).slab, hunter, :stalking, 3)
   camera = go_to(tab, prints[1].place())
-  point_to(tab, camera, ball_of(prints[0]))
-  tab.pointer_down()
-  for print in prints { point_to(tab, camera, ball_of(print)) }
-  tab.pointer_up()
+  drag_over(tab, camera, prints.map(ball_of))
   expect tab.texts("Red chalk") == ["3"]
 
   tab.click("Rub out red")

@@ -6,7 +6,7 @@ import ../rules/notebook { Tape }
 import ../rules/print { Print }
 import ../rules/taggings { hunter }
 import ../visitor {
-  click_print, go_to, open_shelf, point_to, saved_marks, saved_work, steps_in_a_row, text_of,
+  click_print, drag_over, go_to, open_shelf, saved_marks, saved_work, steps_in_a_row, text_of,
 }
 
 with test_tabs
@@ -78,10 +78,7 @@ test "a drag from a print tags nothing while the tape is in hand" {
   tab.click("Measure")
   prints = steps_in_a_row(Dig(1).slab, hunter, :stalking, 2)
   camera = go_to(tab, prints[0].place())
-  point_to(tab, camera, prints[0].place())
-  tab.pointer_down()
-  point_to(tab, camera, prints[1].place())
-  tab.pointer_up()
+  drag_over(tab, camera, [prints[0].place(), prints[1].place()])
   expect tab.is_disabled("Undo")
 }
 

@@ -4,7 +4,7 @@ import ../rules/dig { Dig }
 import ../rules/plane
 import ../rules/question { Answer }
 import ../rules/truth
-import ../visitor { ball_of, click_print, go_to, open_shelf, point_to, text_of }
+import ../visitor { ball_of, click_here, click_print, go_to, open_shelf, point_to, text_of }
 
 with test_tabs
 
@@ -160,8 +160,7 @@ test "a double click on Next question doesn't answer that question" {
 
   // A single click there does answer, so the double click can't have missed the button.
   wait(1s)
-  tab.pointer_down()
-  tab.pointer_up()
+  click_here(tab)
   expect text_of(tab, ".pip").ends_with("✓ | ✗")
 }
 
@@ -190,8 +189,7 @@ test "a double click on an answer leaves its verdict showing" {
   expect text_of(tab, "#verdict").starts_with("Not quite.")
 
   wait(1s)
-  tab.pointer_down()
-  tab.pointer_up()
+  click_here(tab)
   expect tab.attribute("Question 1", "aria-current") == "step"
 }
 

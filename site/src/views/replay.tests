@@ -6,16 +6,11 @@ import ../rules/notebook { Tag }
 import ../rules/plane { Point }
 import ../rules/taggings { hunter, red_and_blue }
 import ../rules/trail
-import ../rules/walker { Walker }
-import ../visitor { saved_work, store_tags, text_of, watch }
+import ../visitor { clock_of, hips_of, saved_work, store_tags, text_of, watch }
 
 with test_tabs
 
 fn watch_green(tagged: [Size]) -> BrowserTab { watch([(Tag.green, tagged.list())]) }
-
-fn hunter_at(time: F64) -> Point {
-  Walker.from_scene(Dig(1).slab.scene, hunter).posture_at(time)?.hips.place else panic("it's about")
-}
 
 test "with nothing tagged, there's nothing to play" {
   tab = watch_green([])
@@ -24,13 +19,13 @@ test "with nothing tagged, there's nothing to play" {
 
 test "a faithful ghost is drawn in its color, where its animal really was" {
   tab = watch_green(Dig(1).slab.prints_of(hunter))
-  place = hunter_at(88.0)
+  place = hips_of(hunter, 88.0).place
   tab.type("Time", "88")
   expect text_of(tab, "#clock") == "1:28"
   lit = color_in(tab, "Your ghosts", place, place)
   expect lit.g > 120 and lit.g > lit.r + 15
   tab.type("Time", "82")
-  expect color_in(tab, "Your ghosts", hunter_at(82.0), place).g < 100
+  expect color_in(tab, "Your ghosts", hips_of(hunter, 82.0).place, place).g < 100
 }
 
 test "a ghost stays in the picture while the true herd is at the other end of the shelf" {
@@ -40,7 +35,7 @@ test "a ghost stays in the picture while the true herd is at the other end of th
   tab.click("Show the true scene")
   time = slab.footfall_of(tagged[6]).time.round()
   tab.type("Time", time.to_fixed(0))
-  place = Walker.from_scene(slab.scene, 1).posture_at(time)?.hips.place else panic("it's about")
+  place = hips_of(1, time).place
   lit = color_in(tab, "Your ghosts", place, place)
   expect lit.g > 120 and lit.g > lit.r + 15
 }
@@ -56,7 +51,7 @@ test "Next event shows the animal that its caption tells of, though a ghost is f
   expect text_of(tab, "#caption") == "The grown Spadebill stops to drink."
 
   // The green between its stripes is far from the mud's brown and the lake's blue.
-  hips = Walker.from_scene(slab.scene, 0).posture_at(59.0)?.hips else panic("it's about")
+  hips = hips_of(0, 59.0)
   skin = color_in(tab, "The true scene", hips.place, hips.offset(0.16, 0.0))
   expect hips.place.x.is_near(11.0, 1.0) and skin.g > skin.r and skin.g > skin.b + 20
   expect tab.value("Follow") == "The story"
@@ -73,7 +68,7 @@ test "Next event shows an animal that's making its entrance" {
   tab.click("Next event")
   expect text_of(tab, "#caption") == "A Sicklejaw creeps up on their trail."
 
-  place = hunter_at(tab.value("Time").to_float() else panic("it's a number"))
+  place = hips_of(hunter, clock_of(tab)).place
   skin = color_in(tab, "The true scene", place, place)
   expect 0.0 < place.x < 2.0 and 2 * skin.r > 3 * skin.g
 }
@@ -105,7 +100,8 @@ test "the true scene stays hidden until it's asked for, and then shows the anima
 
   // By now the hunter is alone, so the camera is on it. Its red is far from the mud's brown.
   tab.type("Time", "103")
-  skin = color_in(tab, "The true scene", hunter_at(103.0), hunter_at(103.0))
+  place = hips_of(hunter, 103.0).place
+  skin = color_in(tab, "The true scene", place, place)
   expect 2 * skin.r > 3 * skin.g
 }
 
@@ -194,5 +190,5 @@ test "a phone's camera keeps up with a chosen ghost that sets off far away, or r
   tab.click("Play")
   wait(1s)
   tab.click("Pause")
-  expect shows_blue(tab, tab.value("Time").to_float() else panic("it's a number"))
+  expect shows_blue(tab, clock_of(tab))
 }

@@ -4,20 +4,12 @@ import ../rules/dig { Dig, last_number }
 import ../rules/patches { crossing_of, rim_across, widest_patch_in }
 import ../rules/plane { Point }
 import ../rules/print { Print }
-import ../visitor { ball_of, click_print, go_to, open_shelf, point_to, saved_marks, text_of }
+import ../visitor {
+  ball_of, click_here, click_place, click_print, drag_over, go_to, open_shelf, point_to,
+  saved_marks, text_of, zoom_to,
+}
 
 with test_tabs
-
-// Zooms right in, and scrolls the place to the middle.
-fn zoom_to(tab: BrowserTab, place: Point) -> Camera {
-  var frame = go_to(tab, place)
-  while tab.is_enabled("Zoom in") { tab.click("Zoom in") }
-  frame.zoom = most_zoom
-  away = (place - frame.center) * frame.scale()
-  tab.scroll_by(rock, away.x.round(), away.y.round())
-  frame.drag(Point(away.x.round(), away.y.round()), Point(0.0, 0.0), 1.0)
-  frame
-}
 
 // The color of a place on the rock, and then in the lens, which is on `inspected`.
 fn colors_of(tab: BrowserTab, frame: Camera, inspected: Print, place: Point) -> List<TestColor> {
@@ -45,12 +37,9 @@ test "on every shelf, the overlap that settles who came first shows on the rock 
   expect colors_of(tab, frame, under, rim_across(dig.slab, earlier, later)).all(it => it.r > 160)
 
   // Chalk in the earlier print stays out of the overlap, and a click there chalks the later one.
-  tab.pointer_down()
-  tab.pointer_up()
+  click_here(tab)
   expect tab.texts("Red chalk") == ["1"] and colors_of(tab, frame, under, overlap) == bare
-  point_to(tab, frame, overlap)
-  tab.pointer_down()
-  tab.pointer_up()
+  click_place(tab, frame, overlap)
   expect tab.texts("Red chalk") == ["2"] and colors_of(tab, frame, over, overlap).all(is_red)
 }
 
@@ -60,10 +49,7 @@ test "a drag that runs off the picture tags nothing that's out of sight" {
   (shown, hidden) = (prints[147], prints[233])
   frame = zoom_to(tab, shown.place())
   expect not frame.shows(hidden.place(), margin: hidden.length / 2.0)
-  point_to(tab, frame, shown.place())
-  tab.pointer_down()
-  point_to(tab, frame, hidden.place())
-  tab.pointer_up()
+  drag_over(tab, frame, [shown.place(), hidden.place()])
   expect tab.texts("Red chalk") == ["1"]
 }
 
@@ -84,8 +70,7 @@ test "on every shelf, each overlapping print that an answer rests on can be clic
     patch = widest_patch_in(dig.slab, [index])
     if not frame.shows(patch, margin: -0.5) { frame = go_to(tab, patch) }
     tab.point_at(rock, frame.pixel_of(patch).x.round(), frame.pixel_of(patch).y.round())
-    tab.pointer_down()
-    tab.pointer_up()
+    click_here(tab)
   }
 
   expect saved_marks(tab, shelf: number).tagged(:red) == needed.sorted()

@@ -2,18 +2,17 @@ import test_tabs { BrowserTab, css, role, wait }
 import ../pictures { color_in }
 import ../rules/dig { Dig }
 import ../rules/plane { Point }
-import ../rules/taggings { everyone, fitting_starts, red_and_blue, the_pair }
-import ../rules/walker { Walker }
+import ../rules/taggings { everyone, fitting_starts, hunter, red_and_blue, the_pair }
 import ../visitor {
-  middle_of, open_shelf, press_at, press_twice, set_start, swipe, text_of, timing_of, watch_paused,
-  watch_timed,
+  clock_of, hips_of, middle_of, open_shelf, press_at, press_twice, set_start, swipe, text_of,
+  timing_of, watch_paused, watch_timed,
 }
 
 with test_tabs
 
 // Whether the red ghost is in the picture, at the place where its animal drank.
 fn shows_red_at_water(tab: BrowserTab) -> Bool {
-  hips = Walker.from_scene(Dig(1).slab.scene, 0).posture_at(60.0)?.hips else panic("it's about")
+  hips = hips_of(0, 60.0)
   expect hips.place.x.is_near(11.0, 1.0)
   lit = color_in(tab, "Your ghosts", hips.place, hips.place)
   lit.r > 120 and lit.r > lit.b
@@ -232,9 +231,7 @@ test "the borrowed starts are marked only once the true scene is shown, which mo
   expect text_of(tab, "#caption") == "The Spadebills meet."
   tab.click("Next event")
   expect text_of(tab, "#caption") == "A Sicklejaw creeps up on their trail."
-  hips = Walker.from_scene(Dig(1).slab.scene, 2)
-      .posture_at(tab.value("Time").to_float() else 0.0)?.hips
-    else panic("it's about")
+  hips = hips_of(hunter, clock_of(tab))
   skin = color_in(tab, "The true scene", hips.place, hips.place)
   expect hips.place.x > 0.0 and 2 * skin.r > 3 * skin.g
 }
