@@ -26,7 +26,7 @@ claim never uses Storage.set except [
 ]
 
 // Every answer comes from a first click on a button, and none from touching the rock.
-claim before notes.record_guess(_, _) { questions.is_first_click returned true }
+claim before notes.record_guess(_, _) { presses.is_first_click returned true }
 
 // A pointed answer is the print that she picked, and it's on the screen as she confirms it.
 claim before notes.record_guess(_, guess) {
@@ -42,7 +42,7 @@ claim before hand.sweep_over(print) { viewport.is_in_sight(print) returned true 
 task begin { asking.open(0) }
 
 view Page() {
-  <main class="dig dark" on.mount={presses.guard()} on.keydown={keys.press(event)}>
+  <main class="dig dark" on.mount={presses.guard_page()} on.keydown={keys.press(event)}>
     <Masthead/>
     <tabs.Panel id="rooms" class="room">
       match room.current {

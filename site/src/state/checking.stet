@@ -6,7 +6,7 @@ import ./field
 import ./hand
 import ./notes
 import ./playback
-import ./pointer
+import ./presses
 import ./room
 import ./viewport
 
@@ -40,7 +40,7 @@ pub fn choose(clash: Overlap) {
 
 pub fn show_on_rock(clash: Overlap) {
   room.enter(:rock)
-  pointer.hold_off()
+  presses.hold_off_rock()
   hand.inspect(clash.upper.print)
   viewport.show([clash.upper, clash.lower].map(step => field.prints[step.print].place()))
 

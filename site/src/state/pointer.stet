@@ -4,6 +4,7 @@ import ../rules/plane { Point }
 import ../rules/print { pointed_at }
 import ./field
 import ./hand
+import ./presses
 import ./viewport
 
 // How many pixels outside a print still count as on it.
@@ -13,15 +14,8 @@ const sweep_slack = 4.0
 var pointers = gestures.Pointers.new()
 pub var is_over_print = false
 
-// If the rock comes up where a button was, the second half of a double press would tag a print.
-pub action hold_off() {
-  restart if running
-
-  await sleep(750ms)
-}
-
 pub fn press(event: PointerEvent) {
-  if event.button != 0 or hold_off.running { return }
+  if event.button != 0 or presses.hold_off_rock.running { return }
   @pointers.press(event)
 
   // A second finger turns a sweep into a pinch.
@@ -32,7 +26,7 @@ pub fn press(event: PointerEvent) {
 }
 
 pub fn move(event: PointerEvent) {
-  if @pointers.count() == 0 and not hold_off.running { hover(Point(event.x, event.y)) }
+  if @pointers.count() == 0 and not presses.hold_off_rock.running { hover(Point(event.x, event.y)) }
   motion = @pointers.move(event) else return
   if hand.swept.is_empty() { viewport.follow(motion) } else { sweep_along(motion) }
 }

@@ -1,6 +1,14 @@
-// If a control moves or goes as it's pressed, the second half of a double press would land on
-// whatever has come up there. This drops it, before any handler or any of the browser's controls
-// hears of it. Stet drops only a click, and the rock, the lines and a slider act before that.
+// A double press mustn't do a second thing that she didn't mean. Three guards see to that, and each
+// catches something that the other two miss.
+//
+// - `guard_page` drops a press that comes within half a second, in the same place, if the control
+//   that took the first has moved or gone. It covers every control, by mouse and by finger.
+// - `hold_off_rock` has all of the rock ignore the pointer for 750 ms once a button has brought it
+//   up or moved it, even if a key pressed that button. Hovering is ignored too, so the lens stays
+//   on the print that she was sent to.
+// - `is_first_click` keeps the second click of a double click from giving an answer or leaving a
+//   verdict unread. It goes by the browser's count, so it catches one that's set to be slower than
+//   half a second, and one on a button that has stayed put.
 import browser
 import ../rules/plane { Point }
 
@@ -17,13 +25,26 @@ data Press { control: Element, corner: Point, at: Point }
 var first: Press? = none
 var is_dropping = false
 
-pub fn guard() {
+// state/pointer.stet heeds this while it's running. Only a button's own code knows that it's about
+// to put the rock under the pointer, so that has to call it.
+pub action hold_off_rock() {
+  restart if running
+
+  await sleep(750ms)
+}
+
+// A key that presses a button makes a click with a count of 0.
+pub fn is_first_click(click_count: Int) -> Bool { click_count < 2 }
+
+// The press is dropped before any handler or any of the browser's controls hears of it. Stet drops
+// only a click, and the rock, the lines and a slider act before that.
+pub fn guard_page() {
   window.on_pointerdown(event => begin(event), capture: true)
   window.on_touchstart(event => drop_if_second(event), capture: true, passive: false)
   window.on_mousedown(event => drop_if_second(event), capture: true)
   window.on_change(event => finish(event), capture: true)
   window.on_click(event => {
-    // A key that presses a button makes a click with a count of 0.
+    // A key's click is never the second half of a press.
     if event.detail > 0 { drop_if_second(event) }
     finish(event)
   }, capture: true)

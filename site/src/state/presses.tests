@@ -17,3 +17,5 @@ test "the rock ignores the pointer for 750 ms after Show me, wherever it's press
     expect tab.texts("Red chalk") == [tags] and text_of(tab, "#lens-note h2") == in_lens
   }
 }
+
+expect [0, 1, 2, 3].map(count => is_first_click(count)) == [true, true, false, false]

@@ -8,7 +8,7 @@ import ./field
 import ./hand
 import ./notes
 import ./playback
-import ./pointer
+import ./presses
 import ./room
 
 // This is a search, so it's made just once, and only when there's a report.
@@ -28,7 +28,7 @@ pub fn show(tag: Tag) {
   claim never uses Storage.set
 
   room.enter(:rock)
-  pointer.hold_off()
+  presses.hold_off_rock()
   hand.choose_chalk(tag)
   @shown = tag
 }
@@ -37,7 +37,7 @@ pub fn show(tag: Tag) {
 pub fn hide() {
   claim never uses Storage.set
 
-  pointer.hold_off()
+  presses.hold_off_rock()
   @shown = none
 }
 

@@ -6,6 +6,7 @@ import ../rules/wording
 import ../state/asking
 import ../state/field
 import ../state/hand
+import ../state/presses { is_first_click }
 import ../state/room
 import ../state/viewport
 
@@ -56,11 +57,6 @@ view Pip(index: Size, verdict: Bool?) {
     }
   </button>
 }
-
-// The second half of a double click mustn't give an answer, or leave a verdict unread. Where the
-// button has been replaced, Stet drops it for half a second, but some people's are set to be
-// slower. A key that presses a button makes a click with a count of 0.
-pub fn is_first_click(click_count: Int) -> Bool { click_count < 2 }
 
 view Choices(question: Question) {
   for choice in question.choices() key wording.label(choice) {

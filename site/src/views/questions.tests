@@ -164,8 +164,6 @@ test "a double click on Next question doesn't answer that question" {
   expect text_of(tab, ".pip").ends_with("✓ | ✗")
 }
 
-expect [0, 1, 2, 3].map(count => is_first_click(count)) == [true, true, false, false]
-
 test "a double tap on Next question doesn't answer that question, and a later tap does" {
   set_time_limit(120s)
   tab = open_narrow_shelf(has_touch: true)
