@@ -164,8 +164,14 @@ pub fn set_start(tab: BrowserTab, tag: Tag, seconds: Int) {
   tab.type("{tag.title}’s start", "{seconds}")
 }
 
-pub fn clock_of(tab: BrowserTab) -> F64 { tab.value("Time").to_float() else panic("it's a number") }
+// Chooses the one clash of the pair's that's left with red at 0:10 and yellow at 0:39.
+pub fn choose_last_clash(tab: BrowserTab) {
+  for (tag, start) in [(Tag.red, 10), (Tag.yellow, 39)] { set_start(tab, tag, start) }
+  tab.click("44 m: yellow on red")
+}
 
+pub fn starts_of(tab: BrowserTab) -> Text { text_of(tab, ".start") }
+pub fn clock_of(tab: BrowserTab) -> F64 { tab.value("Time").to_float() else panic("it's a number") }
 pub fn timing_of(tab: BrowserTab) -> Text { text_of(tab, ".timing-choice [aria-pressed=true]") }
 
 // Presses a color's "Show me", and returns a camera on the print that the view should go to.
@@ -174,6 +180,20 @@ pub fn show_mistakes(tab: BrowserTab, tag: Tag, first: Print) -> Camera {
   wait(1s)
   camera_on(tab, first.place())
 }
+
+pub const confirm_button = "Answer with this print"
+
+// Begins to answer one of shelf 1's questions, and picks a print.
+pub fn open_with_pick(question: Int, print: Size) -> BrowserTab {
+  tab = open_shelf()
+  tab.click("Question {question}")
+  tab.click("Point to the place")
+  expect tab.is_disabled(confirm_button)
+  click_print(tab, Dig(1).slab.prints[print])
+  tab
+}
+
+pub fn is_unanswered(tab: BrowserTab) -> Bool { tab.count(css(".pip.right, .pip.wrong")) == 0 }
 
 pub fn middle_of(tab: BrowserTab, target: Str) -> Point {
   box = tab.bounding_box(target)

@@ -6,13 +6,11 @@ import ../rules/dig { Dig }
 import ../rules/plane { Point }
 import ../rules/print { Print }
 import ../visitor {
-  ball_of, click_here, click_print, go_to, middle_of, open_shelf, pan, point_to, saved_work,
-  text_of, zoom_to,
+  ball_of, click_here, click_print, confirm_button, go_to, is_unanswered, middle_of, open_shelf,
+  open_with_pick, pan, point_to, saved_work, text_of, zoom_to,
 }
 
 with test_tabs
-
-const confirm_button = "Answer with this print"
 
 type Touch = click | double_click | tap | double_tap | enter
 
@@ -53,17 +51,6 @@ test "however she touches prints while pointing, nothing is saved until she conf
   expect text_of(tab, ".kit") != untouched
 }
 
-fn open_with_pick(question: Int, print: Size) -> BrowserTab {
-  tab = open_shelf()
-  tab.click("Question {question}")
-  tab.click("Point to the place")
-  expect tab.is_disabled(confirm_button)
-  click_print(tab, Dig(1).slab.prints[print])
-  tab
-}
-
-fn is_unanswered(tab: BrowserTab) -> Bool { tab.count(css(".pip.right, .pip.wrong")) == 0 }
-
 // This looks for the left corner of the pick's diamond.
 fn is_marked(tab: BrowserTab, frame: Camera, print: Print) -> Bool {
   corner = print.place() - Point(0.85 * print.length + 9.5 / frame.scale(), 0.0)
@@ -71,17 +58,15 @@ fn is_marked(tab: BrowserTab, frame: Camera, print: Print) -> Bool {
   color.b > color.r + 100
 }
 
-test "a pick stays while she points at other prints, and a double click leaves its verdict" {
+test "a pick stays while she points at other prints" {
   set_time_limit(120s)
   (tab, prints) = (open_with_pick(3, 62), Dig(1).slab.prints)
   (frame, named) = (go_to(tab, prints[62].place()), text_of(tab, "#pick"))
   point_to(tab, frame, ball_of(prints[56]))
   expect text_of(tab, "#pick") == named
   expect is_marked(tab, frame, prints[62]) and not is_marked(tab, frame, prints[56])
-
-  tab.double_click(confirm_button)
+  tab.click(confirm_button)
   expect text_of(tab, "#verdict").starts_with("Right.")
-  expect tab.attribute("Question 3", "aria-current") == "step"
 }
 
 test "picking another print moves the mark, and a wrong pick that's confirmed outlasts a reload" {

@@ -1,6 +1,6 @@
 import test_tabs { css, wait }
 import ../pictures { rock }
-import ../visitor { open_shelf, saved_work, text_of }
+import ../visitor { confirm_button, open_shelf, saved_work, text_of }
 
 with test_tabs
 
@@ -24,10 +24,10 @@ test "Enter brings a ringed print back into view before it picks it" {
   tab.click("Point to the place")
   for _ in 0..8 { tab.press_in(rock, "right") }
   tab.press("enter")
-  expect tab.is_disabled("Answer with this print")
+  expect tab.is_disabled(confirm_button)
   tab.press("enter")
   expect text_of(tab, ".pip") == "1 | 2 | 3 | 4 | 5 | 6 | 7"
-  tab.press_in("Answer with this print", "enter")
+  tab.press_in(confirm_button, "enter")
   expect text_of(tab, ".pip") == "1 | 2 | 3 | 4 | ✗ | 6 | 7"
 }
 

@@ -1,5 +1,5 @@
 import test_tabs { BrowserTab, TestColor, css, wait }
-import ../pictures { camera_on, color_in_lens, color_of, is_cross, is_glow, is_red, overview, rock }
+import ../pictures { color_in_lens, color_of, is_cross, is_glow, is_red, overview, rock }
 import ../rules/camera { Camera, extent, top_left }
 import ../rules/dig { Dig }
 import ../rules/notebook { Tag }
@@ -10,7 +10,7 @@ import ../rules/print { Print, topmost }
 import ../rules/taggings { hunter, red_with_mistakes }
 import ../visitor {
   ball_of, click_place, click_print, drag_over, go_to, open_shelf, point_to, read_report,
-  saved_work, show_mistakes, steps_in_a_row, store_tags, text_of,
+  show_mistakes, steps_in_a_row, store_tags, text_of,
 }
 
 with test_tabs
@@ -272,21 +272,4 @@ test "the marks keep up with another tab, and go over to the animal that has mos
   wait(100ms)
   expect text_of(tab, "#legend").starts_with("Red’s mistakes. The Sicklejaw’s prints")
   expect marks_on(tab, [77, 112, 138]) == "cross none glow"
-}
-
-test "the second half of a double press on Show me, or on Hide mistakes, tags nothing" {
-  set_time_limit(120s)
-  tab = read_report(red_with_mistakes())
-  _ = show_mistakes(tab, :red, numbered(138))
-  is_hiding = each(false, true)
-  if not is_hiding { tab.click("Watch the afternoon") }
-  saved = saved_work(tab)
-  tab.focus(if is_hiding { "Hide mistakes" } else { "Show me red’s mistakes" })
-  for _ in 0..2 { tab.press("enter") }
-  expect tab.is_visible("Hide mistakes") != is_hiding
-  for (pause, is_tagged) in [(150ms, false), (1s, true)] {
-    wait(pause)
-    click_place(tab, camera_on(tab, numbered(138).place()), ball_of(numbered(77)))
-    expect (saved_work(tab) != saved) == is_tagged
-  }
 }

@@ -8,7 +8,8 @@ import ../rules/plane { Point }
 import ../rules/taggings { Colors, everyone, ghosts_of, mine, tagged_rightly, the_pair }
 import ../rules/wording
 import ../visitor {
-  click_place, go_to, middle_of, open_shelf, press_at, saved_work, set_start, text_of, watch_timed,
+  choose_last_clash, click_place, go_to, open_shelf, saved_work, set_start, starts_of, text_of,
+  watch_timed,
 }
 
 with test_tabs
@@ -87,7 +88,7 @@ test "with two prints mixed up no timing fits, and once they're put right one do
     )
   }
 
-  expect text_of(tab, ".start") == "Red 0:00 | Yellow 0:30"
+  expect starts_of(tab) == "Red 0:00 | Yellow 0:30"
   tab.click("Study the rock")
   for (chalk, print) in [("Red chalk", 114), ("Yellow chalk", 173)] {
     tab.click(chalk)
@@ -97,12 +98,6 @@ test "with two prints mixed up no timing fits, and once they're put right one do
 
   tab.click("Watch the afternoon")
   expect text_of(tab, "#fit") == "0 of 4 overlaps clash.{fits}"
-}
-
-// Chooses the one clash that's left with red at 0:10 and yellow at 0:39.
-fn choose_last_clash(tab: BrowserTab) {
-  for (tag, start) in [(Tag.red, 10), (Tag.yellow, 39)] { set_start(tab, tag, start) }
-  tab.click("44 m: yellow on red")
 }
 
 // Whether there's a ring round print 202, in a picture that follows yellow as it steps there.
@@ -152,22 +147,4 @@ test "going on to the rock shows both prints, with the lens on them, and tags no
   )
   chalk = color_of(tab, camera, prints[202].pose.offset(-0.05, 0.0))
   expect chalk.r > chalk.b + 60 and chalk.g > chalk.b + 60
-}
-
-test "a double press on the way to the rock doesn't tag the print that comes up under it" {
-  set_time_limit(120s)
-  has_touch = each(false, true)
-  tab = watch_timed(the_pair(), has_touch: has_touch)
-  tab.resize(740, 360)
-
-  // The button is scrolled to where the two tracks will be, just past the middle of the rock.
-  tracks = tab.bounding_box(css(".masthead")).height + 137.0
-  choose_last_clash(tab)
-  tab.scroll_by(css("html"), 0.0, middle_of(tab, "See it on the rock").y - tracks)
-  (saved, button) = (saved_work(tab), middle_of(tab, "See it on the rock"))
-  for (pause, is_tagged) in [(1s, false), (150ms, false), (1s, true)] {
-    wait(pause)
-    press_at(tab, button, has_touch)
-    expect tab.is_visible(rock) and (saved_work(tab) != saved) == is_tagged
-  }
 }

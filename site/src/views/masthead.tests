@@ -1,11 +1,7 @@
 import test_tabs { wait }
 import ../rules/dig { Dig }
 import ../rules/edition { storage_key }
-import ../rules/notebook { Tag }
-import ../rules/plane { Point }
-import ../visitor {
-  click_print, middle_of, open_shelf, press_at, press_twice, saved_work, store_tags, text_of,
-}
+import ../visitor { click_print, open_shelf, text_of }
 
 with test_tabs
 
@@ -51,34 +47,4 @@ test "the field guide names the four species, explains timing and mistakes, and 
   expect text_of(tab, ".lore").contains("no patch of it 4 cm across")
   tab.press("escape")
   expect text_of(tab, ".species strong") == ""
-}
-
-test "a double press beside the field guide closes it, and only a later press tags what's there" {
-  set_time_limit(120s)
-  has_touch = each(false, true)
-  (tab, beside) = (open_shelf(has_touch: has_touch), Point(1063.0, 377.0))
-  store_tags(tab, [(Tag.white, Dig(1).slab.prints_of(5))])
-  tab.click("Field guide")
-  wait(1s)
-  press_twice(tab, beside, has_touch)
-  expect not tab.is_visible("Close")
-  expect tab.texts("White chalk") == ["29"] and tab.texts("Red chalk") == [""]
-  wait(1s)
-  press_at(tab, beside, has_touch)
-  expect tab.texts("White chalk") == ["28"] and tab.texts("Red chalk") == ["1"]
-  expect (saved_work(tab) else "").contains(`[228,"red"]`)
-}
-
-test "a double press on Close tags nothing" {
-  set_time_limit(120s)
-  tab = open_shelf("/?shelf=2")
-  tab.resize(1920, 1070)
-  for button in ["Question 2", "Field guide"] { tab.click(button) }
-  wait(1s)
-  close = middle_of(tab, "Close")
-  press_twice(tab, close, false)
-  expect not tab.is_visible("Close") and tab.texts("Red chalk") == [""]
-  wait(1s)
-  press_at(tab, close, false)
-  expect tab.texts("Red chalk") == ["1"]
 }

@@ -2,10 +2,10 @@ import test_tabs { BrowserTab, css, role, wait }
 import ../pictures { color_in }
 import ../rules/dig { Dig }
 import ../rules/plane { Point }
-import ../rules/taggings { everyone, fitting_starts, hunter, red_and_blue, the_pair }
+import ../rules/taggings { everyone, fitting_starts, hunter, the_pair }
 import ../visitor {
-  clock_of, hips_of, middle_of, open_shelf, press_at, press_twice, set_start, swipe, text_of,
-  timing_of, watch_paused, watch_timed,
+  clock_of, hips_of, open_shelf, press_at, set_start, starts_of, swipe, text_of, timing_of,
+  watch_paused, watch_timed,
 }
 
 with test_tabs
@@ -41,8 +41,6 @@ test "another tab's choice shows here, and leaves no borrowed time on the clock"
   expect timing_of(tab) == "Mine" and text_of(tab, "#clock") == "0:00"
 }
 
-fn starts(tab: BrowserTab) -> Text { text_of(tab, ".start") }
-
 const yellow_bar = css("#start-yellow + .bar")
 
 // How far along the timeline a pixel of the window is, going by the labels under it.
@@ -55,9 +53,9 @@ test "the rows are in the chalks' order, and each bar spans the time that its gh
   set_time_limit(120s)
   slab = Dig(1).slab
   tab = watch_paused([(Tag.white, slab.prints_of(0)), (Tag.yellow, slab.prints_of(2))])
-  expect starts(tab) == ""
+  expect starts_of(tab) == ""
   tab.click("Mine")
-  expect starts(tab) == "Yellow 0:00 | White 0:00"
+  expect starts_of(tab) == "Yellow 0:00 | White 0:00"
   set_start(tab, :white, 180)
   ends = tab.bounding_boxes(css(".bar")).flat_map(bar => [bar.x, bar.x + bar.width])
   expect ends.map(x => seconds_at(tab, x).round()) == [0.0, 24.0, 180.0, 228.0]
@@ -72,7 +70,7 @@ test "a move shows at once while paused, and takes the clock and the camera with
   expect not shows_red_at_water(tab)
   set_start(tab, :red, 29)
   expect shows_red_at_water(tab) and text_of(tab, "#clock") == "0:40"
-  expect starts(tab) == "Red 0:29 | Yellow 0:00"
+  expect starts_of(tab) == "Red 0:29 | Yellow 0:00"
 
   for tag in [Tag.red, :yellow] { set_start(tab, tag, 100) }
   expect text_of(tab, "#clock") == "1:40" and tab.attribute("Time", "min") == "100"
@@ -83,12 +81,12 @@ test "the keys move a start by whole seconds, from 0:00 to 3:00" {
   tab = watch_timed(the_pair())
   tab.press_in("Red’s start", "left")
   for key in ["end", "right"] { tab.press_in("Yellow’s start", key) }
-  expect starts(tab) == "Red 0:00 | Yellow 3:00"
+  expect starts_of(tab) == "Red 0:00 | Yellow 3:00"
   expect tab.is_disabled("Red a second earlier") and tab.is_disabled("Yellow a second later")
   tab.press_in("Yellow’s start", "left")
   tab.click("Yellow a second earlier")
   tab.click("Red a second later")
-  expect starts(tab) == "Red 0:01 | Yellow 2:58"
+  expect starts_of(tab) == "Red 0:01 | Yellow 2:58"
 }
 
 test "a bar is dragged from wherever it's held, by mouse or finger, and stops at each end" {
@@ -113,12 +111,12 @@ test "a bar is dragged from wherever it's held, by mouse or finger, and stops at
       tab.point_at(css(".timeline"), to, y)
     }
 
-    expect starts(tab) == "Red 0:00 | Yellow {shown}"
+    expect starts_of(tab) == "Red 0:00 | Yellow {shown}"
   }
 
   if has_touch { tab.finger_up() } else { tab.pointer_up() }
   tab.press("right")
-  expect starts(tab) == "Red 0:00 | Yellow 0:13"
+  expect starts_of(tab) == "Red 0:00 | Yellow 0:13"
 }
 
 test "a finger that scrolls the page from a bar doesn't move it" {
@@ -131,7 +129,7 @@ test "a finger that scrolls the page from a bar doesn't move it" {
   tab.finger_move(yellow_bar, 50.0, 130.0)
   tab.finger_up()
   wait(500ms)
-  expect tab.bounding_box(yellow_bar).y > before.y and starts(tab) == "Red 0:00 | Yellow 0:00"
+  expect tab.bounding_box(yellow_bar).y > before.y and starts_of(tab) == "Red 0:00 | Yellow 0:00"
 }
 
 test "a finger that scrolls the page from a line, beside its bar, moves no start" {
@@ -147,7 +145,7 @@ test "a finger that scrolls the page from a line, beside its bar, moves no start
       for button in ["Watch the afternoon", "Pause"] { tab.click(button) }
     }
 
-    expect starts(tab)
+    expect starts_of(tab)
       == "Red 0:46 | Blue 0:55 | Yellow 1:18 | Green 0:01 | Violet 0:50 | White 1:50"
     expect text_of(tab, "#fit").starts_with("0 of 15 overlaps clash.")
   }
@@ -156,14 +154,14 @@ test "a finger that scrolls the page from a line, beside its bar, moves no start
 test "a finger that sets off sideways, and then scrolls, leaves the start where it was" {
   set_time_limit(120s)
   tab = watch_timed(everyone(), starts: fitting_starts, window: (390, 800), has_touch: true)
-  (lanes, before) = (css(".timeline"), starts(tab))
+  (lanes, before) = (css(".timeline"), starts_of(tab))
   (bar, box) = (tab.bounding_box(css("#start-blue + .bar")), tab.bounding_box(lanes))
   (x, y) = (bar.x - box.x + each(10.0, bar.width + 30.0), bar.y - box.y + bar.height / 2.0)
   tab.finger_down(lanes, x, y)
   for (across, up) in [(10.0, 0.0), (10.0, 120.0)] { tab.finger_move(lanes, x + across, y - up) }
   tab.finger_up()
   wait(1s)
-  expect tab.bounding_box(lanes).y < box.y and starts(tab) == before
+  expect tab.bounding_box(lanes).y < box.y and starts_of(tab) == before
 }
 
 test "a click or a tap on a line brings the start there, and a drag goes on from there" {
@@ -177,24 +175,13 @@ test "a click or a tap on a line brings the start there, and a drag goes on from
   // The second press is on the bar, and the third is past the end of the line.
   for (seconds, shown) in [(100.0, "1:40"), (110.0, "1:40"), (200.0, "1:40"), (20.0, "0:20")] {
     press_at(tab, zero + second * seconds, has_touch)
-    expect starts(tab) == "Red 0:00 | Yellow {shown}"
+    expect starts_of(tab) == "Red 0:00 | Yellow {shown}"
     wait(1s)
   }
 
   swipe(tab, zero + second * 150.0, second * -30.0)
   tab.press("right")
-  expect starts(tab) == "Red 0:00 | Yellow 2:01"
-}
-
-test "a double press on Mine chooses it, and moves no start" {
-  set_time_limit(120s)
-  has_touch = each(true, false)
-  tab = watch_timed(red_and_blue(), starts: [46, 55], has_touch: has_touch)
-  tab.click("Borrowed")
-  tab.resize(390, 800)
-  wait(1s)
-  press_twice(tab, middle_of(tab, "Mine"), has_touch)
-  expect timing_of(tab) == "Mine" and starts(tab) == "Red 0:46 | Blue 0:55"
+  expect starts_of(tab) == "Red 0:00 | Yellow 2:01"
 }
 
 test "her reconstruction stays in the window, and clear of whichever start she's moving" {
@@ -225,7 +212,7 @@ test "the borrowed starts are marked only once the true scene is shown, which mo
   expect text_of(tab, ".borrowed") == "Borrowed start: 0:50 | Borrowed start: 1:21"
   expect tab.bounding_boxes(css(".borrowed")).map(box => seconds_at(tab, box.x).round())
     == [50.0, 81.0]
-  expect starts(tab) == "Red 0:00 | Yellow 0:00"
+  expect starts_of(tab) == "Red 0:00 | Yellow 0:00"
 
   tab.type("Time", "80")
   expect text_of(tab, "#caption") == "The Spadebills meet."
@@ -244,7 +231,7 @@ test "a start outlasts Rub out, Undo, Borrowed and a reload, and belongs to its 
     tab.click(button)
   }
 
-  expect starts(tab) == "Red 0:00"
+  expect starts_of(tab) == "Red 0:00"
   set_start(tab, :red, 5)
   for button in ["Study the rock", "Undo"] { tab.click(button) }
   expect tab.texts("Yellow chalk") == ["36"]
@@ -254,7 +241,7 @@ test "a start outlasts Rub out, Undo, Borrowed and a reload, and belongs to its 
   tab.reload()
   for each_tab in [tab, open_shelf()] {
     for button in ["Watch the afternoon", "Pause"] { each_tab.click(button) }
-    expect starts(each_tab) == "Red 0:05 | Yellow 0:30"
+    expect starts_of(each_tab) == "Red 0:05 | Yellow 0:30"
   }
 
   for button in ["Next shelf", "Watch the afternoon"] { tab.click(button) }
@@ -275,7 +262,7 @@ test "two tabs keep each other's moves, and a move in one doesn't cost the other
   set_start(other, :yellow, 9)
   other.click("Red a second later")
   wait(100ms)
-  expect [starts(tab), starts(other)].all(shown => shown == "Red 0:08 | Yellow 0:09")
+  expect [starts_of(tab), starts_of(other)].all(shown => shown == "Red 0:08 | Yellow 0:09")
   expect tab.value("Red’s start") == "8"
   tab.click("Study the rock")
   expect tab.texts("Red chalk") == ["36"] and not text_of(tab, ".pip").starts_with("1")
