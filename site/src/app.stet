@@ -6,7 +6,7 @@ import ./state/notes
 import ./state/presses
 import ./state/review
 import ./state/room
-import ./state/viewport
+import ./state/sight
 import ./views/kit { Kit }
 import ./views/legend { Legend }
 import ./views/lens { Lens }
@@ -31,13 +31,13 @@ claim before notes.record_guess(_, _) { presses.is_first_click returned true }
 // A pointed answer is the print that she picked, and it's on the screen as she confirms it.
 claim before notes.record_guess(_, guess) {
   if guess is :print(print) {
-    hand.pick returned some(print) and viewport.shows_plainly(print) returned true
+    hand.pick returned some(print) and sight.can_see_middle_of(print) returned true
   }
 }
 
 // She never tags, measures or picks a print that she can't see.
-claim before hand.touch(print) { viewport.is_in_sight(print) returned true }
-claim before hand.sweep_over(print) { viewport.is_in_sight(print) returned true }
+claim before hand.touch(print) { sight.can_see_part_of(print) returned true }
+claim before hand.sweep_over(print) { sight.can_see_part_of(print) returned true }
 
 task begin { asking.open(0) }
 

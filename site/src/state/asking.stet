@@ -34,10 +34,10 @@ pub fn answer(given: Answer) {
 
 fn show_flags() {
   if @puzzle?.question.flags().first() is some(print) { hand.inspect(print) }
-  viewport.show(@flags.map(((_, place)) => place))
+  viewport.glide_to(@flags.map(((_, place)) => place))
 }
 
 fn show_evidence() {
   if @evidence.first() is some(print) { hand.inspect(print) }
-  viewport.show(@evidence.map(print => field.prints[print].place()))
+  viewport.glide_to(@evidence.map(print => field.prints[print].place()))
 }

@@ -42,7 +42,7 @@ pub fn show_on_rock(clash: Overlap) {
   room.enter(:rock)
   presses.hold_off_rock()
   hand.inspect(clash.upper.print)
-  viewport.show([clash.upper, clash.lower].map(step => field.prints[step.print].place()))
+  viewport.glide_to([clash.upper, clash.lower].map(step => field.prints[step.print].place()))
 
   // On a phone the clashes are far down the page, and the rock is at its top.
   window.scroll_to(0.0, 0.0)

@@ -4,6 +4,7 @@ import ../rules/tape { read_tape }
 import ./asking
 import ./field
 import ./notes
+import ./sight
 import ./viewport
 
 pub type Tool = tag | measure
@@ -56,8 +57,8 @@ pub fn toggle_answering() {
 
 pub fn confirm_pick() {
   print = pick() else return
-  if not viewport.shows_plainly(print) {
-    viewport.bring_back(print)
+  if not sight.can_see_middle_of(print) {
+    viewport.jump_into_sight(print)
     return
   }
 

@@ -43,6 +43,6 @@ fn step_along(way: Int) {
   print = order[(ringed.map(at => at + way) else middle).clamp(0, order.size - 1)]
 
   hand.inspect(print)
-  viewport.keep_in_view(field.prints[print].place())
+  viewport.slide_unless_in_picture(field.prints[print].place())
   Window.focus("rock")
 }

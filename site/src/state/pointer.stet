@@ -5,6 +5,7 @@ import ../rules/print { pointed_at }
 import ./field
 import ./hand
 import ./presses
+import ./sight
 import ./viewport
 
 // How many pixels outside a print still count as on it.
@@ -69,5 +70,5 @@ fn sweep_at(pixel: Point) {
 fn print_at(pixel: Point, slack: F64) -> Size? {
   place = viewport.frame.place_at(pixel)
   print = try pointed_at(field.prints, place, slack / viewport.frame.scale())
-  if viewport.is_in_sight(print) { print } else { none }
+  if sight.can_see_part_of(print) { print } else { none }
 }

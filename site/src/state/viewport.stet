@@ -1,9 +1,10 @@
-// Where the visitor is looking.
+// Where the rock's picture is aimed, and the ways to move it.
 import browser
 import extra/gestures { Motion }
 import ../rules/camera { Camera, most_zoom }
 import ../rules/plane { Point, middle_of }
 import ./field
+import ./sight
 
 const glide_ms = 600.0
 
@@ -39,48 +40,30 @@ pub fn slide_to(x: F64) {
   @frame.look_at(place)
 }
 
-// Whether any of a print is on the screen, with nothing in front of it.
-pub fn is_in_sight(index: Size) -> Bool {
-  shows_plainly(index) or field.prints[index].edge().any(corner => is_on_screen(corner))
-}
-
-// The same, of its middle.
-pub fn shows_plainly(index: Size) -> Bool { is_on_screen(field.prints[index].place()) }
-
-fn is_on_screen(place: Point) -> Bool {
-  if not @frame.shows(place) { return false }
-  box = document.element("canvas#rock").get_bounding_client_rect()
-  pixel = Point(box.x, box.y) + @frame.pixel_of(place)
-  document.element_from_point(pixel.x, pixel.y)?.id == "rock" and not is_under_welcome(pixel)
-}
-
-// The pointer goes through those words, so the browser doesn't count them as in front.
-fn is_under_welcome(pixel: Point) -> Bool {
-  box = document.query_selector("p.welcome")?.get_bounding_client_rect() else return false
-  box.left <= pixel.x <= box.right and box.top <= pixel.y <= box.bottom
-}
-
-pub fn bring_back(index: Size) {
-  glide.stop()
-  @goal = [field.prints[index].place()]
-  @frame.look_at(field.prints[index].place())
-  document.element("canvas#rock").scroll_into_view(block: :nearest, behavior: :instant)
-
-  // Only zooming in gets a print out from behind the zoom buttons in the shelf's last corner, or
-  // brings it to the middle of a rock that's taller than the window.
-  if not shows_plainly(index) {
-    @frame.zoom = most_zoom
-    @frame.look_at(field.prints[index].place())
-  }
-}
-
-pub fn keep_in_view(place: Point) {
+// This counts as her own move, and it leaves the view alone if the place is well inside it.
+pub fn slide_unless_in_picture(place: Point) {
   drop_goal()
   if not @frame.shows(place, margin: -0.5) { @frame.look_at(place) }
 }
 
-// Brings the places into view, or just the first if they don't all fit.
-pub fn show(places: [Point]) {
+// Goes to a print at once, and scrolls the page and zooms in if that's what it takes to see it.
+pub fn jump_into_sight(print: Size) {
+  place = field.prints[print].place()
+  glide.stop()
+  @goal = [place]
+  @frame.look_at(place)
+  sight.rock_canvas().scroll_into_view(block: :nearest, behavior: :instant)
+
+  // Only zooming in gets a print out from behind the zoom buttons in the shelf's last corner, or
+  // brings it to the middle of a rock that's taller than the window.
+  if not sight.can_see_middle_of(print) {
+    @frame.zoom = most_zoom
+    @frame.look_at(place)
+  }
+}
+
+// Pans smoothly to the places, or to just the first if they don't all fit.
+pub fn glide_to(places: [Point]) {
   if places.is_empty() { return }
   @goal = places.list()
   glide()

@@ -6,6 +6,7 @@ import ../rules/story
 import ../state/field
 import ../state/hand
 import ../state/review
+import ../state/sight
 import ../state/viewport
 
 pub view Legend(tag: Tag) {
@@ -38,7 +39,7 @@ fn go_to_first_mistake() {
 
   print = review.mistakes.first_along(field.prints) else return
   window.scroll_to(0.0, 0.0)
-  viewport.resize(size_of(document.element("canvas#rock")))
-  viewport.bring_back(print)
+  viewport.resize(size_of(sight.rock_canvas()))
+  viewport.jump_into_sight(print)
   hand.inspect(print)
 }

@@ -19,7 +19,7 @@ pub view Questions() {
         <button
           class="ghost small"
           aria-label="Go to flag {letter}"
-          on.click={viewport.show([place])}
+          on.click={viewport.glide_to([place])}
         >
           <Icon name={icons.flag}/>{letter}
         </button>

@@ -16,6 +16,7 @@ import ../state/hand
 import ../state/notes
 import ../state/pointer
 import ../state/review
+import ../state/sight
 import ../state/viewport
 
 pub view Rock() {
@@ -65,7 +66,7 @@ pub view Rock() {
 }
 
 fn paint() {
-  canvas = document.element("canvas#rock")
+  canvas = sight.rock_canvas()
   pen = fresh(canvas, viewport.frame.size) else return
   var marks = copy notes.marks
   marks.sweep(hand.swept, hand.chalk)
@@ -113,7 +114,7 @@ fn turn_wheel(event: PointerEvent) {
 
 fn press_key(event: KeyEvent) {
   if event.key == "Enter" and not event.repeat and hand.inspected is some(print) {
-    if viewport.is_in_sight(print) { hand.touch(print) } else { viewport.bring_back(print) }
+    if sight.can_see_part_of(print) { hand.touch(print) } else { viewport.jump_into_sight(print) }
   }
 
   motion = gestures.key(event, viewport.frame.size.x, viewport.frame.size.y) else return
