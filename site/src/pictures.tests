@@ -45,6 +45,13 @@ pub fn has_flag(tab: BrowserTab, camera: Camera, pole: Point) -> Bool {
   (cloth.r, cloth.g, cloth.b) == (200, 24, 90)
 }
 
+// This looks for the left corner of the diamond that marks a pick.
+pub fn has_diamond(tab: BrowserTab, camera: Camera, print: Print) -> Bool {
+  corner = print.place() - Point(0.85 * print.length + 9.5 / camera.scale(), 0.0)
+  color = color_of(tab, camera, corner)
+  color.b > color.r + 100
+}
+
 pub fn is_red(color: TestColor) -> Bool { color.r > color.g + 60 }
 pub fn is_glow(color: TestColor) -> Bool { color.r < 70 and color.g > 200 and color.b > 200 }
 pub fn is_cross(color: TestColor) -> Bool { color.r < 40 and color.g < 35 }

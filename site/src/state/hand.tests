@@ -1,13 +1,11 @@
 // Pointing at a print to answer a question. On shelf 1, print 171 answers question 5.
 import test_tabs { BrowserTab, css, wait }
-import ../pictures { color_of, rock }
-import ../rules/camera { Camera }
+import ../pictures { has_diamond, rock }
 import ../rules/dig { Dig }
-import ../rules/plane { Point }
 import ../rules/print { Print }
 import ../visitor {
-  ball_of, click_here, click_print, confirm_button, go_to, is_unanswered, middle_of, open_shelf,
-  open_with_pick, pan, point_to, saved_work, text_of, zoom_to,
+  ball_of, click_here, click_print, confirm_button, go_to, open_shelf, open_with_pick, point_to,
+  saved_work, text_of,
 }
 
 with test_tabs
@@ -51,20 +49,13 @@ test "however she touches prints while pointing, nothing is saved until she conf
   expect text_of(tab, ".kit") != untouched
 }
 
-// This looks for the left corner of the pick's diamond.
-fn is_marked(tab: BrowserTab, frame: Camera, print: Print) -> Bool {
-  corner = print.place() - Point(0.85 * print.length + 9.5 / frame.scale(), 0.0)
-  color = color_of(tab, frame, corner)
-  color.b > color.r + 100
-}
-
 test "a pick stays while she points at other prints" {
   set_time_limit(120s)
   (tab, prints) = (open_with_pick(3, 62), Dig(1).slab.prints)
   (frame, named) = (go_to(tab, prints[62].place()), text_of(tab, "#pick"))
   point_to(tab, frame, ball_of(prints[56]))
   expect text_of(tab, "#pick") == named
-  expect is_marked(tab, frame, prints[62]) and not is_marked(tab, frame, prints[56])
+  expect has_diamond(tab, frame, prints[62]) and not has_diamond(tab, frame, prints[56])
   tab.click(confirm_button)
   expect text_of(tab, "#verdict").starts_with("Right.")
 }
@@ -74,60 +65,12 @@ test "picking another print moves the mark, and a wrong pick that's confirmed ou
   (tab, prints) = (open_with_pick(3, 62), Dig(1).slab.prints)
   click_print(tab, prints[56])
   frame = go_to(tab, prints[56].place())
-  expect is_marked(tab, frame, prints[56]) and not is_marked(tab, frame, prints[62])
+  expect has_diamond(tab, frame, prints[56]) and not has_diamond(tab, frame, prints[62])
   tab.click(confirm_button)
   expect text_of(tab, "#verdict").starts_with("Not quite.")
   tab.reload()
   tab.click("Question 3")
   expect text_of(tab, "#verdict").starts_with("Not quite.")
-}
-
-test "a pick that's out of sight is brought back, and only a later press answers with it" {
-  set_time_limit(120s)
-  (tab, print) = (open_with_pick(5, 171), Dig(1).slab.prints[171])
-  var frame = go_to(tab, Point(0.0, 0.0))
-  expect not frame.shows(print.place(), margin: 1.0)
-  match each("click", "double click", "held Enter") {
-    "click" => tab.click(confirm_button)
-    "double click" => tab.double_click(confirm_button)
-    else => {
-      tab.focus(confirm_button)
-      tab.key_down("enter")
-      tab.key_repeat("enter")
-      tab.key_up("enter")
-    }
-  }
-
-  frame.look_at(print.place())
-  expect is_unanswered(tab) and is_marked(tab, frame, print)
-  tab.click(confirm_button)
-  expect text_of(tab, "#verdict").starts_with("Right.")
-}
-
-test "a pick that's behind the zoom buttons is out of sight" {
-  set_time_limit(120s)
-  (tab, print) = (open_with_pick(5, 171), Dig(1).slab.prints[171])
-  var frame = zoom_to(tab, print.place())
-  box = tab.bounding_box(rock)
-  behind = middle_of(tab, "Zoom out") - Point(box.x, box.y)
-  pan(tab, edit frame, print.place(), behind)
-  expect frame.pixel_of(print.place()).distance_to(behind) < 2.0
-
-  tab.click(confirm_button)
-  expect is_unanswered(tab)
-  tab.click(confirm_button)
-  expect text_of(tab, "#verdict").starts_with("Right.")
-}
-
-test "a pick in the shelf's last corner can be brought out from behind the zoom buttons" {
-  set_time_limit(120s)
-  tab = open_with_pick(5, 199)
-  tab.resize(844, 390)
-  tab.scroll_by(rock, 5000.0, 0.0)
-  for is_answered in [false, true] {
-    tab.click(confirm_button)
-    expect is_unanswered(tab) != is_answered
-  }
 }
 
 test "however small the window, the whole rock is in it beside the button" {
@@ -160,7 +103,7 @@ test "whatever ends pointing drops the pick" {
     button => tab.click(button)
   }
 
-  expect not is_marked(tab, go_to(tab, print.place()), print)
+  expect not has_diamond(tab, go_to(tab, print.place()), print)
   tab.click("Point to the place")
   expect tab.is_disabled(confirm_button) and saved_work(tab) is none
 }

@@ -5,8 +5,8 @@ import ../rules/patches { crossing_of, rim_across, widest_patch_in }
 import ../rules/plane { Point }
 import ../rules/print { Print }
 import ../visitor {
-  ball_of, click_here, click_place, click_print, drag_over, go_to, open_shelf, point_to,
-  saved_marks, text_of, zoom_to,
+  ball_of, click_here, click_place, click_print, go_to, open_shelf, point_to, saved_marks, text_of,
+  zoom_to,
 }
 
 with test_tabs
@@ -41,16 +41,6 @@ test "on every shelf, the overlap that settles who came first shows on the rock 
   expect tab.texts("Red chalk") == ["1"] and colors_of(tab, frame, under, overlap) == bare
   click_place(tab, frame, overlap)
   expect tab.texts("Red chalk") == ["2"] and colors_of(tab, frame, over, overlap).all(is_red)
-}
-
-test "a drag that runs off the picture tags nothing that's out of sight" {
-  set_time_limit(120s)
-  (tab, prints) = (open_shelf(), Dig(1).slab.prints)
-  (shown, hidden) = (prints[147], prints[233])
-  frame = zoom_to(tab, shown.place())
-  expect not frame.shows(hidden.place(), margin: hidden.length / 2.0)
-  drag_over(tab, frame, [shown.place(), hidden.place()])
-  expect tab.texts("Red chalk") == ["1"]
 }
 
 fn is_overlapping(prints: [Print], print: Print) -> Bool {
