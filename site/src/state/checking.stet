@@ -1,14 +1,10 @@
 // What the rock says of her timing.
-import browser
 import ../rules/fit
 import ../rules/overlap { Overlap }
 import ./field
-import ./hand
 import ./notes
 import ./playback
-import ./presses
 import ./room
-import ./viewport
 
 pub live overlaps = overlap.find(field.prints, playback.borrowed_ghosts)
 pub live clashes = overlap.clashes(@overlaps, notes.timing)
@@ -39,11 +35,5 @@ pub fn choose(clash: Overlap) {
 }
 
 pub fn show_on_rock(clash: Overlap) {
-  room.enter(:rock)
-  presses.hold_off_rock()
-  hand.inspect(clash.upper.print)
-  viewport.glide_to([clash.upper, clash.lower].map(step => field.prints[step.print].place()))
-
-  // On a phone the clashes are far down the page, and the rock is at its top.
-  window.scroll_to(0.0, 0.0)
+  room.go_to_prints([clash.upper.print, clash.lower.print], :glide)
 }

@@ -25,8 +25,8 @@ data Press { control: Element, corner: Point, at: Point }
 var first: Press? = none
 var is_dropping = false
 
-// state/pointer.stet heeds this while it's running. Only a button's own code knows that it's about
-// to put the rock under the pointer, so that has to call it.
+// state/pointer.stet heeds this while it's running. It's called on the way from the replay to a
+// print, and by "Hide mistakes", which moves the rock up.
 pub action hold_off_rock() {
   restart if running
 

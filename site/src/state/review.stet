@@ -27,10 +27,10 @@ pub live crosses = @mistakes.strays.map(print => poles.spot_on(field.prints, pri
 pub fn show(tag: Tag) {
   claim never uses Storage.set
 
-  room.enter(:rock)
-  presses.hold_off_rock()
   hand.choose_chalk(tag)
   @shown = tag
+  first = @mistakes.first_along(field.prints) else panic("only a line with a mistake offers this")
+  room.go_to_prints([first], :jump)
 }
 
 // The rock moves up to where the button was.

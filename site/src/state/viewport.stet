@@ -1,6 +1,7 @@
 // Where the rock's picture is aimed, and the ways to move it.
 import browser
 import extra/gestures { Motion }
+import ../paint/pen { size_of }
 import ../rules/camera { Camera, most_zoom }
 import ../rules/plane { Point, middle_of }
 import ./field
@@ -48,6 +49,9 @@ pub fn slide_unless_in_picture(place: Point) {
 
 // Goes to a print at once, and scrolls the page and zooms in if that's what it takes to see it.
 pub fn jump_into_sight(print: Size) {
+  // A rock that has only just been drawn hasn't yet reported its size.
+  resize(size_of(sight.rock_canvas()))
+
   place = field.prints[print].place()
   glide.stop()
   @goal = [place]
