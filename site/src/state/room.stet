@@ -28,6 +28,7 @@ pub type Arrival = glide | jump
 // Takes her from the replay to some prints on the rock, and puts the lens on the first.
 pub action go_to_prints(prints: List<Size>, arrival: Arrival) {
   restart if running
+
   claim never uses Storage.set
 
   enter(:rock)

@@ -1,6 +1,7 @@
 // Where the visitor times the afternoon herself.
 import icons { Icon }
 import ../rules/ghost { Ghost }
+import ../rules/grip { Deed, Grip, Hold, Pointer }
 import ../rules/notebook { Start, Tag, latest_start }
 import ../rules/plane { Point }
 import ../rules/wording { clock_face }
@@ -56,7 +57,9 @@ view Row(borrowed: Ghost) {
   <div class="ghost-row" style.color={@tag.color}>
     <span class="start">"{@tag.title} "<b>{clock_face(F64(@start))}</b></span>
     <div class="lane">
-      <Grip part={:line} tag={@tag} start={@start} duration={F64(latest_start)}/>
+      <Line tag={@tag} start={@start}/>
+      // The browser's slider jumps to a finger that only means to scroll, so it takes just the
+      // keys.
       <input
         type="range"
         id="start-{@tag.name}"
@@ -68,7 +71,7 @@ view Row(borrowed: Ghost) {
         value={@start}
         on.input={notes.set_start(@tag, value)}
       />
-      <Grip part={:bar} tag={@tag} start={@start} duration={borrowed.walker.duration()}/>
+      <Bar tag={@tag} start={@start} duration={borrowed.walker.duration()}/>
       if notes.has_seen_truth {
         <span class="borrowed" style.left="{percent(borrowed.walker.start())}%">
           <span class="sr-only">"Borrowed start: "</span>
@@ -86,63 +89,68 @@ view Row(borrowed: Ghost) {
   </div>
 }
 
-// A bar is dragged from wherever it's held, and a press on the line brings the start there.
-type Part = line | bar
+// Every start that a ghost may have. A press on it brings the start there.
+view Line(tag: Tag, start: Start) {
+  <Handle
+    class="line"
+    style.left="0%"
+    style.width="{percent(F64(latest_start))}%"
+    tag={tag}
+    start={start}
+    seconds_wide={F64(latest_start)}
+  />
+}
 
-// Where a pointer took hold, the second that it took hold of, and the start that the row had then.
-data Hold { id: Int, at: Point, second: F64, start: Start, is_dragging: Bool }
+// The time that a ghost is about. Wherever it's held, she has hold of its start.
+view Bar(tag: Tag, start: Start, duration: F64) {
+  <Handle
+    class="bar"
+    style.left="{percent(F64(start))}%"
+    style.width="{percent(duration)}%"
+    tag={tag}
+    start={start}
+    seconds_wide={duration}
+    held_second={F64(start)}
+  />
+}
 
-// A finger that has gone this many pixels sideways isn't scrolling the page.
-const drag_slack = 8.0
+// Tells rules/grip.stet what the pointer does, and moves the start as that says. Without a
+// `held_second`, a press takes hold of the one under the pointer.
+view Handle(tag: Tag, start: Start, seconds_wide: F64, held_second: F64? = none, ...div) {
+  var grip = Grip.free
 
-// The browser's slider jumps to a finger that only means to scroll, so it takes just the keys.
-view Grip(part: Part, tag: Tag, start: Start, duration: F64) {
-  var hold: Hold? = none
+  fn hear(deed: Deed) {
+    (next, moved) = @grip.after(deed)
+    @grip = next
+    if moved is some(second) and second != start { notes.set_start(tag, second) }
+  }
 
-  // Where the start goes, once it's clear that she means to move it.
-  var aim: Start? = none
+  fn pointer_of(event: PointerEvent) -> Pointer {
+    at = Point(event.client_x, event.client_y)
+    Pointer { id: event.id, at, pixels_wide: event.width, seconds_wide }
+  }
 
   fn press(event: PointerEvent) {
     if event.button != 0 { return }
-    @hold = Hold {
-      id: event.id,
-      at: Point(event.client_x, event.client_y),
-      second: if part == :bar { F64(start) } else { event.x * duration / event.width },
-      start,
-      is_dragging: not (event.touch or event.pen),
-    }
-
-    drag(event)
+    second = held_second else (event.x * seconds_wide / event.width)
+    hold = Hold { pointer: pointer_of(event), second, start }
+    hear(if event.touch or event.pen { :finger_down(hold) } else { :mouse_down(hold) })
   }
 
-  fn drag(event: PointerEvent) {
-    edit held = @hold else return
-    if event.id != held.id { return }
-    way = Point(event.client_x, event.client_y) - held.at
-    @aim = (held.second + way.x * duration / event.width).round().to_int_clamped(0, latest_start)
-    if way.x.abs() > max(drag_slack, way.y.abs()) { held.is_dragging = true }
-    if held.is_dragging { move_to(@aim.take()) }
-  }
-
-  fn move_to(second: Start?) {
-    if second is some(moved) and moved != start { notes.set_start(tag, moved) }
+  // The keys go on from where she let go.
+  fn lift() {
+    if @grip.is_held() { Window.focus("start-{tag.name}") }
+    hear(:lift)
   }
 
   <div
-    class={part.name}
     role="presentation"
-    style.left="{if part == :bar { percent(F64(start)) } else { 0.0 }}%"
-    style.width="{percent(duration)}%"
     on.pointerdown={press(event)}
-    on.pointermove={drag(event)}
-    on.pointerup={if @hold.take() is not none { Window.focus("start-{tag.name}") }}
-    // A touch that only stops the page from coasting makes no click.
-    on.click={move_to(@aim.take())}
-    // The finger was scrolling the page, even if it set off sideways.
-    on.pointercancel={
-      @aim = none
-      if @hold.take() is some(held) and held.is_dragging { move_to(held.start) }
-    }
+    on.pointermove={hear(:move(pointer_of(event)))}
+    on.pointerup={lift()}
+    on.click={hear(:click)}
+    on.pointercancel={hear(:cancel)}
+    ...
   ></div>
 }
 
