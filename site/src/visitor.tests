@@ -170,6 +170,7 @@ pub fn choose_last_clash(tab: BrowserTab) {
   tab.click("44 m: yellow on red")
 }
 
+pub fn bar_of(tag: Tag) -> Text { css("#start-{tag.name} + .bar") }
 pub fn starts_of(tab: BrowserTab) -> Text { text_of(tab, ".start") }
 pub fn clock_of(tab: BrowserTab) -> F64 { tab.value("Time").to_float() else panic("it's a number") }
 pub fn timing_of(tab: BrowserTab) -> Text { text_of(tab, ".timing-choice [aria-pressed=true]") }

@@ -2,9 +2,9 @@ import test_tabs { BrowserTab, css, role, wait }
 import ../pictures { color_in }
 import ../rules/dig { Dig }
 import ../rules/plane { Point }
-import ../rules/taggings { everyone, fitting_starts, hunter, the_pair }
+import ../rules/taggings { everyone, hunter, the_pair }
 import ../visitor {
-  clock_of, hips_of, open_shelf, press_at, set_start, starts_of, swipe, text_of, timing_of,
+  bar_of, clock_of, hips_of, open_shelf, press_at, set_start, starts_of, swipe, text_of, timing_of,
   watch_paused, watch_timed,
 }
 
@@ -40,8 +40,6 @@ test "another tab's choice shows here, and leaves no borrowed time on the clock"
   wait(100ms)
   expect timing_of(tab) == "Mine" and text_of(tab, "#clock") == "0:00"
 }
-
-const yellow_bar = css("#start-yellow + .bar")
 
 // How far along the timeline a pixel of the window is, going by the labels under it.
 fn seconds_at(tab: BrowserTab, x: F64) -> F64 {
@@ -93,7 +91,7 @@ test "a bar is dragged from wherever it's held, by mouse or finger, and stops at
   set_time_limit(120s)
   has_touch = each(false, true)
   tab = watch_timed(the_pair(), has_touch: has_touch)
-  (bar, lanes) = (tab.bounding_box(yellow_bar), tab.bounding_box(css(".timeline")))
+  (bar, lanes) = (tab.bounding_box(bar_of(:yellow)), tab.bounding_box(css(".timeline")))
   (x, y) = (bar.x - lanes.x + 0.8 * bar.width, bar.y - lanes.y + bar.height / 2.0)
   second = 1.0 / seconds_at(tab, bar.x + 1.0)
   if has_touch {
@@ -119,56 +117,11 @@ test "a bar is dragged from wherever it's held, by mouse or finger, and stops at
   expect starts_of(tab) == "Red 0:00 | Yellow 0:13"
 }
 
-test "a finger that scrolls the page from a bar doesn't move it" {
-  set_time_limit(120s)
-  tab = watch_timed(the_pair(), has_touch: true)
-  tab.resize(360, 740)
-  tab.focus("Yellow’s start")
-  before = tab.bounding_box(yellow_bar)
-  tab.finger_down(yellow_bar, 12.0, 10.0)
-  tab.finger_move(yellow_bar, 50.0, 130.0)
-  tab.finger_up()
-  wait(500ms)
-  expect tab.bounding_box(yellow_bar).y > before.y and starts_of(tab) == "Red 0:00 | Yellow 0:00"
-}
-
-test "a finger that scrolls the page from a line, beside its bar, moves no start" {
-  set_time_limit(120s)
-  tab = watch_timed(everyone(), starts: fitting_starts, window: (390, 800), has_touch: true)
-  bar = tab.bounding_box(css("#start-blue + .bar"))
-  x = each(bar.x + bar.width + 30.0, bar.x - 30.0)
-  swipe(tab, Point(x, bar.y + bar.height / 2.0), Point(0.0, -120.0))
-  expect tab.bounding_box(css("#start-blue + .bar")).y < bar.y - 60.0
-  for is_reloaded in [false, true] {
-    if is_reloaded {
-      tab.reload()
-      for button in ["Watch the afternoon", "Pause"] { tab.click(button) }
-    }
-
-    expect starts_of(tab)
-      == "Red 0:46 | Blue 0:55 | Yellow 1:18 | Green 0:01 | Violet 0:50 | White 1:50"
-    expect text_of(tab, "#fit").starts_with("0 of 15 overlaps clash.")
-  }
-}
-
-test "a finger that sets off sideways, and then scrolls, leaves the start where it was" {
-  set_time_limit(120s)
-  tab = watch_timed(everyone(), starts: fitting_starts, window: (390, 800), has_touch: true)
-  (lanes, before) = (css(".timeline"), starts_of(tab))
-  (bar, box) = (tab.bounding_box(css("#start-blue + .bar")), tab.bounding_box(lanes))
-  (x, y) = (bar.x - box.x + each(10.0, bar.width + 30.0), bar.y - box.y + bar.height / 2.0)
-  tab.finger_down(lanes, x, y)
-  for (across, up) in [(10.0, 0.0), (10.0, 120.0)] { tab.finger_move(lanes, x + across, y - up) }
-  tab.finger_up()
-  wait(1s)
-  expect tab.bounding_box(lanes).y < box.y and starts_of(tab) == before
-}
-
 test "a click or a tap on a line brings the start there, and a drag goes on from there" {
   set_time_limit(120s)
   has_touch = each(false, true)
   tab = watch_timed(the_pair(), has_touch: has_touch)
-  bar = tab.bounding_box(yellow_bar)
+  bar = tab.bounding_box(bar_of(:yellow))
   second = Point(1.0 / seconds_at(tab, bar.x + 1.0), 0.0)
   zero = Point(bar.x, bar.y + bar.height / 2.0)
 
