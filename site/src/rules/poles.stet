@@ -1,6 +1,5 @@
 // The visitor isn't told which print a question means. She sees only where its poles stand.
 import math { tau }
-import ./outline { encloses }
 import ./plane { Point }
 import ./print { Print, topmost }
 import ./question { Question }
@@ -9,14 +8,8 @@ import ./question { Question }
 // picture is zoomed in. A "?" needs more, so as to be off the rim of mud round a print.
 const room_on_print = 0.02
 const room_on_rock = 0.05
-const room_for_mark = 0.07
 
 const compass: List<Point> = List.filled_by(8, i => Point(1.0, 0.0).turned(tau * F64(i) / 8.0))
-
-// A grid over a print of length 1, from its middle out.
-const outward: List<Point> = List
-  .filled_by(21 * 21, i => Point(F64(i % 21 - 10), F64(i / 21 - 10)) / 20.0)
-  .sorted_by(offset => offset.length())
 
 // Whether the print that's meant shows under a pole, and no other shows round it. `meant` is none
 // for a pole that should be on bare rock.
@@ -26,27 +19,6 @@ pub fn is_plain(prints: [Print], pole: Point, meant: Size?) -> Bool {
     seen = topmost(prints, pole + way * room)
     seen is none or seen == meant
   })
-}
-
-// Where to put a mark that means this print, so that a click on the mark gets it. That's its
-// middle, unless a later print is near there and some other part shows.
-pub fn spot_on(prints: [Print], index: Size) -> Point {
-  print = prints[index]
-  near = prints[index + 1..].filter(it => it.is_near(print))
-  (own, later) = (print.edge(), near.map(it => it.edge()))
-  if later.is_empty() { return print.place() }
-
-  corners = own + later.flat_map(edge => edge)
-  var best = print.place(), most_room = 0.0
-  for offset in outward {
-    spot = print.place() + offset * print.length
-    if not encloses(own, spot) or later.any(edge => encloses(edge, spot)) { continue }
-    room = corners.map(corner => corner.distance_to(spot)).min() else panic("an edge has corners")
-    if room >= room_for_mark { return spot }
-    if room > most_room { (best, most_room) = (spot, room) }
-  }
-
-  best
 }
 
 pub fn are_plain(prints: [Print], question: Question) -> Bool {

@@ -1,5 +1,4 @@
 import ./dig { Dig, last_number }
-import ./patches { patch_in }
 import ./print { pointed_at }
 import ./samples { clear, hollow }
 
@@ -32,19 +31,6 @@ test "on every shelf, a click at a flag's foot gets its print, and a question ma
         meant = puzzle.question.flags()[if letter == "A" { 0 } else { 1 }]
         expect slips.all(slip => pointed_at(prints, pole + slip, 0.05) == meant)
       }
-    }
-  }
-}
-
-test "on every shelf, a mark's spot is on a part of its print that shows, if there's room for one" {
-  set_time_limit(120s)
-  slab = Dig(each(1..=last_number)).slab
-  for index, print in slab.prints {
-    spot = spot_on(slab.prints, index)
-    if patch_in(slab, [index], 0.02) is not none {
-      expect topmost(slab.prints, spot) == index
-    } else {
-      expect print.covers(spot)
     }
   }
 }

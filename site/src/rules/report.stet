@@ -5,6 +5,7 @@ import ./ghost { Ghost }
 import ./notebook { Marks, Tag }
 import ./print { Print, pointed_at }
 import ./slab { Slab }
+import ./uncovered
 
 // `missed` are an animal's prints that are untagged or in another color, unless they're buried.
 // `strays` are in its color, buried or not, and were made by other animals.
@@ -101,7 +102,7 @@ pub proof fn missed_prints_can_be_tagged(
   claim if burial.find(slab.prints) returns buried {
     every line in lines(slab, buried, marks, ghosts, has_seen_truth) {
       every print in line.mistakes.missed {
-        burial.patch_on(slab.prints, print) is some(point)
+        uncovered.patch_on(slab.prints, print) is some(point)
           and pointed_at(slab.prints, point, slack) == print
       }
     }

@@ -2,8 +2,8 @@
 import browser
 import ../rules/burial
 import ../rules/notebook { Tag }
-import ../rules/poles
 import ../rules/report { Line, Mistakes }
+import ../rules/uncovered
 import ./field
 import ./hand
 import ./notes
@@ -22,7 +22,7 @@ pub var shown: Tag? = none
 
 pub live line: Line? = report.line_for(@lines, @shown)
 pub live mistakes = @line?.mistakes else Mistakes {}
-pub live crosses = @mistakes.strays.map(print => poles.spot_on(field.prints, print))
+pub live crosses = @mistakes.strays.map(print => uncovered.cross_on(field.prints, print))
 
 pub fn show(tag: Tag) {
   claim never uses Storage.set

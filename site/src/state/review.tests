@@ -5,9 +5,9 @@ import ../rules/dig { Dig }
 import ../rules/notebook { Tag }
 import ../rules/patches { patch_in, widest_patch_in }
 import ../rules/plane { Point }
-import ../rules/poles
 import ../rules/print { Print, topmost }
 import ../rules/taggings { hunter, red_with_mistakes }
+import ../rules/uncovered
 import ../visitor {
   ball_of, click_place, click_print, drag_over, go_to, open_shelf, point_to, read_report,
   show_mistakes, steps_in_a_row, store_tags, text_of,
@@ -157,7 +157,8 @@ test "a covered stray's cross is on the part that shows, so a click on the cross
   stray: Size = each(19, 111)
   expect topmost(slab.prints, numbered(stray).place()) != stray
   tab = read_report([(Tag.red, slab.prints_of(0) + [stray])])
-  (camera, spot) = (show_mistakes(tab, :red, numbered(stray)), poles.spot_on(slab.prints, stray))
+  (camera, spot) =
+    (show_mistakes(tab, :red, numbered(stray)), uncovered.cross_on(slab.prints, stray))
   expect is_cross(color_of(tab, camera, spot))
   click_place(tab, camera, spot)
   expect text_of(tab, "#legend") == "Red has no mistakes left."
