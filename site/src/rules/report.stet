@@ -21,7 +21,7 @@ pub fn Mistakes.first_along(self, prints: [Print]) -> Size? {
 // The color's ghost is taken for `animal`, and has `found` of its prints that aren't buried.
 pub data Line { tag: Tag, animal: Size, found: Size, mistakes: Mistakes }
 
-pub fn Line.showing(self) -> Int { @found + @mistakes.missed.size }
+pub fn Line.unburied_count(self) -> Int { @found + @mistakes.missed.size }
 
 // There's a line for each ghost, but none until she has asked for the true scene.
 pub fn lines(
@@ -37,6 +37,8 @@ pub fn lines(
       and is_true(line, slab, buried, marks)
   }
 
+  // This follows from `is_true`. It's just the part that `missed_prints_can_be_tagged` needs, and
+  // without it that proof takes a long search.
   claim every line in result {
     every print in line.mistakes.missed { print < slab.prints.size and not buried.has(print) }
   }
@@ -131,7 +133,7 @@ spec fn is_true(line: Line, slab: Slab, buried: [Size], marks: Marks) -> Bool {
     .filter(it => slab.footfall_of(it).animal == line.animal and not buried.has(it))
   others = range_list(0, slab.prints.size).filter(it => slab.footfall_of(it).animal != line.animal)
   line.found == own.count(it => marks.tags.get(it) == line.tag)
-    and line.showing() == own.size
+    and line.unburied_count() == own.size
     and line.mistakes.missed == own.filter(it => marks.tags.get(it) != line.tag)
     and line.mistakes.strays == others.filter(it => marks.tags.get(it) == line.tag)
 }

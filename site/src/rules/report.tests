@@ -37,7 +37,8 @@ test "on every shelf, a line counts the prints that its ghost steps on, however 
     trodden = ghosts[at].walker.treads.filter_map(tread => tread.print).sorted()
     own = slab.prints_of(ghosts[at].original)
     showing = own.filter(it => snug_patch_in(slab, it) is not none)
-    expect (line.found, line.showing()) == (trodden.count(it => showing.has(it)), showing.size)
+    expect (line.found, line.unburied_count())
+      == (trodden.count(it => showing.has(it)), showing.size)
     expect line.mistakes.missed == showing.filter(it => not trodden.has(it))
     expect line.mistakes.strays == trodden.filter(it => not own.has(it))
     wrong = line.mistakes.missed + line.mistakes.strays

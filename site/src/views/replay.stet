@@ -57,7 +57,7 @@ fn in_words(line: Line) -> Text {
   name = story.name_of(field.slab.scene, line.animal)
   count = line.mistakes.strays.size
   strays = if count == 0 { "" } else { ", and {count.with_noun("stray", "strays")}" }
-  "{line.tag.title} is the {name}: {line.found} of its {line.showing()} prints{strays}"
+  "{line.tag.title} is the {name}: {line.found} of its {line.unburied_count()} prints{strays}"
 }
 
 view Reconstruction() {
