@@ -3,9 +3,9 @@
 //
 // - `guard_page` drops a press that comes within half a second, in the same place, if the control
 //   that took the first has moved or gone. It covers every control, by mouse and by finger.
-// - `hold_off_rock` has all of the rock ignore the pointer for 750 ms once a button has brought it
-//   up or moved it, even if a key pressed that button. Hovering is ignored too, so the lens stays
-//   on the print that she was sent to.
+// - `hold_off_rock` has all of the rock ignore the pointer for 750 ms after "Show me", "Hide
+//   mistakes" or "See it on the rock", even if a key pressed that button. Hovering is ignored too,
+//   so the lens stays on the print that she was sent to.
 // - `is_first_click` keeps the second click of a double click from giving an answer or leaving a
 //   verdict unread. It goes by the browser's count, so it catches one that's set to be slower than
 //   half a second, and one on a button that has stayed put.
@@ -25,8 +25,7 @@ data Press { control: Element, corner: Point, at: Point }
 var first: Press? = none
 var is_dropping = false
 
-// state/pointer.stet heeds this while it's running. It's called on the way from the replay to a
-// print, and by "Hide mistakes", which moves the rock up.
+// state/pointer.stet heeds this for as long as it's running.
 pub action hold_off_rock() {
   restart if running
 
