@@ -147,13 +147,13 @@ body { background: var(--ink) }
 }
 
 /* She confirms a pick while she can see it, so the rock doesn't scroll away from the button. */
-.rock.answering { position: sticky; top: 0; z-index: 1 }
-.rock.answering canvas { cursor: crosshair }
+.rock.pointing { position: sticky; top: 0; z-index: 1 }
+.rock.pointing canvas { cursor: crosshair }
 #pick { flex-basis: 100% }
 .questions:has(#pick) { gap: 0.25rem }
 
 @media (max-height: 28rem) {
-  .rock.answering { min-height: 0; max-height: 48svh; margin-top: auto }
+  .rock.pointing { min-height: 0; max-height: 48svh; margin-top: auto }
 }
 
 .questions { outline: none }

@@ -12,6 +12,10 @@ import ./pen { Pen, circle, fill, line, polygon, stroke }
 pub const ink = "#1b1713"
 const bone = "#fff6e4"
 
+// It rings the prints that settle a question, and a clash. style.css has it too, for that clash's
+// button.
+pub const evidence_pink = "#ff4f93"
+
 table gait_color(gait: Gait) -> Str {
   :walking => "#a8ece0"
   :running => "#ff9d3c"

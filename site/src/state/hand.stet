@@ -17,10 +17,10 @@ type Pointing = off | searching | picked(Size)
 var pointing = Pointing.off
 
 // An answer from another tab leaves nothing to point for.
-pub live is_answering = @pointing != :off and asking.guess is none
+pub live is_pointing = @pointing != :off and asking.guess is none
 
 pub fn pick() -> Size? {
-  if @is_answering and @pointing is :picked(print) { print } else { none }
+  if @is_pointing and @pointing is :picked(print) { print } else { none }
 }
 
 // Where a tape that's half laid begins, and the one that was laid last.
@@ -50,8 +50,8 @@ pub fn let_go() {
   (@tape_start, @last_tape, @swept, @pointing) = (none, none, [], :off)
 }
 
-pub fn toggle_answering() {
-  @pointing = if @is_answering { :off } else { :searching }
+pub fn toggle_pointing() {
+  @pointing = if @is_pointing { :off } else { :searching }
   @tape_start = none
 }
 
@@ -73,7 +73,7 @@ pub fn undo() {
 
 pub fn touch(print: Size) {
   inspect(print)
-  if @is_answering {
+  if @is_pointing {
     @pointing = :picked(print)
     return
   }

@@ -21,7 +21,7 @@ pub fn press(event: PointerEvent) {
 
   // A second finger turns a sweep into a pinch.
   hand.drop_sweep()
-  if @pointers.count() == 1 and hand.tool == :tag and not hand.is_answering {
+  if @pointers.count() == 1 and hand.tool == :tag and not hand.is_pointing {
     sweep_at(Point(event.x, event.y))
   }
 }

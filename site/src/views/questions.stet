@@ -68,7 +68,7 @@ view Choices(question: Question) {
 }
 
 view Pointing() {
-  if hand.is_answering {
+  if hand.is_pointing {
     <p id="pick" role="status">
       if hand.pick() is some(print) {
         (name, remark) = wording.description(field.prints[print])
@@ -78,10 +78,10 @@ view Pointing() {
       }
     </p>
   }
-  <button aria-pressed={hand.is_answering} on.click={hand.toggle_answering()}>
-    <Icon name={icons.crosshair}/>if hand.is_answering { "Cancel" } else { "Point to the place" }
+  <button aria-pressed={hand.is_pointing} on.click={hand.toggle_pointing()}>
+    <Icon name={icons.crosshair}/>if hand.is_pointing { "Cancel" } else { "Point to the place" }
   </button>
-  if hand.is_answering {
+  if hand.is_pointing {
     <button
       class="primary"
       disabled={hand.pick() is none}

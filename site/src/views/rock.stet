@@ -8,7 +8,7 @@ import ../paint/chalk { paint_trail }
 import ../rules/camera { Camera, most_zoom }
 import ../rules/notebook { Tape }
 import ../paint/labels {
-  paint_cross, paint_distances, paint_flag, paint_pick, paint_ring, paint_tape,
+  evidence_pink, paint_cross, paint_distances, paint_flag, paint_pick, paint_ring, paint_tape,
 }
 import ../state/asking
 import ../state/field
@@ -37,7 +37,7 @@ pub view Rock() {
     paint()
   }
 
-  <div class="rock" class.answering={hand.is_answering}>
+  <div class="rock" class.pointing={hand.is_pointing}>
     <canvas
       id="rock"
       role="application"
@@ -52,7 +52,7 @@ pub view Rock() {
       on.wheel.prevent={turn_wheel(event)}
       on.keydown={press_key(event)}
     ></canvas>
-    if notes.is_blank and not hand.is_answering {
+    if notes.is_blank and not hand.is_pointing {
       <p class="welcome">
         "Low water has uncovered the footprints of one afternoon. Can you tell what happened?"
       </p>
@@ -85,7 +85,7 @@ fn paint() {
 
 fn paint_question(pen: Pen, frame: Camera) {
   for print in asking.evidence {
-    paint_ring(pen, frame, field.prints[print], color: "#ff4f93")
+    paint_ring(pen, frame, field.prints[print], color: evidence_pink)
   }
 
   if hand.pick() is some(print) { paint_pick(pen, frame, field.prints[print]) }

@@ -1,7 +1,7 @@
 // One of the replay's pictures.
 import browser
 import ../paint/dusk { paint_dusk, paint_ghosts }
-import ../paint/labels { paint_ring }
+import ../paint/labels { evidence_pink, paint_ring }
 import ../paint/lakeside { paint_afternoon, paint_lakeside }
 import ../paint/pen { fresh, on_shelf, size_of }
 import ../rules/camera { Camera, extent, top_left }
@@ -56,7 +56,7 @@ pub view Stage(era: Era, label: Str) {
     })
 
     if era == :today and checking.marked is some(clash) {
-      paint_ring(pen, frame, field.prints[clash.upper.print], color: "#ff4f93")
+      paint_ring(pen, frame, field.prints[clash.upper.print], color: evidence_pink)
     }
   }
 
