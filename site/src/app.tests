@@ -1,11 +1,37 @@
 import test_tabs { TestColor, css }
-import ./pictures { color_of, has_flag, rock }
+import ./pictures { color_of, has_flag, is_glow, rock }
 import ./rules/dig { Dig }
 import ./rules/patches { crossing_of, widest_patch_in }
 import ./rules/plane { Point }
-import ./visitor { click_place, click_print, drag_over, go_to, open_shelf, point_to }
+import ./visitor {
+  ball_of, click_place, click_print, drag_over, go_to, open_shelf, point_to, text_of,
+}
 
 with test_tabs
+
+test "a first visit goes as README.md says" {
+  set_time_limit(120s)
+  (tab, prints) = (open_shelf(), Dig(1).slab.prints)
+  expect Dig(1).puzzles[0].question.flags() == [147] and prints[147].place().x.round() == 15.0
+  tab.click("Measure")
+  for print in [147, 155] { click_print(tab, prints[print]) }
+  expect text_of(tab, "#lens-note > *").starts_with("Sicklejaw | A left foot")
+  expect text_of(tab, ".figures dt") == "Stride | Foot lengths | Walking at"
+  expect text_of(tab, ".figures dd") == "2.4 m | 4.9 | 5 km/h"
+  tab.click("Walking")
+  expect text_of(tab, "#verdict")
+    == "Right. It was walking. That stride is 2.4 m, or 4.9 foot lengths, and a run is over 8."
+
+  tab.click("Tag")
+  for print in [147, 155] { click_print(tab, prints[print]) }
+  expect text_of(tab, "#chalk-note").ends_with("1 more step, shown dotted.")
+  tab.click("Watch the afternoon")
+  expect tab.texts(css("option")) == ["Automatic", "Red"] and tab.is_visible("Pause")
+  tab.click("Show the true scene")
+  expect text_of(tab, ".report span") == "Red is the Sicklejaw: 2 of its 35 prints"
+  tab.click("Show me red’s mistakes")
+  expect is_glow(color_of(tab, go_to(tab, prints[163].place()), ball_of(prints[163])))
+}
 
 fn is_water(color: TestColor) -> Bool { color.b > color.r + 20 }
 

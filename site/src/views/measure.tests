@@ -82,20 +82,6 @@ test "a drag from a print tags nothing while the tape is in hand" {
   expect tab.is_disabled("Undo")
 }
 
-// This is README.md's example.
-test "the stride at flag A is a walk, which answers the first question" {
-  set_time_limit(120s)
-  (tab, prints) = (open_shelf(), Dig(1).slab.prints)
-  expect Dig(1).puzzles[0].question.flags() == [147] and prints[147].place().x.round() == 15.0
-  tab.click("Measure")
-  measure(tab, prints[147], prints[155])
-  expect text_of(tab, ".figures dt") == "Stride | Foot lengths | Walking at"
-  expect text_of(tab, ".figures dd") == "2.4 m | 4.9 | 5 km/h"
-  tab.click("Walking")
-  expect text_of(tab, "#verdict")
-    == "Right. It was walking. That stride is 2.4 m, or 4.9 foot lengths, and a run is over 8."
-}
-
 test "Lift all tapes leaves the tags, and one Undo brings every tape back" {
   set_time_limit(120s)
   (tab, prints) = (open_shelf(), Dig(1).slab.prints)
